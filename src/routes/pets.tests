@@ -1,0 +1,40 @@
+import json
+import server/scenarios { anonymous }
+import ../desk { add_pet, outcome, sign_up, with_server }
+
+with scenarios
+
+test "an owner registers a pet" {
+  with_server(() => {
+    body = `{"name":"Rex","kind":"dog","coat":"double","size":"large","handling":["biting"]}`
+    expect anonymous().post("/pets", body).status() == 401
+    pet = sign_up("ann").post("/pets", body)
+    expect pet.status() == 201
+    expect pet.text_at("coat") == "double" and pet.text_at("size") == "large"
+    expect pet.json_at("handling") == `["biting"]`
+  })
+}
+
+test "a pet's needs can't be misspelled or left out" {
+  with_server(() => {
+    ann = sign_up("ann")
+    for body in [
+      `{"name":"Rex","kind":"dog","coat":"short","size":"small"}`,
+      `{"name":"Rex","kind":"dog","coat":"short","size":"small","handling":null}`,
+      `{"name":"Rex","kind":"dog","coat":"short","size":"small","handling":["bites"]}`,
+      `{"name":"Rex","kind":"Dog","coat":"short","size":"small","handling":[]}`,
+      `{"name":" ","kind":"dog","coat":"short","size":"small","handling":[]}`,
+    ] {
+      expect ann.post("/pets", body).status() == 400
+    }
+  })
+}
+
+test "an owner has at most 200 pets" {
+  with_server(() => {
+    ann = sign_up("ann")
+    for _ in 0..200 { _ = add_pet(ann) }
+    expect outcome(ann.post("/pets", json.encode(desk.PetForm {}))) == "409 too_many_pets"
+    _ = add_pet(sign_up("bo"))
+  })
+}
