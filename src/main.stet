@@ -2,6 +2,7 @@
 //
 // What must never happen, and what stops it:
 // - A pet is registered under someone else's name. `State.rules` refuses that.
+// - Anyone but the manager changes the salon's setup. So does `State.rules`, besides each route.
 
 import cores
 import settings
@@ -12,11 +13,13 @@ import server/http
 import server/members
 import server/saved_state
 import ./routes/accounts
+import ./routes/groomers
 import ./routes/pets
-import ./state { database }
+import ./state { database, groomer_role, manager_role }
 
 fn add_routes(edit router: http.Router<Text>) {
   accounts.add_routes(edit router)
+  groomers.add_routes(edit router)
   pets.add_routes(edit router)
   router.health("/healthz", () => true)
 }
@@ -29,11 +32,12 @@ pub fn main() {
   system.private_file_modes()  // so that this machine's other users can't read what it saves
   host = settings.host("HOST") else "127.0.0.1"
   port = settings.port("PORT") else 8080
-  http_config = http.Config { max_body: 65_536, logged_params: ["id"] }
+  http_config = http.Config { max_body: 65_536, logged_params: ["id"], staff_role: groomer_role }
 
   // Check the settings first, since opening the data may upgrade it, and that can't be undone.
   http_config.validate(host)
   with saved_state.Store = database.open() {
+    members.add_admin_from_env("MANAGER_NAME", "MANAGER_PASSWORD", database, role: manager_role)
     cores.each(config.core_count(port), _ => {
       http.serve(
         host,

@@ -2,14 +2,22 @@
 import server/access_test { Customer }
 import server/request_search
 import server/scenarios
-import ./desk { add_pet, log_in, sign_up, with_server }
+import ./desk { add_pet, hire, log_in, sign_up, with_server }
 
 with scenarios
 
 fn set_up_customer(name: Str) -> Customer {
   (owner, spare) = (sign_up(name), log_in(name))
   _ = add_pet(owner, desk.PetForm { name: "{name}'s dog" })
-  Customer { people: [owner], leavers: [(spare, spare.new_request("POST", "/logout", ""))] }
+  manager = log_in("manager")
+  groomer = hire(manager, "{name}_groomer")
+  Customer {
+    people: [owner],
+    staff: [manager, groomer.client],
+    staff_only: ["/members", "/groomers/*"],
+    refused: [(groomer.client, "PUT DELETE /groomers/*")],
+    leavers: [(spare, spare.new_request("POST", "/logout", ""))],
+  }
 }
 
 test "each route keeps owners apart" {

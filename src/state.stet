@@ -1,13 +1,19 @@
 // The stored data, and the rules that every change has to follow. The tables are private, so routes
 // reach them only through the methods in this module's parts.
-part state/pets
+part state/access, state/groomers, state/pets
 
 import error
+import server/http
 import server/saved_state { Tx }
 import server/store
+import server/verbs
+import ./abilities { Abilities }
 import ./animal { Profile }
 
-pub type State { pets: store.Table<Text, Pet, store.InMemory, PetIndexes> = store.Table() }
+pub type State {
+  groomers: store.Table<Text, Abilities> = store.Table(),  // by member id
+  pets: store.Table<Text, Pet, store.InMemory, PetIndexes> = store.Table(),
+}
 
 pub State is store.Tables
 
@@ -19,7 +25,13 @@ pub State is saved_state.Stored {
   // This runs after every change, whichever route made it. If a rule is broken, nothing is saved.
   fn rules(before: State, after: State, edit tx: Tx) {
     // A new table won't compile until it's listed here.
-    State { pets } = after
+    State { groomers, pets } = after
+
+    same_setup = groomers.all_changes(before.groomers, (_, _, _) => false)
+    tx.guard_rule(
+      "only the manager changes the salon's setup",
+      tx.role >= manager_role or same_setup,
+    )
 
     own_pets = pets.all_new_values(before.pets, pet => pet.owner, owner => owner == tx.user_id)
     kept_own_pets = tx.keeps_rule("a pet belongs to whoever registered it", own_pets)
