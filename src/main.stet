@@ -2,6 +2,7 @@
 //
 // What must never happen, and what stops it:
 // - A pet is registered under someone else's name. `State.rules` refuses that.
+// - An owner sees another's pet. Rows are only given out by state/access.stet.
 // - Anyone but the manager changes the salon's setup. So does `State.rules`, besides each route.
 
 import cores

@@ -1,7 +1,9 @@
 // Tests of the whole API. They find each route by themselves, including any that's added later.
+import json
 import server/access_test { Customer }
 import server/request_search
-import server/scenarios
+import server/scenarios { anonymous }
+import server/two_worlds
 import ./desk { add_pet, hire, log_in, sign_up, with_server }
 
 with scenarios
@@ -28,4 +30,16 @@ test "each route keeps owners apart" {
 // This fails if a generated request breaks a rule in state.stet, causes a panic or gets a 500.
 test "no sequence of requests breaks a rule" (seed: request_search.Seed) {
   request_search.run(with_server, seed, set_up_customer)
+}
+
+// Ann registers her pet in only one of two worlds, and the others try every route in both.
+test "no other owner can tell that Ann has a pet" {
+  two_worlds.run(with_server, worlds => {
+    (ann, bo) = (sign_up("ann"), sign_up("bo"))
+    _ = worlds.secretly(
+      owner: ann,
+      outsiders: [bo, anonymous()],
+      () => ann.post("/pets", json.encode(desk.PetForm {})),
+    )
+  })
 }

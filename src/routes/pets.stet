@@ -3,9 +3,14 @@ import json { Json }
 import server/http { Created, Request, Response, SignedIn }
 import server/verbs { Verbs }
 import ../animal { BodySize, Choices, Coat, Handling, Kind, Profile }
-import ../state { database, Pet, PetName }
+import ../state { database, Pet, PetName, viewer_for }
+import ./paging { PageWanted }
 
-pub fn add_routes(edit router: http.Router<Text>) { router.write("POST /pets", add) }
+pub fn add_routes(edit router: http.Router<Text>) {
+  router.write("POST /pets", add)
+  router.read("GET /pets", list)
+  router.read("GET /pets/:id", show)
+}
 
 data PetForm is Json {
   name: PetName,
@@ -39,4 +44,18 @@ fn add(caller: SignedIn<Text>, request: Request, form: PetForm) -> Response {
     (id, pet) = state.add_pet(edit tx, form.name, form.profile())
     Created(view_of(id, pet)).respond()
   })
+}
+
+data PetPage { pets: List<PetView>, next: Text? }
+PetPage is Json { writes_null = true }
+
+fn list(caller: SignedIn<Text>, request: Request, wanted: PageWanted) -> PetPage {
+  database.read(request, state => {
+    page = state.pets_page(viewer_for(caller), wanted.from, wanted.limit)
+    PetPage { pets: page.items.map(((id, pet)) => view_of(id, pet)), next: page.next }
+  })
+}
+
+fn show(caller: SignedIn<Text>, request: Request, id: Str) -> PetView {
+  database.read(request, state => view_of(id, state.pet(viewer_for(caller), id)))
 }

@@ -1,6 +1,6 @@
 import json
 import server/scenarios { anonymous }
-import ../desk { add_pet, outcome, sign_up, with_server }
+import ../desk { add_pet, hire, log_in, outcome, sign_up, with_server }
 
 with scenarios
 
@@ -36,5 +36,26 @@ test "an owner has at most 200 pets" {
     for _ in 0..200 { _ = add_pet(ann) }
     expect outcome(ann.post("/pets", json.encode(desk.PetForm {}))) == "409 too_many_pets"
     _ = add_pet(sign_up("bo"))
+  })
+}
+
+test "owners see their own pets, and staff see them all" {
+  with_server(() => {
+    (ann, bo, gil) = (sign_up("ann"), sign_up("bo"), hire(log_in("manager"), "gil").client)
+    (rex, _) = (add_pet(ann), add_pet(bo))
+    expect [ann, bo, gil].map(client => client.get("/pets/{rex}").status()) == [200, 404, 200]
+    expect [ann, bo, gil].map(client => client.get("/pets").int_at("pets.size")) == [1, 1, 2]
+  })
+}
+
+test "pets are listed a page at a time" {
+  with_server(() => {
+    ann = sign_up("ann")
+    ids = [add_pet(ann), add_pet(ann), add_pet(ann)]
+    first = ann.get("/pets?limit=2")
+    second = ann.get("/pets?limit=2&from={first.text_at("next")}")
+    expect [first.text_at("pets.0.id"), first.text_at("pets.1.id"), second.text_at("pets.0.id")]
+      == ids
+    expect second.json_at("next") == "null"
   })
 }

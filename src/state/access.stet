@@ -9,3 +9,32 @@ pub const manager_role = 2
 // The callers of routes that aren't for owners.
 pub type Staff = http.Staff<Text>
 pub type Manager = verbs.HasRole<Text, manager_role>
+
+// Who is asking. Only this module can make one, so a route can't ask as someone else.
+pub check Viewer { id: Text, is_staff: Bool }
+
+pub fn viewer_for(caller: http.SignedIn<Text>) -> Viewer {
+  claim result.id == caller.id and result.is_staff == (caller.role >= 1)
+
+  Viewer { id: caller.id, is_staff: caller.role >= groomer_role }
+}
+
+fn Viewer.may_see(self, owner: Str) -> Bool { @is_staff or @id == owner }
+
+// Someone else's pet gets 404, as if it didn't exist.
+pub fn State.pet(self, viewer: Viewer, id: Str) -> Pet {
+  claim if succeeds { @pets.row(id) is some(pet) and identical(pet, result) }
+  claim succeeds == (@pets.row(id) is some(pet) and (viewer.is_staff or pet.owner == viewer.id))
+
+  if @pets.get(id) is some(pet) and viewer.may_see(pet.owner) { return pet }
+  fail error.not_found()
+}
+
+// Staff get every pet, and an owner gets their own.
+pub fn State.pets_page(self, viewer: Viewer, cursor: Str, limit: Int) -> store.Page<(Text, Pet)> {
+  if viewer.is_staff {
+    return @pets.all().page(cursor, limit, (id, pet) => (id, pet))
+  }
+
+  @pets.all_with_key(it => it.owner, viewer.id).page(cursor, limit, (id, pet) => (id, pet))
+}
