@@ -3,10 +3,15 @@ import json
 import server/scenarios { Reply, TestClient, anonymous, as_user }
 import ./main
 
+// A scene starts at 04:00 on 2027-03-01, by the salon's clocks.
 pub fn with_server(scene: fn()) {
   scenarios.run(
     main.main,
-    settings: ["MANAGER_NAME=manager", "MANAGER_PASSWORD=manager password"],
+    settings: [
+      "TIME_ZONE=America/New_York",
+      "MANAGER_NAME=manager",
+      "MANAGER_PASSWORD=manager password",
+    ],
     scene,
   )
 }
@@ -57,4 +62,23 @@ pub fn hire(
   id = joined.text_at("id")
   expect manager.put("/groomers/{id}", json.encode(abilities)).status() == 200
   Groomer { id, client: as_user(name).with_login(joined) }
+}
+
+// `starts` is a time in the first months of 2027 on the salon's clocks, as in "03-01T10:00".
+pub fn try_to_book(owner: TestClient, pet: Str, starts: Str) -> Reply {
+  owner.post(
+    "/bookings",
+    json.object().put("pet", pet).put("starts", "2027-{starts}:00-05:00").finish(),
+  )
+}
+
+// Returns the booking's path.
+pub fn book(owner: TestClient, pet: Str, starts: Str = "03-01T10:00") -> Text {
+  "/bookings/{try_to_book(owner, pet, starts).text_at("id")}"
+}
+
+// The paths of the bookings in a list.
+pub fn listed(client: TestClient, path: Str) -> List<Text> {
+  reply = client.get(path)
+  List.filled_by(reply.int_at("bookings.size"), i => "/bookings/{reply.text_at("bookings.{i}.id")}")
 }

@@ -1,25 +1,28 @@
 // The front desk of a pet grooming salon. routes/ has the HTTP API, and state.stet has the data.
 //
 // What must never happen, and what stops it:
-// - A pet is registered under someone else's name. `State.rules` refuses that.
+// - A pet is registered or booked under someone else's name. `State.rules` refuses that.
 // - An owner sees another's pet. Rows are only given out by state/access.stet.
 // - Anyone but the manager changes the salon's setup. So does `State.rules`, besides each route.
 
 import cores
 import settings
 import system
+import tzdata
 import server/auth
 import server/config
 import server/http
 import server/members
 import server/saved_state
 import ./routes/accounts
+import ./routes/bookings
 import ./routes/groomers
 import ./routes/pets
 import ./state { database, groomer_role, manager_role }
 
 fn add_routes(edit router: http.Router<Text>) {
   accounts.add_routes(edit router)
+  bookings.add_routes(edit router)
   groomers.add_routes(edit router)
   pets.add_routes(edit router)
   router.health("/healthz", () => true)
@@ -33,11 +36,15 @@ pub fn main() {
   system.private_file_modes()  // so that this machine's other users can't read what it saves
   host = settings.host("HOST") else "127.0.0.1"
   port = settings.port("PORT") else 8080
+
+  // This has no default, since the wrong zone would check vaccinations against the wrong day.
+  salon_zone = settings.parsed("TIME_ZONE", tzdata.load, "a time zone, such as Europe/Paris")
+    else fail settings.invalid("TIME_ZONE", "set it to the salon's time zone, such as Europe/Paris")
   http_config = http.Config { max_body: 65_536, logged_params: ["id"], staff_role: groomer_role }
 
   // Check the settings first, since opening the data may upgrade it, and that can't be undone.
   http_config.validate(host)
-  with saved_state.Store = database.open() {
+  with saved_state.Store = database.open(), settings.Given = settings.give(salon_zone) {
     members.add_admin_from_env("MANAGER_NAME", "MANAGER_PASSWORD", database, role: manager_role)
     cores.each(config.core_count(port), _ => {
       http.serve(

@@ -4,13 +4,14 @@ import server/access_test { Customer }
 import server/request_search
 import server/scenarios { anonymous }
 import server/two_worlds
-import ./desk { add_pet, hire, log_in, sign_up, with_server }
+import ./desk { add_pet, book, hire, log_in, sign_up, with_server }
 
 with scenarios
 
 fn set_up_customer(name: Str) -> Customer {
   (owner, spare) = (sign_up(name), log_in(name))
-  _ = add_pet(owner, desk.PetForm { name: "{name}'s dog" })
+  pet = add_pet(owner, desk.PetForm { name: "{name}'s dog" })
+  _ = book(owner, pet)
   manager = log_in("manager")
   groomer = hire(manager, "{name}_groomer")
   Customer {

@@ -1,18 +1,22 @@
 // The stored data, and the rules that every change has to follow. The tables are private, so routes
 // reach them only through the methods in this module's parts.
-part state/access, state/groomers, state/pets
+part state/access, state/bookings, state/groomers, state/pets
 
 import error
+import time { Date }
+import zone { Zone }
 import server/http
 import server/saved_state { Tx }
 import server/store
 import server/verbs
 import ./abilities { Abilities }
 import ./animal { Profile }
+import ./schedule { Slot }
 
 pub type State {
   groomers: store.Table<Text, Abilities> = store.Table(),  // by member id
   pets: store.Table<Text, Pet, store.InMemory, PetIndexes> = store.Table(),
+  bookings: store.Table<Text, Booking, store.InMemory, BookingIndexes> = store.Table(),
 }
 
 pub State is store.Tables
@@ -25,7 +29,7 @@ pub State is saved_state.Stored {
   // This runs after every change, whichever route made it. If a rule is broken, nothing is saved.
   fn rules(before: State, after: State, edit tx: Tx) {
     // A new table won't compile until it's listed here.
-    State { groomers, pets } = after
+    State { groomers, pets, bookings } = after
 
     same_setup = groomers.all_changes(before.groomers, (_, _, _) => false)
     tx.guard_rule(
@@ -36,5 +40,20 @@ pub State is saved_state.Stored {
     own_pets = pets.all_new_values(before.pets, pet => pet.owner, owner => owner == tx.user_id)
     kept_own_pets = tx.keeps_rule("a pet belongs to whoever registered it", own_pets)
     proved require kept_own_pets
+
+    own_bookings = bookings.all_changes(before.bookings, (_, old_booking, new_booking) => {
+      booking = new_booking else return false
+      if old_booking is some(was) {
+        was.pet == booking.pet and was.owner == booking.owner and writer_for(tx).may_see(was.owner)
+      } else {
+        booking.owner == tx.user_id and pets.get(booking.pet)?.owner == tx.user_id
+      }
+    })
+
+    kept_own_bookings = tx.keeps_rule(
+      "a booking is made by the pet's owner, and changed by them or by staff",
+      own_bookings,
+    )
+    proved require kept_own_bookings
   }
 }

@@ -19,6 +19,13 @@ pub fn viewer_for(caller: http.SignedIn<Text>) -> Viewer {
   Viewer { id: caller.id, is_staff: caller.role >= groomer_role }
 }
 
+// Who a change is made for.
+pub fn writer_for(tx: Tx) -> Viewer {
+  claim result.id == tx.user_id and result.is_staff == (tx.role >= 1)
+
+  Viewer { id: tx.user_id, is_staff: tx.role >= groomer_role }
+}
+
 fn Viewer.may_see(self, owner: Str) -> Bool { @is_staff or @id == owner }
 
 // Someone else's pet gets 404, as if it didn't exist.
@@ -37,4 +44,36 @@ pub fn State.pets_page(self, viewer: Viewer, cursor: Str, limit: Int) -> store.P
   }
 
   @pets.all_with_key(it => it.owner, viewer.id).page(cursor, limit, (id, pet) => (id, pet))
+}
+
+// Someone else's booking gets 404 too.
+pub fn State.booking(self, viewer: Viewer, id: Str) -> Booking {
+  claim if succeeds {
+    @bookings.row(id) is some(booking) and identical(booking, result)
+  }
+
+  claim succeeds
+    == (@bookings.row(id) is some(booking) and (viewer.is_staff or booking.owner == viewer.id))
+
+  if @bookings.get(id) is some(booking) and viewer.may_see(booking.owner) { return booking }
+  fail error.not_found()
+}
+
+// The bookings that the viewer may see, in the order of their times.
+pub fn State.booking_ids(
+  self,
+  viewer: Viewer,
+  day: Date?,
+  cursor: Str,
+  limit: Int,
+) -> store.Page<Text> {
+  if viewer.is_staff {
+    var rows = @bookings.all_by(it => it.time)
+    if day is some(date) { rows = rows.under(date) }
+    rows.page(cursor, limit, (id, _) => id)
+  } else {
+    var rows = @bookings.all_by(it => it.owner).under(viewer.id)
+    if day is some(date) { rows = rows.under((viewer.id, date)) }
+    rows.page(cursor, limit, (id, _) => id)
+  }
 }

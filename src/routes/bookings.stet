@@ -1,0 +1,80 @@
+// The routes for bookings.
+import json { Json }
+import settings
+import time { Date }
+import zone { Zone }
+import server/http { Created, Request, Response, SignedIn }
+import server/saved_state { Tx }
+import server/verbs { Verbs }
+import ../state { database, State, Viewer, viewer_for, writer_for }
+import ./paging { PageSize }
+
+pub fn add_routes(edit router: http.Router<Text>) {
+  router.write("POST /bookings", add)
+  router.read("GET /bookings", list)
+  router.read("GET /bookings/:id", show)
+  router.write("POST /bookings/:id/cancel", cancel)
+}
+
+data BookingView {
+  id: Text,
+  pet: Text,
+  owner: Text,
+  day: Date,
+  starts: Moment,
+  ends: Moment,
+  stage: Text,
+}
+
+BookingView is Json { writes_null = true }
+
+fn view_of(state: State, viewer: Viewer, id: Str) -> BookingView {
+  booking = state.booking(viewer, id)
+  BookingView {
+    id,
+    pet: booking.pet,
+    owner: booking.owner,
+    day: booking.slot.day.date,
+    starts: booking.slot.starts,
+    ends: booking.slot.ends,
+    stage: booking.stage.name,
+  }
+}
+
+// A change to a booking is answered with the booking as it now is.
+fn changed(state: State, tx: Tx, id: Str) -> Response {
+  http.json_of(200, view_of(state, writer_for(tx), id))
+}
+
+data BookingForm is Json { pet: Text, starts: Moment }
+
+fn add(caller: SignedIn<Text>, request: Request, form: BookingForm) -> Response {
+  salon_zone = settings.Given<Zone>.get()
+  database.write(request, caller, (state, tx) => {
+    id = state.book(edit tx, form.pet, form.starts, salon_zone)
+    Created(view_of(state, writer_for(tx), id)).respond()
+  })
+}
+
+data BookingsWanted is http.Query { day: Date?, from: Text = "", limit: PageSize = 50 }
+data BookingPage { bookings: List<BookingView>, next: Text? }
+BookingPage is Json { writes_null = true }
+
+fn list(caller: SignedIn<Text>, request: Request, wanted: BookingsWanted) -> BookingPage {
+  database.read(request, state => {
+    viewer = viewer_for(caller)
+    page = state.booking_ids(viewer, wanted.day, wanted.from, wanted.limit)
+    BookingPage { bookings: page.items.map(id => view_of(state, viewer, id)), next: page.next }
+  })
+}
+
+fn show(caller: SignedIn<Text>, request: Request, id: Str) -> BookingView {
+  database.read(request, state => view_of(state, viewer_for(caller), id))
+}
+
+fn cancel(caller: SignedIn<Text>, request: Request, id: Str) -> Response {
+  database.write(request, caller, (state, tx) => {
+    state.cancel(tx, id)
+    changed(state, tx, id)
+  })
+}

@@ -1,0 +1,32 @@
+// When appointments are, and how long they take.
+import time { Date }
+import zone { Zone }
+import ./animal { BodySize }
+
+const max_days_ahead = 730
+
+// A day on the salon's clocks. It isn't 24 hours long when the clocks change.
+pub data Day { date: Date, starts: Moment, ends: Moment }
+
+// An appointment runs from `starts` up to `ends`, so the next can start at `ends`.
+pub data Slot { day: Day, starts: Moment, ends: Moment }
+
+pub table length(size: BodySize) -> Duration {
+  :small  => 60m
+  :medium => 75m
+  :large  => 90m
+  :giant  => 120m
+}
+
+// Returns none for a time that has passed, or is too far ahead to book.
+pub fn slot_at(salon_zone: Zone, starts: Moment, size: BodySize, now: Moment) -> Slot? {
+  if starts < now or starts > now + 24h * max_days_ahead { return none }
+  date = salon_zone.to_local(starts).date
+  day = Day {
+    date,
+    starts: salon_zone.start_of_day(date),
+    ends: salon_zone.start_of_day(try date.plus_days(1)),
+  }
+
+  Slot { day, starts, ends: starts + length(size) }
+}

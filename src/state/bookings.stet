@@ -1,0 +1,65 @@
+// Making and canceling bookings.
+part of state
+
+const max_bookings_per_owner = 10_000
+
+pub type Stage = booked | canceled
+
+// `owner` is the pet's, which never changes.
+pub data Booking { pet: Text, owner: Text, slot: Slot, stage: Stage = :booked }
+
+pub fn Booking.is_open(self) -> Bool { @stage is not :canceled }
+
+pub data BookingIndexes {
+  time: store.Index<(Date, Moment)>,
+  owner: store.Index<(Text, Date, Moment)>,
+  open_for_pet: store.Index<Text>,
+}
+
+pub BookingIndexes is store.Indexes<Text, Booking> {
+  fn add_keys(edit self, _id: Text, booking: Booking) {
+    @time.add((booking.slot.day.date, booking.slot.starts))
+    @owner.add((booking.owner, booking.slot.day.date, booking.slot.starts))
+    if booking.is_open() { @open_for_pet.add(booking.pet) }
+  }
+}
+
+// Returns the new booking's id.
+pub fn State.book(edit self, edit tx: Tx, pet_id: Str, starts: Moment, salon_zone: Zone) -> Text {
+  pet = @pet(writer_for(tx), pet_id)
+  if pet.owner != tx.user_id {
+    fail error.forbidden("only its owner can book for a pet", code: "not_your_pet")
+  }
+
+  slot = schedule.slot_at(salon_zone, starts, pet.profile.size, tx.now) else fail error.bad_request(
+    "an appointment has to start within the next two years",
+    code: "bad_time",
+  )
+  if @bookings
+      .all_with_key(it => it.open_for_pet, pet_id)
+      .any(row => row.value().slot.day.date == slot.day.date) {
+    fail error.conflict("the pet already has a booking that day", code: "already_booked")
+  }
+
+  if @bookings.all_by(it => it.owner).under(pet.owner).count() >= max_bookings_per_owner {
+    fail error.conflict(
+      "an owner can make at most {max_bookings_per_owner} bookings",
+      code: "too_many_bookings",
+    )
+  }
+
+  id = tx.new_id()
+  @bookings.insert(id, Booking { pet: pet_id, owner: pet.owner, slot })
+  id
+}
+
+pub fn State.cancel(edit self, tx: Tx, id: Str) {
+  var booking = @booking(writer_for(tx), id)
+  if booking.stage is not :booked { fail wrong_stage(booking.stage) }
+  booking.stage = :canceled
+  @bookings.put(id, booking)
+}
+
+fn wrong_stage(stage: Stage) -> error.Error {
+  error.conflict("that can't be done while the booking's stage is {stage}", code: "wrong_stage")
+}
