@@ -82,3 +82,8 @@ pub fn listed(client: TestClient, path: Str) -> List<Text> {
   reply = client.get(path)
   List.filled_by(reply.int_at("bookings.size"), i => "/bookings/{reply.text_at("bookings.{i}.id")}")
 }
+
+// Takes a step such as "accept" on a booking, and returns its outcome.
+pub fn Groomer.try_to(self, step: Str, booking: Str) -> Text {
+  outcome(@client.post("{booking}/{step}", ""))
+}

@@ -1,6 +1,8 @@
 // The front desk of a pet grooming salon. routes/ has the HTTP API, and state.stet has the data.
 //
 // What must never happen, and what stops it:
+// - A groomer has a pet that they aren't qualified for, or two at once. `State.is_safe` rules
+//   those out, and is proved for every route.
 // - A pet is registered or booked under someone else's name. `State.rules` refuses that.
 // - An owner sees another's pet. Rows are only given out by state/access.stet.
 // - Anyone but the manager changes the salon's setup. So does `State.rules`, besides each route.

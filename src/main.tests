@@ -11,13 +11,14 @@ with scenarios
 fn set_up_customer(name: Str) -> Customer {
   (owner, spare) = (sign_up(name), log_in(name))
   pet = add_pet(owner, desk.PetForm { name: "{name}'s dog" })
-  _ = book(owner, pet)
+  booking = book(owner, pet)
   manager = log_in("manager")
   groomer = hire(manager, "{name}_groomer")
+  for step in ["accept", "withdraw", "accept"] { _ = groomer.try_to(step, booking) }
   Customer {
     people: [owner],
     staff: [manager, groomer.client],
-    staff_only: ["/members", "/groomers/*"],
+    staff_only: ["/members", "/groomers/*", "/bookings/:id/accept", "/bookings/:id/withdraw"],
     refused: [(groomer.client, "PUT DELETE /groomers/*")],
     leavers: [(spare, spare.new_request("POST", "/logout", ""))],
   }

@@ -9,7 +9,7 @@ const max_days_ahead = 730
 pub data Day { date: Date, starts: Moment, ends: Moment }
 
 // An appointment runs from `starts` up to `ends`, so the next can start at `ends`.
-pub data Slot { day: Day, starts: Moment, ends: Moment }
+pub data Slot { day: Day, starts: Moment, ends: Moment } where starts < ends
 
 pub table length(size: BodySize) -> Duration {
   :small  => 60m
@@ -29,4 +29,12 @@ pub fn slot_at(salon_zone: Zone, starts: Moment, size: BodySize, now: Moment) ->
   }
 
   Slot { day, starts, ends: starts + length(size) }
+}
+
+pub spec fn overlap(a: Slot, b: Slot) -> Bool { max(a.starts, b.starts) < min(a.ends, b.ends) }
+
+pub fn Slot.clashes_with(self, other: Slot) -> Bool {
+  claim result == overlap(self, other)
+
+  @starts < other.ends and other.starts < @ends
 }

@@ -1,6 +1,6 @@
 // The stored data, and the rules that every change has to follow. The tables are private, so routes
 // reach them only through the methods in this module's parts.
-part state/access, state/bookings, state/groomers, state/pets
+part state/access, state/bookings, state/groomers, state/pets, state/safety
 
 import error
 import time { Date }
@@ -32,10 +32,11 @@ pub State is saved_state.Stored {
     State { groomers, pets, bookings } = after
 
     same_setup = groomers.all_changes(before.groomers, (_, _, _) => false)
-    tx.guard_rule(
+    kept_setup = tx.keeps_rule(
       "only the manager changes the salon's setup",
       tx.role >= manager_role or same_setup,
     )
+    proved require kept_setup
 
     own_pets = pets.all_new_values(before.pets, pet => pet.owner, owner => owner == tx.user_id)
     kept_own_pets = tx.keeps_rule("a pet belongs to whoever registered it", own_pets)
@@ -55,5 +56,9 @@ pub State is saved_state.Stored {
       own_bookings,
     )
     proved require kept_own_bookings
+
+    if not tx.skips_proof {
+      proved require if before.is_safe() { after.is_safe() }
+    }
   }
 }

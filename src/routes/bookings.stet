@@ -6,7 +6,7 @@ import zone { Zone }
 import server/http { Created, Request, Response, SignedIn }
 import server/saved_state { Tx }
 import server/verbs { Verbs }
-import ../state { database, State, Viewer, viewer_for, writer_for }
+import ../state { database, Staff, State, Viewer, viewer_for, writer_for }
 import ./paging { PageSize }
 
 pub fn add_routes(edit router: http.Router<Text>) {
@@ -14,6 +14,8 @@ pub fn add_routes(edit router: http.Router<Text>) {
   router.read("GET /bookings", list)
   router.read("GET /bookings/:id", show)
   router.write("POST /bookings/:id/cancel", cancel)
+  router.write("POST /bookings/:id/accept", accept)
+  router.write("POST /bookings/:id/withdraw", withdraw)
 }
 
 data BookingView {
@@ -23,6 +25,7 @@ data BookingView {
   day: Date,
   starts: Moment,
   ends: Moment,
+  groomer: Text?,
   stage: Text,
 }
 
@@ -37,6 +40,7 @@ fn view_of(state: State, viewer: Viewer, id: Str) -> BookingView {
     day: booking.slot.day.date,
     starts: booking.slot.starts,
     ends: booking.slot.ends,
+    groomer: booking.groomer,
     stage: booking.stage.name,
   }
 }
@@ -75,6 +79,20 @@ fn show(caller: SignedIn<Text>, request: Request, id: Str) -> BookingView {
 fn cancel(caller: SignedIn<Text>, request: Request, id: Str) -> Response {
   database.write(request, caller, (state, tx) => {
     state.cancel(tx, id)
+    changed(state, tx, id)
+  })
+}
+
+fn accept(caller: Staff, request: Request, id: Str) -> Response {
+  database.write(request, caller, (state, tx) => {
+    state.accept(tx, id)
+    changed(state, tx, id)
+  })
+}
+
+fn withdraw(caller: Staff, request: Request, id: Str) -> Response {
+  database.write(request, caller, (state, tx) => {
+    state.withdraw(tx, id)
     changed(state, tx, id)
   })
 }

@@ -57,3 +57,85 @@ test "a pet gets one booking a day, even if two are sent at once" {
     expect outcomes.sorted() == ["201", "409 already_booked"]
   })
 }
+
+test "a groomer accepts only a pet whose coat, size and handling they're qualified for" {
+  with_server(() => {
+    ann = sign_up("ann")
+    gil = hire(log_in("manager"), "gil", desk.AbilitiesForm {
+      coats: ["wire"],
+      sizes: ["large"],
+      handling: ["anxious"],
+    })
+
+    suitable = desk.PetForm { coat: "wire", size: "large", handling: ["anxious"] }
+    for (pet, lack) in [
+      (desk.PetForm { ..suitable, coat: "short" }, "short"),
+      (desk.PetForm { ..suitable, size: "small" }, "small"),
+      (desk.PetForm { ..suitable, handling: ["anxious", "biting"] }, "biting"),
+    ] {
+      refusal = gil.client.post("{book(ann, add_pet(ann, pet))}/accept", "")
+      expect outcome(refusal) == "409 not_qualified" and refusal.contains(lack)
+    }
+
+    booking = book(ann, add_pet(ann, suitable))
+    expect ann.post("{booking}/accept", "").status() == 403
+    expect outcome(log_in("manager").post("{booking}/accept", "")) == "403 not_a_groomer"
+    expect gil.try_to("accept", booking) == "200"
+    expect ann.get(booking).text_at("groomer") == gil.id
+  })
+}
+
+test "a groomer's bookings can touch but not overlap, and a canceled one frees its time" {
+  with_server(() => {
+    (ann, gil) = (sign_up("ann"), hire(log_in("manager"), "gil"))
+    [ten, half_past, eleven, nine] = ["10:00", "10:30", "11:00", "09:00"].map(
+      at => book(ann, add_pet(ann), "03-01T{at}")
+    ) else panic("there are four")
+    expect [ten, half_past, nine].map(booking => gil.try_to("accept", booking))
+      == ["200", "409 groomer_busy", "200"]
+    expect gil.try_to("cancel", ten) == "200"
+    expect [ten, half_past, eleven].map(booking => gil.try_to("accept", booking))
+      == ["409 wrong_stage", "200", "409 groomer_busy"]
+  })
+}
+
+test "of two groomers who accept a booking at once, one gets it" {
+  with_server(() => {
+    (ann, manager) = (sign_up("ann"), log_in("manager"))
+    groomers = [hire(manager, "gil"), hire(manager, "hal")]
+    booking = book(ann, add_pet(ann))
+    outcomes =
+      simulate(only: [], () => tasks.map_index(2, i => groomers[i].try_to("accept", booking)))
+    expect outcomes.sorted() == ["200", "409 already_accepted"]
+    expect ann.get(booking).text_at("groomer")
+      == groomers[if outcomes[0] == "200" { 0 } else { 1 }].id
+  })
+}
+
+test "a booking is handed back by its groomer or the manager" {
+  with_server(() => {
+    (ann, manager) = (sign_up("ann"), log_in("manager"))
+    (gil, hal) = (hire(manager, "gil"), hire(manager, "hal"))
+    booking = book(ann, add_pet(ann))
+    expect gil.try_to("accept", booking) == "200"
+    expect hal.try_to("withdraw", booking) == "403 not_your_booking"
+    expect gil.try_to("withdraw", booking) == "200" and hal.try_to("accept", booking) == "200"
+    expect manager.post("{booking}/withdraw", "").json_at("groomer") == "null"
+  })
+}
+
+test "a groomer loses just the bookings that they're no longer qualified for" {
+  with_server(() => {
+    (ann, manager) = (sign_up("ann"), log_in("manager"))
+    gil = hire(manager, "gil", desk.AbilitiesForm { handling: ["biting"] })
+    biter = book(ann, add_pet(ann, desk.PetForm { handling: ["biting"] }))
+    easy = book(ann, add_pet(ann), "03-01T14:00")
+    expect gil.try_to("accept", biter) == "200" and gil.try_to("accept", easy) == "200"
+
+    expect manager.put("/groomers/{gil.id}", json.encode(desk.AbilitiesForm {})).status() == 200
+    expect ann.get(biter).json_at("groomer") == "null"
+      and ann.get(easy).text_at("groomer") == gil.id
+    expect manager.delete("/groomers/{gil.id}").status() == 204
+    expect ann.get(easy).json_at("groomer") == "null"
+  })
+}

@@ -44,7 +44,7 @@ fn set_abilities(manager: Manager, request: Request, id: Str, form: AbilitiesFor
   abilities = Abilities { coats: form.coats, sizes: form.sizes, handling: form.handling }
   database.write(request, manager.caller, (state, tx) => {
     set_role(edit tx, id, groomer_role)
-    state.set_abilities(id, abilities)
+    state.set_abilities(tx, id, abilities)
     http.json_of(200, view_of(id, abilities))
   })
 }
@@ -52,7 +52,7 @@ fn set_abilities(manager: Manager, request: Request, id: Str, form: AbilitiesFor
 fn remove(manager: Manager, request: Request, id: Str) -> Response {
   database.write(request, manager.caller, (state, tx) => {
     set_role(edit tx, id, owner_role)
-    state.remove_groomer(id)
+    state.remove_groomer(tx, id)
     http.empty(204)
   })
 }

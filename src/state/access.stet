@@ -10,6 +10,12 @@ pub const manager_role = 2
 pub type Staff = http.Staff<Text>
 pub type Manager = verbs.HasRole<Text, manager_role>
 
+// A route's first parameter turns the wrong callers away before their input is read. This tests
+// the role again inside the change, where the proof of the rules can see it.
+fn require_role(tx: Tx, least: Int) {
+  if tx.role < least { fail error.forbidden() }
+}
+
 // Who is asking. Only this module can make one, so a route can't ask as someone else.
 pub check Viewer { id: Text, is_staff: Bool }
 
@@ -75,5 +81,15 @@ pub fn State.booking_ids(
     var rows = @bookings.all_by(it => it.owner).under(viewer.id)
     if day is some(date) { rows = rows.under((viewer.id, date)) }
     rows.page(cursor, limit, (id, _) => id)
+  }
+}
+
+// Only the groomer who has the booking is known to be qualified to handle its pet.
+fn require_groomer_of(booking: Booking, tx: Tx) {
+  if booking.groomer != tx.user_id {
+    fail error.forbidden(
+      "only the groomer who accepted the booking can do that",
+      code: "not_your_booking",
+    )
   }
 }

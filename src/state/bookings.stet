@@ -5,15 +5,25 @@ const max_bookings_per_owner = 10_000
 
 pub type Stage = booked | canceled
 
-// `owner` is the pet's, which never changes.
-pub data Booking { pet: Text, owner: Text, slot: Slot, stage: Stage = :booked }
+// `owner` is the pet's, which never changes. `groomer` is none while the booking waits for one.
+pub data Booking {
+  pet: Text,
+  owner: Text,
+  slot: Slot,
+  groomer: Text? = none,
+  stage: Stage = :booked,
+}
 
 pub fn Booking.is_open(self) -> Bool { @stage is not :canceled }
+
+// Whether the groomer has accepted the booking, and isn't done with it.
+spec fn Booking.is_with(self, groomer_id: Str) -> Bool { @is_open() and @groomer == groomer_id }
 
 pub data BookingIndexes {
   time: store.Index<(Date, Moment)>,
   owner: store.Index<(Text, Date, Moment)>,
   open_for_pet: store.Index<Text>,
+  open_for_groomer: store.Index<Text>,
 }
 
 pub BookingIndexes is store.Indexes<Text, Booking> {
@@ -21,6 +31,7 @@ pub BookingIndexes is store.Indexes<Text, Booking> {
     @time.add((booking.slot.day.date, booking.slot.starts))
     @owner.add((booking.owner, booking.slot.day.date, booking.slot.starts))
     if booking.is_open() { @open_for_pet.add(booking.pet) }
+    if booking.is_open() and booking.groomer is some(groomer) { @open_for_groomer.add(groomer) }
   }
 }
 
@@ -58,6 +69,14 @@ pub fn State.cancel(edit self, tx: Tx, id: Str) {
   if booking.stage is not :booked { fail wrong_stage(booking.stage) }
   booking.stage = :canceled
   @bookings.put(id, booking)
+}
+
+fn State.indexed_booking(self, id: Str) -> Booking {
+  @bookings.get(id) else panic("bookings are never removed")
+}
+
+fn State.pet_of(self, booking: Booking) -> Pet {
+  @pets.get(booking.pet) else panic("pets are never removed")
 }
 
 fn wrong_stage(stage: Stage) -> error.Error {

@@ -1,13 +1,98 @@
-// The groomers, and what each is qualified for.
+// The groomers, what each is qualified for, and which bookings they have.
 part of state
 
-pub fn State.set_abilities(edit self, groomer_id: Str, abilities: Abilities) {
+pub fn State.set_abilities(edit self, tx: Tx, groomer_id: Str, abilities: Abilities) {
+  require_role(tx, manager_role)
   @groomers.put(groomer_id, abilities)
+  @release_unqualified(groomer_id)
 }
 
-pub fn State.remove_groomer(edit self, groomer_id: Str) {
+pub fn State.remove_groomer(edit self, tx: Tx, groomer_id: Str) {
+  require_role(tx, manager_role)
   if not @groomers.has(groomer_id) { fail error.not_found() }
   @groomers.remove(groomer_id)
+  @release_unqualified(groomer_id)
 }
 
 pub fn State.all_groomers(self) -> List<(Text, Abilities)> { @groomers.all().to_list() }
+
+// Gives the booking to the groomer whom the change is for.
+pub fn State.accept(edit self, tx: Tx, id: Str) {
+  var booking = @booking(writer_for(tx), id)
+  abilities = @groomers.get(tx.user_id)
+    else fail error.forbidden("you have no abilities as a groomer", code: "not_a_groomer")
+  if not booking.is_open() { fail wrong_stage(booking.stage) }
+  if booking.groomer is not none {
+    fail error.conflict("the booking already has a groomer", code: "already_accepted")
+  }
+
+  if abilities.shortfall(@pet_of(booking).profile) is some(lack) { fail not_qualified(lack) }
+
+  if not @is_free(tx.user_id, booking.slot) {
+    fail error.conflict("you have another booking at that time", code: "groomer_busy")
+  }
+
+  booking.groomer = tx.user_id
+  @bookings.put(id, booking)
+}
+
+fn not_qualified(lack: abilities.Shortfall) -> error.Error {
+  reason: error.Sentence = match lack {
+    :coat(coat) => "you aren't qualified for the coat: {coat}"
+    :size(size) => "you aren't qualified for the size: {size}"
+    :handling(need) => "you aren't qualified for the handling: {need}"
+  }
+
+  error.conflict(reason, code: "not_qualified")
+}
+
+// Leaves the booking for another groomer, even in the middle of a visit.
+pub fn State.withdraw(edit self, tx: Tx, id: Str) {
+  var booking = @booking(writer_for(tx), id)
+  if not booking.is_open() { fail wrong_stage(booking.stage) }
+  if tx.role < manager_role { require_groomer_of(booking, tx) }
+  booking.groomer = none
+  @bookings.put(id, booking)
+}
+
+fn State.is_free(self, groomer_id: Str, slot: Slot) -> Bool {
+  claim result == every id: Text {
+    if @bookings.row(id) is some(other) and other.is_with(groomer_id) {
+      not schedule.overlap(slot, other.slot)
+    }
+  }
+
+  ids = @bookings.all_with_key(it => it.open_for_groomer, groomer_id).keys()
+  not ids.any(id => slot.clashes_with(@indexed_booking(id).slot))
+}
+
+fn State.is_qualified_for(self, groomer_id: Str, booking: Booking) -> Bool {
+  @groomers.get(groomer_id) is some(abilities)
+    and abilities.shortfall(@pet_of(booking).profile) is none
+}
+
+// The manager must be able to take an ability away at once, so the bookings that needed it go back
+// to waiting for a groomer.
+fn State.release_unqualified(edit self, groomer_id: Str) {
+  ids = @bookings.all_with_key(it => it.open_for_groomer, groomer_id).keys()
+  for done, id in ids {
+    invariant every key: Text {
+      is_same_or_released((old @bookings).row(key), @bookings.row(key))
+    }
+
+    invariant every i in 0..done {
+      if @bookings.row(ids[i]) is some(kept) and kept.groomer is not none {
+        @suits(groomer_id, kept)
+      }
+    }
+
+    var booking = @indexed_booking(id)
+    if @is_qualified_for(groomer_id, booking) { continue }
+    booking.groomer = none
+    @bookings.put(id, booking)
+  }
+}
+
+spec fn is_same_or_released(before: Booking?, after: Booking?) -> Bool {
+  after == before or (before is some(was) and after == Booking { ..was, groomer: none })
+}

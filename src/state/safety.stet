@@ -1,0 +1,35 @@
+// What's true of the salon after every change. `State.rules` has this proved for every route.
+part of state
+
+spec fn State.is_safe(self) -> Bool { @groomers_are_qualified() and @nobody_is_double_booked() }
+
+pub proof fn a_new_salon_is_safe() { claim State {}.is_safe() }
+
+spec fn State.groomers_are_qualified(self) -> Bool {
+  every id: Text {
+    if @bookings.row(id) is some(booking)
+        and booking.is_open()
+        and booking.groomer is some(groomer) {
+      @suits(groomer, booking)
+    }
+  }
+}
+
+spec fn State.suits(self, groomer_id: Str, booking: Booking) -> Bool {
+  @groomers.row(groomer_id) is some(has)
+    and @pets.row(booking.pet) is some(pet)
+    and abilities.is_qualified(has, pet.profile)
+}
+
+spec fn State.nobody_is_double_booked(self) -> Bool {
+  every a: Text, b: Text {
+    if a != b
+        and @bookings.row(a) is some(first)
+        and @bookings.row(b) is some(second)
+        and first.groomer is some(groomer)
+        and first.is_with(groomer)
+        and second.is_with(groomer) {
+      not schedule.overlap(first.slot, second.slot)
+    }
+  }
+}
