@@ -87,3 +87,7 @@ pub fn listed(client: TestClient, path: Str) -> List<Text> {
 pub fn Groomer.try_to(self, step: Str, booking: Str) -> Text {
   outcome(@client.post("{booking}/{step}", ""))
 }
+
+pub fn edit_pet(client: TestClient, id: Str, pet: PetForm) -> Text {
+  outcome(client.put("/pets/{id}", json.encode(pet)))
+}

@@ -31,6 +31,10 @@ pub fn slot_at(salon_zone: Zone, starts: Moment, size: BodySize, now: Moment) ->
   Slot { day, starts, ends: starts + length(size) }
 }
 
+pub fn Slot.resized_for(self, size: BodySize) -> Slot {
+  Slot { ..self, ends: @starts + length(size) }
+}
+
 pub spec fn overlap(a: Slot, b: Slot) -> Bool { max(a.starts, b.starts) < min(a.ends, b.ends) }
 
 pub fn Slot.clashes_with(self, other: Slot) -> Bool {

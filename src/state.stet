@@ -10,7 +10,7 @@ import server/saved_state { Tx }
 import server/store
 import server/verbs
 import ./abilities { Abilities }
-import ./animal { Profile }
+import ./animal { BodySize, Profile }
 import ./schedule { Slot }
 
 pub type State {
@@ -38,8 +38,17 @@ pub State is saved_state.Stored {
     )
     proved require kept_setup
 
-    own_pets = pets.all_new_values(before.pets, pet => pet.owner, owner => owner == tx.user_id)
-    kept_own_pets = tx.keeps_rule("a pet belongs to whoever registered it", own_pets)
+    own_pets = pets.all_changes(before.pets, (_, old_pet, new_pet) => {
+      pet = new_pet else return false
+      if old_pet is some(was) {
+        was.owner == pet.owner and writer_for(tx).may_see(was.owner)
+      } else {
+        pet.owner == tx.user_id
+      }
+    })
+
+    kept_own_pets =
+      tx.keeps_rule("a pet is registered by its owner, and changed by them or by staff", own_pets)
     proved require kept_own_pets
 
     own_bookings = bookings.all_changes(before.bookings, (_, old_booking, new_booking) => {

@@ -10,6 +10,7 @@ pub fn add_routes(edit router: http.Router<Text>) {
   router.write("POST /pets", add)
   router.read("GET /pets", list)
   router.read("GET /pets/:id", show)
+  router.write("PUT /pets/:id", replace_details)
 }
 
 data PetForm is Json {
@@ -58,4 +59,10 @@ fn list(caller: SignedIn<Text>, request: Request, wanted: PageWanted) -> PetPage
 
 fn show(caller: SignedIn<Text>, request: Request, id: Str) -> PetView {
   database.read(request, state => view_of(id, state.pet(viewer_for(caller), id)))
+}
+
+fn replace_details(caller: SignedIn<Text>, request: Request, id: Str, form: PetForm) -> Response {
+  database.write(request, caller, (state, tx) => {
+    http.json_of(200, view_of(id, state.edit_pet(tx, id, form.name, form.profile())))
+  })
 }

@@ -1,6 +1,6 @@
 import json
 import server/scenarios { anonymous }
-import ../desk { add_pet, hire, log_in, outcome, sign_up, with_server }
+import ../desk { add_pet, book, edit_pet, hire, log_in, outcome, sign_up, with_server }
 
 with scenarios
 
@@ -57,5 +57,46 @@ test "pets are listed a page at a time" {
     expect [first.text_at("pets.0.id"), first.text_at("pets.1.id"), second.text_at("pets.0.id")]
       == ids
     expect second.json_at("next") == "null"
+  })
+}
+
+test "a pet is changed only by its owner and by staff" {
+  with_server(() => {
+    (ann, bo, gil) = (sign_up("ann"), sign_up("bo"), hire(log_in("manager"), "gil").client)
+    rex = add_pet(ann)
+    expect [ann, bo, gil].map(client => edit_pet(client, rex, desk.PetForm { coat: "wire" }))
+      == ["200", "404 not_found", "200"]
+    expect ann.get("/pets/{rex}").text_at("coat") == "wire"
+  })
+}
+
+test "a pet that starts to bite is taken from the groomers who can't calm it" {
+  with_server(() => {
+    (ann, manager) = (sign_up("ann"), log_in("manager"))
+    (gil, hal) =
+      (hire(manager, "gil"), hire(manager, "hal", desk.AbilitiesForm { handling: ["biting"] }))
+    rex = add_pet(ann)
+    (gils, hals) = (book(ann, rex), book(ann, rex, "03-02T10:00"))
+    expect gil.try_to("accept", gils) == "200" and hal.try_to("accept", hals) == "200"
+
+    expect edit_pet(ann, rex, desk.PetForm { handling: ["biting"] }) == "200"
+    expect ann.get(gils).json_at("groomer") == "null" and ann.get(hals).text_at("groomer") == hal.id
+  })
+}
+
+test "an appointment follows its pet's size, and has to be accepted again if it gets longer" {
+  with_server(() => {
+    (ann, gil) = (sign_up("ann"), hire(log_in("manager"), "gil"))
+    rex = add_pet(ann, desk.PetForm { size: "medium" })
+    booking = book(ann, rex)
+    expect gil.try_to("accept", booking) == "200"
+
+    expect edit_pet(ann, rex, desk.PetForm { size: "small" }) == "200"
+    expect ann.get(booking).text_at("ends") == "2027-03-01T16:00:00.000Z"
+    expect ann.get(booking).text_at("groomer") == gil.id
+
+    expect edit_pet(ann, rex, desk.PetForm { size: "giant" }) == "200"
+    expect ann.get(booking).text_at("ends") == "2027-03-01T17:00:00.000Z"
+    expect ann.get(booking).json_at("groomer") == "null"
   })
 }

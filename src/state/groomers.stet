@@ -76,23 +76,12 @@ fn State.is_qualified_for(self, groomer_id: Str, booking: Booking) -> Bool {
 fn State.release_unqualified(edit self, groomer_id: Str) {
   ids = @bookings.all_with_key(it => it.open_for_groomer, groomer_id).keys()
   for done, id in ids {
-    invariant every key: Text {
-      is_same_or_released((old @bookings).row(key), @bookings.row(key))
-    }
-
-    invariant every i in 0..done {
-      if @bookings.row(ids[i]) is some(kept) and kept.groomer is not none {
-        @suits(groomer_id, kept)
-      }
-    }
+    invariant every key: Text { asks_no_more((old @bookings).row(key), @bookings.row(key)) }
+    invariant every i in 0..done { @is_well_matched(ids[i]) }
 
     var booking = @indexed_booking(id)
     if @is_qualified_for(groomer_id, booking) { continue }
     booking.groomer = none
     @bookings.put(id, booking)
   }
-}
-
-spec fn is_same_or_released(before: Booking?, after: Booking?) -> Bool {
-  after == before or (before is some(was) and after == Booking { ..was, groomer: none })
 }

@@ -28,3 +28,33 @@ pub fn State.add_pet(edit self, edit tx: Tx, name: PetName, profile: Profile) ->
   @pets.insert(id, pet)
   (id, pet)
 }
+
+// Returns the pet as it now is. News that a dog bites is never refused because of a booking. The
+// booking goes back to waiting if its groomer can no longer take it.
+pub fn State.edit_pet(edit self, tx: Tx, id: Str, name: PetName, profile: Profile) -> Pet {
+  writer = writer_for(tx)
+  pet = Pet { ..@pet(writer, id), name, profile }
+  @pets.put(id, pet)
+  @refit_bookings(writer, id, profile.size)
+  pet
+}
+
+fn State.refit_bookings(edit self, writer: Viewer, pet_id: Str, size: BodySize) {
+  ids = @bookings.all_with_key(it => it.open_for_pet, pet_id).keys()
+  for done, id in ids {
+    invariant every key: Text { asks_no_more((old @bookings).row(key), @bookings.row(key)) }
+    invariant every i in 0..done { @is_well_matched(ids[i]) }
+
+    var booking = @booking(writer, id)
+    slot = booking.slot.resized_for(size)
+
+    // A groomer only agreed to the time that it took then, and may have another booking after it.
+    if booking.groomer is some(groomer)
+        and (slot.ends > booking.slot.ends or not @is_qualified_for(groomer, booking)) {
+      booking.groomer = none
+    }
+
+    booking.slot = slot
+    @bookings.put(id, booking)
+  }
+}

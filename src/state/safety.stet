@@ -6,19 +6,15 @@ spec fn State.is_safe(self) -> Bool { @groomers_are_qualified() and @nobody_is_d
 pub proof fn a_new_salon_is_safe() { claim State {}.is_safe() }
 
 spec fn State.groomers_are_qualified(self) -> Bool {
-  every id: Text {
-    if @bookings.row(id) is some(booking)
-        and booking.is_open()
-        and booking.groomer is some(groomer) {
-      @suits(groomer, booking)
-    }
-  }
+  every id: Text { @is_well_matched(id) }
 }
 
-spec fn State.suits(self, groomer_id: Str, booking: Booking) -> Bool {
-  @groomers.row(groomer_id) is some(has)
-    and @pets.row(booking.pet) is some(pet)
-    and abilities.is_qualified(has, pet.profile)
+spec fn State.is_well_matched(self, id: Str) -> Bool {
+  if @bookings.row(id) is some(booking) and booking.is_open() and booking.groomer is some(groomer) {
+    @groomers.row(groomer) is some(has)
+      and @pets.row(booking.pet) is some(pet)
+      and abilities.is_qualified(has, pet.profile)
+  }
 }
 
 spec fn State.nobody_is_double_booked(self) -> Bool {
@@ -32,4 +28,14 @@ spec fn State.nobody_is_double_booked(self) -> Bool {
       not schedule.overlap(first.slot, second.slot)
     }
   }
+}
+
+// What the loops over bookings do to one: it may lose its groomer, and can only get longer if so.
+spec fn asks_no_more(before: Booking?, after: Booking?) -> Bool {
+  was = before else return after is none
+  after is some(now)
+    and now == Booking { ..was, groomer: now.groomer, slot: now.slot }
+    and now.slot.day == was.slot.day
+    and now.slot.starts == was.slot.starts
+    and (now.groomer is none or (now.groomer == was.groomer and now.slot.ends <= was.slot.ends))
 }
