@@ -91,3 +91,18 @@ pub fn Groomer.try_to(self, step: Str, booking: Str) -> Text {
 pub fn edit_pet(client: TestClient, id: Str, pet: PetForm) -> Text {
   outcome(client.put("/pets/{id}", json.encode(pet)))
 }
+
+pub fn require_vaccines(manager: TestClient, kind: Str, vaccines: List<Text>) -> Text {
+  outcome(
+    manager.put("/required-vaccinations/{kind}", json.object().put("vaccines", vaccines).finish())
+  )
+}
+
+pub fn vaccinate(staff: TestClient, pet: Str, vaccine: Str, valid_through: Str) -> Text {
+  outcome(
+    staff.put(
+      "/pets/{pet}/vaccinations/{vaccine}",
+      json.object().put("valid_through", valid_through).finish(),
+    )
+  )
+}

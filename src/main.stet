@@ -20,6 +20,7 @@ import ./routes/accounts
 import ./routes/bookings
 import ./routes/groomers
 import ./routes/pets
+import ./routes/vaccinations
 import ./state { database, groomer_role, manager_role }
 
 fn add_routes(edit router: http.Router<Text>) {
@@ -27,6 +28,7 @@ fn add_routes(edit router: http.Router<Text>) {
   bookings.add_routes(edit router)
   groomers.add_routes(edit router)
   pets.add_routes(edit router)
+  vaccinations.add_routes(edit router)
   router.health("/healthz", () => true)
 }
 

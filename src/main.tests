@@ -14,19 +14,24 @@ fn set_up_customer(name: Str) -> Customer {
   booking = book(owner, pet)
   manager = log_in("manager")
   groomer = hire(manager, "{name}_groomer")
+  _ = desk.require_vaccines(manager, "dog", ["rabies"])
+  _ = desk.vaccinate(groomer.client, pet, "rabies", "2027-03-01")
   for step in ["accept", "withdraw", "accept"] { _ = groomer.try_to(step, booking) }
   Customer {
     people: [owner],
     staff: [manager, groomer.client],
-    staff_only: ["/members", "/groomers/*", "/bookings/:id/accept", "/bookings/:id/withdraw"],
-    refused: [(groomer.client, "PUT DELETE /groomers/*")],
+    staff_only: [
+      "/members", "/groomers/*", "/required-vaccinations/:kind", "/pets/:id/vaccinations/*",
+      "/bookings/:id/accept", "/bookings/:id/withdraw",
+    ],
+    refused: [(groomer.client, "PUT DELETE /groomers/* /required-vaccinations/*")],
     leavers: [(spare, spare.new_request("POST", "/logout", ""))],
   }
 }
 
 test "each route keeps owners apart" {
   set_time_limit(5m)
-  access_test.run(with_server, set_up_customer)
+  access_test.run(with_server, set_up_customer, [:shared_reply("GET /required-vaccinations")])
 }
 
 // This fails if a generated request breaks a rule in state.stet, causes a panic or gets a 500.

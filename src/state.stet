@@ -1,6 +1,6 @@
 // The stored data, and the rules that every change has to follow. The tables are private, so routes
 // reach them only through the methods in this module's parts.
-part state/access, state/bookings, state/groomers, state/pets, state/safety
+part state/access, state/bookings, state/groomers, state/pets, state/safety, state/vaccinations
 
 import error
 import time { Date }
@@ -10,11 +10,14 @@ import server/saved_state { Tx }
 import server/store
 import server/verbs
 import ./abilities { Abilities }
-import ./animal { BodySize, Profile }
+import ./animal { BodySize, Kind, Profile }
+import ./label { Label }
 import ./schedule { Slot }
+import ./vaccination { max_vaccines, Records, Vaccines }
 
 pub type State {
-  groomers: store.Table<Text, Abilities> = store.Table(),  // by member id
+  groomers: store.Table<Text, Abilities> = store.Table(),          // by member id
+  required_vaccines: store.Table<Text, Vaccines> = store.Table(),  // by the name of a Kind
   pets: store.Table<Text, Pet, store.InMemory, PetIndexes> = store.Table(),
   bookings: store.Table<Text, Booking, store.InMemory, BookingIndexes> = store.Table(),
 }
@@ -29,9 +32,10 @@ pub State is saved_state.Stored {
   // This runs after every change, whichever route made it. If a rule is broken, nothing is saved.
   fn rules(before: State, after: State, edit tx: Tx) {
     // A new table won't compile until it's listed here.
-    State { groomers, pets, bookings } = after
+    State { groomers, required_vaccines, pets, bookings } = after
 
     same_setup = groomers.all_changes(before.groomers, (_, _, _) => false)
+      and required_vaccines.all_changes(before.required_vaccines, (_, _, _) => false)
     kept_setup = tx.keeps_rule(
       "only the manager changes the salon's setup",
       tx.role >= manager_role or same_setup,
@@ -50,6 +54,12 @@ pub State is saved_state.Stored {
     kept_own_pets =
       tx.keeps_rule("a pet is registered by its owner, and changed by them or by staff", own_pets)
     proved require kept_own_pets
+
+    same_records =
+      pets.all_new_values(before.pets, pet => pet.vaccinations, records => records.is_empty())
+    kept_records =
+      tx.keeps_rule("only staff record a vaccination", tx.role >= groomer_role or same_records)
+    proved require kept_records
 
     own_bookings = bookings.all_changes(before.bookings, (_, old_booking, new_booking) => {
       booking = new_booking else return false

@@ -6,6 +6,7 @@ import zone { Zone }
 import server/http { Created, Request, Response, SignedIn }
 import server/saved_state { Tx }
 import server/verbs { Verbs }
+import ../label { Label }
 import ../state { database, Staff, State, Viewer, viewer_for, writer_for }
 import ./paging { PageSize }
 
@@ -27,6 +28,7 @@ data BookingView {
   ends: Moment,
   groomer: Text?,
   stage: Text,
+  vaccinations_due: List<Label>,
 }
 
 BookingView is Json { writes_null = true }
@@ -42,6 +44,7 @@ fn view_of(state: State, viewer: Viewer, id: Str) -> BookingView {
     ends: booking.slot.ends,
     groomer: booking.groomer,
     stage: booking.stage.name,
+    vaccinations_due: if booking.stage is :booked { state.vaccinations_due(booking) } else { [] },
   }
 }
 

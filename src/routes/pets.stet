@@ -4,6 +4,7 @@ import server/http { Created, Request, Response, SignedIn }
 import server/verbs { Verbs }
 import ../animal { BodySize, Choices, Coat, Handling, Kind, Profile }
 import ../state { database, Pet, PetName, viewer_for }
+import ../vaccination { Records }
 import ./paging { PageWanted }
 
 pub fn add_routes(edit router: http.Router<Text>) {
@@ -25,7 +26,7 @@ fn PetForm.profile(self) -> Profile {
   Profile { kind: @kind, coat: @coat, size: @size, handling: @handling }
 }
 
-data PetView is Json {
+pub data PetView is Json {
   id: Text,
   owner: Text,
   name: Text,
@@ -33,11 +34,21 @@ data PetView is Json {
   coat: Coat,
   size: BodySize,
   handling: List<Handling>,
+  vaccinations: Records,
 }
 
-fn view_of(id: Str, pet: Pet) -> PetView {
+pub fn view_of(id: Str, pet: Pet) -> PetView {
   Profile { kind, coat, size, handling } = pet.profile
-  PetView { id, owner: pet.owner, name: pet.name, kind, coat, size, handling }
+  PetView {
+    id,
+    owner: pet.owner,
+    name: pet.name,
+    kind,
+    coat,
+    size,
+    handling,
+    vaccinations: pet.vaccinations,
+  }
 }
 
 fn add(caller: SignedIn<Text>, request: Request, form: PetForm) -> Response {

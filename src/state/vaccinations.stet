@@ -1,0 +1,48 @@
+// The vaccinations that the salon requires, and those that each pet has had.
+part of state
+
+pub fn State.required_for(self, kind: Kind) -> Vaccines {
+  claim result == (@required_vaccines.row(kind.name) else [])
+
+  @required_vaccines.get(kind.name) else []
+}
+
+pub fn State.set_required(edit self, tx: Tx, kind: Kind, vaccines: Vaccines) {
+  require_role(tx, manager_role)
+  @required_vaccines.put(kind.name, vaccines)
+}
+
+// Returns the pet as it now is. The date replaces any earlier one, so that a slip can be corrected.
+pub fn State.record_vaccination(
+  edit self,
+  tx: Tx,
+  pet_id: Str,
+  vaccine: Label,
+  last_day: Date,
+) -> Pet {
+  require_role(tx, groomer_role)
+  var pet = @pet(writer_for(tx), pet_id)
+  pet.vaccinations[vaccine] = last_day
+  if pet.vaccinations.size > max_vaccines {
+    fail error.conflict(
+      "a pet can have at most {max_vaccines} vaccinations",
+      code: "too_many_vaccinations",
+    )
+  }
+
+  @pets.put(pet_id, pet)
+  pet
+}
+
+pub fn State.remove_vaccination(edit self, tx: Tx, pet_id: Str, vaccine: Label) {
+  require_role(tx, groomer_role)
+  var pet = @pet(writer_for(tx), pet_id)
+  _ = error.found(pet.vaccinations.swap_remove(vaccine))
+  @pets.put(pet_id, pet)
+}
+
+// What the pet would be turned away for on the booking's day, going by today's records.
+pub fn State.vaccinations_due(self, booking: Booking) -> List<Label> {
+  pet = @pet_of(booking)
+  vaccination.due(@required_for(pet.profile.kind), pet.vaccinations, booking.slot.day.date)
+}
