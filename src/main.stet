@@ -3,6 +3,8 @@
 // What must never happen, and what stops it:
 // - A groomer has a pet that they aren't qualified for, or two at once. `State.is_safe` rules
 //   those out, and is proved for every route.
+// - A pet is let in without a vaccination that it needs that day. So is
+//   `admits_only_the_vaccinated`.
 // - A pet is registered or booked under someone else's name. `State.rules` refuses that.
 // - An owner sees another's pet. Rows are only given out by state/access.stet.
 // - Anyone but the manager changes the salon's setup. So does `State.rules`, besides each route.
@@ -21,6 +23,7 @@ import ./routes/bookings
 import ./routes/groomers
 import ./routes/pets
 import ./routes/vaccinations
+import ./routes/visits
 import ./state { database, groomer_role, manager_role }
 
 fn add_routes(edit router: http.Router<Text>) {
@@ -29,6 +32,7 @@ fn add_routes(edit router: http.Router<Text>) {
   groomers.add_routes(edit router)
   pets.add_routes(edit router)
   vaccinations.add_routes(edit router)
+  visits.add_routes(edit router)
   router.health("/healthz", () => true)
 }
 

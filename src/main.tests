@@ -16,13 +16,18 @@ fn set_up_customer(name: Str) -> Customer {
   groomer = hire(manager, "{name}_groomer")
   _ = desk.require_vaccines(manager, "dog", ["rabies"])
   _ = desk.vaccinate(groomer.client, pet, "rabies", "2027-03-01")
-  for step in ["accept", "withdraw", "accept"] { _ = groomer.try_to(step, booking) }
+  for step in ["accept", "withdraw", "accept", "check-in", "bath", "finish"] {
+    _ = groomer.try_to(step, booking)
+  }
+
+  _ = book(owner, pet, "03-02T10:00")
   Customer {
     people: [owner],
     staff: [manager, groomer.client],
     staff_only: [
       "/members", "/groomers/*", "/required-vaccinations/:kind", "/pets/:id/vaccinations/*",
-      "/bookings/:id/accept", "/bookings/:id/withdraw",
+      "/bookings/:id/accept", "/bookings/:id/withdraw", "/bookings/:id/check-in",
+      "/bookings/:id/bath", "/bookings/:id/finish",
     ],
     refused: [(groomer.client, "PUT DELETE /groomers/* /required-vaccinations/*")],
     leavers: [(spare, spare.new_request("POST", "/logout", ""))],

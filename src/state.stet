@@ -1,6 +1,12 @@
 // The stored data, and the rules that every change has to follow. The tables are private, so routes
 // reach them only through the methods in this module's parts.
-part state/access, state/bookings, state/groomers, state/pets, state/safety, state/vaccinations
+part state/access
+part state/bookings
+part state/groomers
+part state/pets
+part state/safety
+part state/vaccinations
+part state/visits
 
 import error
 import time { Date }
@@ -78,6 +84,7 @@ pub State is saved_state.Stored {
 
     if not tx.skips_proof {
       proved require if before.is_safe() { after.is_safe() }
+      proved require admits_only_the_vaccinated(before, after, tx.now)
     }
   }
 }

@@ -49,7 +49,7 @@ fn view_of(state: State, viewer: Viewer, id: Str) -> BookingView {
 }
 
 // A change to a booking is answered with the booking as it now is.
-fn changed(state: State, tx: Tx, id: Str) -> Response {
+pub fn changed(state: State, tx: Tx, id: Str) -> Response {
   http.json_of(200, view_of(state, writer_for(tx), id))
 }
 

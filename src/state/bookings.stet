@@ -3,7 +3,7 @@ part of state
 
 const max_bookings_per_owner = 10_000
 
-pub type Stage = booked | canceled
+pub type Stage = booked | checked_in | bathed | finished | canceled
 
 // `owner` is the pet's, which never changes. `groomer` is none while the booking waits for one.
 pub data Booking {
@@ -14,7 +14,9 @@ pub data Booking {
   stage: Stage = :booked,
 }
 
-pub fn Booking.is_open(self) -> Bool { @stage is not :canceled }
+pub fn Booking.is_open(self) -> Bool { @stage is not :finished | :canceled }
+
+fn Booking.is_in_salon(self) -> Bool { @is_open() and @stage is not :booked }
 
 // Whether the groomer has accepted the booking, and isn't done with it.
 spec fn Booking.is_with(self, groomer_id: Str) -> Bool { @is_open() and @groomer == groomer_id }

@@ -29,11 +29,23 @@ pub fn State.add_pet(edit self, edit tx: Tx, name: PetName, profile: Profile) ->
   (id, pet)
 }
 
-// Returns the pet as it now is. News that a dog bites is never refused because of a booking. The
-// booking goes back to waiting if its groomer can no longer take it.
+// Returns the pet as it now is. News that a dog bites isn't refused because its groomer can't calm
+// it. The booking goes back to waiting instead.
 pub fn State.edit_pet(edit self, tx: Tx, id: Str, name: PetName, profile: Profile) -> Pet {
   writer = writer_for(tx)
-  pet = Pet { ..@pet(writer, id), name, profile }
+  was = @pet(writer, id)
+  if @visit_of(id) is not none {
+    if not writer.is_staff {
+      fail error.conflict("only staff can change a pet during its visit", code: "pet_in_salon")
+    }
+
+    // Its vaccinations were checked for that kind.
+    if profile.kind != was.profile.kind {
+      fail error.conflict("a pet's kind can't change during its visit", code: "pet_in_salon")
+    }
+  }
+
+  pet = Pet { ..was, name, profile }
   @pets.put(id, pet)
   @refit_bookings(writer, id, profile.size)
   pet

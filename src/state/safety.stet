@@ -30,6 +30,28 @@ spec fn State.nobody_is_double_booked(self) -> Bool {
   }
 }
 
+// Each pet that a change lets in is covered on its booking's day, and it's that day now.
+spec fn admits_only_the_vaccinated(before: State, after: State, now: Moment) -> Bool {
+  every id: Text {
+    if after.bookings.row(id) is some(booking)
+        and was_let_in(booking)
+        and not was_let_in(before.bookings.row(id)) {
+      day = booking.slot.day
+      day.starts <= now < day.ends
+        and after.pets.row(booking.pet) is some(pet)
+        and vaccination.is_covered(
+          after.required_vaccines.row(pet.profile.kind.name) else [],
+          pet.vaccinations,
+          day.date,
+        )
+    }
+  }
+}
+
+spec fn was_let_in(row: Booking?) -> Bool {
+  row is some(booking) and booking.stage is not :booked | :canceled
+}
+
 // What the loops over bookings do to one: it may lose its groomer, and can only get longer if so.
 spec fn asks_no_more(before: Booking?, after: Booking?) -> Bool {
   was = before else return after is none

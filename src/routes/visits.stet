@@ -1,0 +1,44 @@
+// The routes that take a pet through its visit.
+import json { Json }
+import server/http { Request, Response }
+import server/verbs { Verbs }
+import ../label { Label }
+import ../state { database, Staff, VaccinationsDue }
+import ./bookings { changed }
+
+pub fn add_routes(edit router: http.Router<Text>) {
+  router.write("POST /bookings/:id/check-in", check_in)
+  router.write("POST /bookings/:id/bath", record_bath)
+  router.write("POST /bookings/:id/finish", finish)
+}
+
+// The usual error, with a list added.
+data TurnedAway is Json {
+  error: Text = "vaccinations_due",
+  message: Text = "a required vaccination is missing or has expired",
+  vaccinations_due: List<Label>,
+}
+
+fn check_in(caller: Staff, request: Request, id: Str) -> Response {
+  database.write(request, caller, (state, tx) => {
+    state.check_in(tx, id) catch VaccinationsDue(due) {
+      return http.json(409, json.encode(TurnedAway { vaccinations_due: due.vaccines }))
+    }
+
+    changed(state, tx, id)
+  })
+}
+
+fn record_bath(caller: Staff, request: Request, id: Str) -> Response {
+  database.write(request, caller, (state, tx) => {
+    state.record_bath(tx, id)
+    changed(state, tx, id)
+  })
+}
+
+fn finish(caller: Staff, request: Request, id: Str) -> Response {
+  database.write(request, caller, (state, tx) => {
+    state.finish(tx, id)
+    changed(state, tx, id)
+  })
+}

@@ -1,0 +1,106 @@
+import server/scenarios { TestClient, move_clock }
+import ../desk {
+  add_pet, book, edit_pet, Groomer, hire, log_in, require_vaccines, sign_up, vaccinate, with_server,
+}
+
+with scenarios
+
+// Dogs need rabies, and Gil has accepted a booking for Ann's dog, whose own runs out on March 2.
+data Scene { manager: TestClient, ann: TestClient, gil: Groomer, rex: Text, booking: Text }
+
+fn booked_for(starts: Str) -> Scene {
+  (manager, ann) = (log_in("manager"), sign_up("ann"))
+  (gil, rex) = (hire(manager, "gil"), add_pet(ann))
+  expect require_vaccines(manager, "dog", ["rabies"]) == "200"
+  expect vaccinate(manager, rex, "rabies", "2027-03-02") == "200"
+  booking = book(ann, rex, starts)
+  expect gil.try_to("accept", booking) == "200"
+  Scene { manager, ann, gil, rex, booking }
+}
+
+test "a visit goes from check-in to the bath and home, in that order" {
+  with_server(() => {
+    Scene { gil, booking, .. } = booked_for("03-01T10:00")
+    for (refused, step, stage) in [
+      ("bath finish", "check-in", "checked_in"),
+      ("check-in cancel", "bath", "bathed"),
+      ("check-in bath cancel", "finish", "finished"),
+    ] {
+      for other in refused.words() { expect gil.try_to(other, booking) == "409 wrong_stage" }
+      expect gil.client.post("{booking}/{step}", "").text_at("stage") == stage
+    }
+
+    expect gil.try_to("withdraw", booking) == "409 wrong_stage"
+  })
+}
+
+test "a vaccination that was valid at booking blocks check-in once it has expired" {
+  with_server(() => {
+    Scene { gil, rex, booking, .. } = booked_for("03-03T10:00")
+    move_clock(48h)
+    refusal = gil.client.post("{booking}/check-in", "")
+    expect desk.outcome(refusal) == "409 vaccinations_due"
+    expect refusal.json_at("vaccinations_due") == `["rabies"]`
+    expect gil.client.get(booking).text_at("stage") == "booked"
+
+    expect vaccinate(gil.client, rex, "rabies", "2028-03-02") == "200"
+    expect gil.try_to("check-in", booking) == "200"
+  })
+}
+
+test "a vaccination that's required after the booking was made blocks check-in too" {
+  with_server(() => {
+    Scene { manager, gil, booking, .. } = booked_for("03-01T10:00")
+    expect require_vaccines(manager, "dog", ["rabies", "parvo"]) == "200"
+    expect gil.client.post("{booking}/check-in", "").json_at("vaccinations_due") == `["parvo"]`
+  })
+}
+
+test "check-in is open from midnight to midnight on the salon's clocks" {
+  // The hours since 04:00 on March 1. At 43 it's already March 3 in UTC.
+  (hours, expected) = each((19, "409 wrong_day"), (20, "200"), (43, "200"), (44, "409 wrong_day"))
+  with_server(() => {
+    Scene { gil, booking, .. } = booked_for("03-02T10:00")
+    move_clock(1h * hours)
+    expect gil.try_to("check-in", booking) == expected
+  })
+}
+
+test "only the booking's groomer handles the pet, but another can take over or send it home" {
+  with_server(() => {
+    Scene { manager, ann, gil, booking, .. } = booked_for("03-01T10:00")
+    hal = hire(manager, "hal")
+    expect ann.post("{booking}/check-in", "").status() == 403
+    expect hal.try_to("check-in", booking) == "403 not_your_booking"
+    expect gil.try_to("check-in", booking) == "200"
+    expect hal.try_to("bath", booking) == "403 not_your_booking"
+
+    expect manager.delete("/groomers/{gil.id}").status() == 204
+    expect hal.try_to("accept", booking) == "200" and hal.try_to("bath", booking) == "200"
+    expect manager.post("{booking}/finish", "").text_at("groomer") == hal.id
+  })
+}
+
+test "a pet can't be checked in while it's still here from the day before" {
+  with_server(() => {
+    Scene { ann, gil, rex, booking, .. } = booked_for("03-01T10:00")
+    next = book(ann, rex, "03-02T10:00")
+    expect gil.try_to("accept", next) == "200" and gil.try_to("check-in", booking) == "200"
+    move_clock(24h)
+    expect gil.try_to("check-in", next) == "409 already_here"
+    expect gil.try_to("finish", booking) == "200" and gil.try_to("check-in", next) == "200"
+  })
+}
+
+test "during a visit only staff change a pet, and not its kind" {
+  with_server(() => {
+    Scene { ann, gil, rex, booking, .. } = booked_for("03-01T10:00")
+    expect gil.try_to("check-in", booking) == "200"
+    expect edit_pet(ann, rex, desk.PetForm { coat: "long" }) == "409 pet_in_salon"
+    expect edit_pet(gil.client, rex, desk.PetForm { kind: "cat" }) == "409 pet_in_salon"
+
+    // Gil finds out that it bites, and can't go on with it.
+    expect edit_pet(gil.client, rex, desk.PetForm { handling: ["biting"] }) == "200"
+    expect gil.try_to("bath", booking) == "403 not_your_booking"
+  })
+}

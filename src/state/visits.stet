@@ -1,0 +1,54 @@
+// A visit, from check-in to going home.
+part of state
+
+// Check-in fails with this, so that the desk can tell the owner which ones to get.
+pub data VaccinationsDue { vaccines: List<Label> }
+
+pub fn State.check_in(edit self, tx: Tx, id: Str) {
+  var booking = @booking(writer_for(tx), id)
+  require_groomer_of(booking, tx)
+  if booking.stage is not :booked { fail wrong_stage(booking.stage) }
+
+  // This is what makes the booking's day the day of the visit.
+  day = booking.slot.day
+  if not (day.starts <= tx.now < day.ends) {
+    fail error.conflict("the booking isn't for today", code: "wrong_day")
+  }
+
+  if @visit_of(booking.pet) is not none {
+    fail error.conflict("the pet's last visit hasn't been finished", code: "already_here")
+  }
+
+  vaccines = @vaccinations_due(booking)
+  if not vaccines.is_empty() { fail VaccinationsDue { vaccines } }
+  booking.stage = :checked_in
+  @bookings.put(id, booking)
+}
+
+pub fn State.record_bath(edit self, tx: Tx, id: Str) {
+  var booking = @booking(writer_for(tx), id)
+  require_groomer_of(booking, tx)
+  if booking.stage is not :checked_in { fail wrong_stage(booking.stage) }
+  booking.stage = :bathed
+  @bookings.put(id, booking)
+}
+
+// Anyone on the staff can send a pet home, with or without its bath.
+pub fn State.finish(edit self, tx: Tx, id: Str) {
+  require_role(tx, groomer_role)
+  var booking = @booking(writer_for(tx), id)
+  if booking.stage is not :checked_in | :bathed { fail wrong_stage(booking.stage) }
+  booking.stage = :finished
+  @bookings.put(id, booking)
+}
+
+// The booking on which the pet is in the salon now.
+fn State.visit_of(self, pet_id: Str) -> Booking? {
+  ids = @bookings.all_with_key(it => it.open_for_pet, pet_id).keys()
+  for id in ids {
+    booking = @indexed_booking(id)
+    if booking.is_in_salon() { return booking }
+  }
+
+  none
+}
