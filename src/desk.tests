@@ -106,3 +106,11 @@ pub fn vaccinate(staff: TestClient, pet: Str, vaccine: Str, valid_through: Str) 
     )
   )
 }
+
+pub fn set_cage(manager: TestClient, name: Str, capacity: Int) -> Text {
+  outcome(manager.put("/cages/{name}", json.object().put("capacity", capacity).finish()))
+}
+
+pub fn keep_apart(manager: TestClient, pairs_json: Str) -> Text {
+  outcome(manager.put("/incompatible-kinds", "\{\"pairs\":{pairs_json}}"))
+}

@@ -20,6 +20,7 @@ import server/members
 import server/saved_state
 import ./routes/accounts
 import ./routes/bookings
+import ./routes/cages
 import ./routes/groomers
 import ./routes/pets
 import ./routes/vaccinations
@@ -29,6 +30,7 @@ import ./state { database, groomer_role, manager_role }
 fn add_routes(edit router: http.Router<Text>) {
   accounts.add_routes(edit router)
   bookings.add_routes(edit router)
+  cages.add_routes(edit router)
   groomers.add_routes(edit router)
   pets.add_routes(edit router)
   vaccinations.add_routes(edit router)

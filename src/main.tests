@@ -16,6 +16,8 @@ fn set_up_customer(name: Str) -> Customer {
   groomer = hire(manager, "{name}_groomer")
   _ = desk.require_vaccines(manager, "dog", ["rabies"])
   _ = desk.vaccinate(groomer.client, pet, "rabies", "2027-03-01")
+  _ = desk.set_cage(manager, "left", 2)
+  _ = desk.keep_apart(manager, `[["dog","cat"]]`)
   for step in ["accept", "withdraw", "accept", "check-in", "bath", "finish"] {
     _ = groomer.try_to(step, booking)
   }
@@ -25,11 +27,16 @@ fn set_up_customer(name: Str) -> Customer {
     people: [owner],
     staff: [manager, groomer.client],
     staff_only: [
-      "/members", "/groomers/*", "/required-vaccinations/:kind", "/pets/:id/vaccinations/*",
-      "/bookings/:id/accept", "/bookings/:id/withdraw", "/bookings/:id/check-in",
-      "/bookings/:id/bath", "/bookings/:id/finish",
+      "/members", "/cages/*", "/incompatible-kinds", "/groomers/*", "/required-vaccinations/:kind",
+      "/pets/:id/vaccinations/*", "/bookings/:id/accept", "/bookings/:id/withdraw",
+      "/bookings/:id/check-in", "/bookings/:id/bath", "/bookings/:id/finish",
     ],
-    refused: [(groomer.client, "PUT DELETE /groomers/* /required-vaccinations/*")],
+    refused: [
+      (
+        groomer.client,
+        "PUT DELETE /groomers/* /required-vaccinations/* /cages/* /incompatible-kinds",
+      ),
+    ],
     leavers: [(spare, spare.new_request("POST", "/logout", ""))],
   }
 }

@@ -2,6 +2,7 @@
 // reach them only through the methods in this module's parts.
 part state/access
 part state/bookings
+part state/cages
 part state/groomers
 part state/pets
 part state/safety
@@ -17,6 +18,7 @@ import server/store
 import server/verbs
 import ./abilities { Abilities }
 import ./animal { BodySize, Kind, Profile }
+import ./cage { Cage, Capacity, Incompatible }
 import ./label { Label }
 import ./schedule { Slot }
 import ./vaccination { max_vaccines, Records, Vaccines }
@@ -26,6 +28,8 @@ pub type State {
   required_vaccines: store.Table<Text, Vaccines> = store.Table(),  // by the name of a Kind
   pets: store.Table<Text, Pet, store.InMemory, PetIndexes> = store.Table(),
   bookings: store.Table<Text, Booking, store.InMemory, BookingIndexes> = store.Table(),
+  cages: store.Table<Text, Cage> = store.Table(),  // by name
+  incompatible: Incompatible = [],
 }
 
 pub State is store.Tables
@@ -38,10 +42,12 @@ pub State is saved_state.Stored {
   // This runs after every change, whichever route made it. If a rule is broken, nothing is saved.
   fn rules(before: State, after: State, edit tx: Tx) {
     // A new table won't compile until it's listed here.
-    State { groomers, required_vaccines, pets, bookings } = after
+    State { groomers, required_vaccines, pets, bookings, cages, incompatible } = after
 
     same_setup = groomers.all_changes(before.groomers, (_, _, _) => false)
       and required_vaccines.all_changes(before.required_vaccines, (_, _, _) => false)
+      and cages.all_changes(before.cages, (_, was, now) => was?.capacity == now?.capacity)
+      and incompatible == before.incompatible
     kept_setup = tx.keeps_rule(
       "only the manager changes the salon's setup",
       tx.role >= manager_role or same_setup,

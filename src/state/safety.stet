@@ -1,7 +1,9 @@
 // What's true of the salon after every change. `State.rules` has this proved for every route.
 part of state
 
-spec fn State.is_safe(self) -> Bool { @groomers_are_qualified() and @nobody_is_double_booked() }
+spec fn State.is_safe(self) -> Bool {
+  @groomers_are_qualified() and @nobody_is_double_booked() and @cages_are_safe()
+}
 
 pub proof fn a_new_salon_is_safe() { claim State {}.is_safe() }
 
@@ -27,6 +29,12 @@ spec fn State.nobody_is_double_booked(self) -> Bool {
         and second.is_with(groomer) {
       not schedule.overlap(first.slot, second.slot)
     }
+  }
+}
+
+spec fn State.cages_are_safe(self) -> Bool {
+  every name: Text {
+    if @cages.row(name) is some(found) { cage.is_safe(found, @incompatible) }
   }
 }
 
