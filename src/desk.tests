@@ -114,3 +114,7 @@ pub fn set_cage(manager: TestClient, name: Str, capacity: Int) -> Text {
 pub fn keep_apart(manager: TestClient, pairs_json: Str) -> Text {
   outcome(manager.put("/incompatible-kinds", "\{\"pairs\":{pairs_json}}"))
 }
+
+pub fn Groomer.move_to(self, cage: Str, booking: Str) -> Reply {
+  @client.put("{booking}/cage", json.object().put("cage", cage).finish())
+}

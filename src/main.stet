@@ -5,6 +5,7 @@
 //   those out, and is proved for every route.
 // - A pet is let in without a vaccination that it needs that day. So is
 //   `admits_only_the_vaccinated`.
+// - A cage holds too much, or a pair that can't share. `State.is_safe` rules those out too.
 // - A pet is registered or booked under someone else's name. `State.rules` refuses that.
 // - An owner sees another's pet. Rows are only given out by state/access.stet.
 // - Anyone but the manager changes the salon's setup. So does `State.rules`, besides each route.

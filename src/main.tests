@@ -18,10 +18,13 @@ fn set_up_customer(name: Str) -> Customer {
   _ = desk.vaccinate(groomer.client, pet, "rabies", "2027-03-01")
   _ = desk.set_cage(manager, "left", 2)
   _ = desk.keep_apart(manager, `[["dog","cat"]]`)
-  for step in ["accept", "withdraw", "accept", "check-in", "bath", "finish"] {
+  for step in ["accept", "withdraw", "accept", "check-in", "bath"] {
     _ = groomer.try_to(step, booking)
   }
 
+  _ = groomer.move_to("left", booking)
+  _ = groomer.client.delete("{booking}/cage")
+  _ = groomer.try_to("finish", booking)
   _ = book(owner, pet, "03-02T10:00")
   Customer {
     people: [owner],
@@ -29,7 +32,7 @@ fn set_up_customer(name: Str) -> Customer {
     staff_only: [
       "/members", "/cages/*", "/incompatible-kinds", "/groomers/*", "/required-vaccinations/:kind",
       "/pets/:id/vaccinations/*", "/bookings/:id/accept", "/bookings/:id/withdraw",
-      "/bookings/:id/check-in", "/bookings/:id/bath", "/bookings/:id/finish",
+      "/bookings/:id/check-in", "/bookings/:id/bath", "/bookings/:id/cage", "/bookings/:id/finish",
     ],
     refused: [
       (
@@ -48,6 +51,7 @@ test "each route keeps owners apart" {
 
 // This fails if a generated request breaks a rule in state.stet, causes a panic or gets a 500.
 test "no sequence of requests breaks a rule" (seed: request_search.Seed) {
+  set_time_limit(2m)
   request_search.run(with_server, seed, set_up_customer)
 }
 

@@ -18,7 +18,7 @@ import server/store
 import server/verbs
 import ./abilities { Abilities }
 import ./animal { BodySize, Kind, Profile }
-import ./cage { Cage, Capacity, Incompatible }
+import ./cage { Cage, Capacity, Incompatible, Occupant }
 import ./label { Label }
 import ./schedule { Slot }
 import ./vaccination { max_vaccines, Records, Vaccines }

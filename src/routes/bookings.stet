@@ -28,6 +28,7 @@ data BookingView {
   ends: Moment,
   groomer: Text?,
   stage: Text,
+  cage: Text?,
   vaccinations_due: List<Label>,
 }
 
@@ -43,7 +44,8 @@ fn view_of(state: State, viewer: Viewer, id: Str) -> BookingView {
     starts: booking.slot.starts,
     ends: booking.slot.ends,
     groomer: booking.groomer,
-    stage: booking.stage.name,
+    stage: "{booking.stage.word()}",
+    cage: if booking.stage is :drying(name) { name } else { none },
     vaccinations_due: if booking.stage is :booked { state.vaccinations_due(booking) } else { [] },
   }
 }

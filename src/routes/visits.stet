@@ -9,6 +9,8 @@ import ./bookings { changed }
 pub fn add_routes(edit router: http.Router<Text>) {
   router.write("POST /bookings/:id/check-in", check_in)
   router.write("POST /bookings/:id/bath", record_bath)
+  router.write("PUT /bookings/:id/cage", put_in_cage)
+  router.write("DELETE /bookings/:id/cage", take_out_of_cage)
   router.write("POST /bookings/:id/finish", finish)
 }
 
@@ -32,6 +34,22 @@ fn check_in(caller: Staff, request: Request, id: Str) -> Response {
 fn record_bath(caller: Staff, request: Request, id: Str) -> Response {
   database.write(request, caller, (state, tx) => {
     state.record_bath(tx, id)
+    changed(state, tx, id)
+  })
+}
+
+data Move is Json { cage: Label }
+
+fn put_in_cage(caller: Staff, request: Request, id: Str, move: Move) -> Response {
+  database.write(request, caller, (state, tx) => {
+    state.put_in_cage(tx, id, move.cage)
+    changed(state, tx, id)
+  })
+}
+
+fn take_out_of_cage(caller: Staff, request: Request, id: Str) -> Response {
+  database.write(request, caller, (state, tx) => {
+    state.take_out_of_cage(tx, id)
     changed(state, tx, id)
   })
 }

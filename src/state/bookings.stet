@@ -3,7 +3,19 @@ part of state
 
 const max_bookings_per_owner = 10_000
 
-pub type Stage = booked | checked_in | bathed | finished | canceled
+// `drying` holds the cage's name. A pet that's taken out is `bathed` again.
+pub type Stage = booked | checked_in | bathed | drying(Text) | finished | canceled
+
+pub fn Stage.word(self) -> Literal {
+  match self {
+    :booked => "booked"
+    :checked_in => "checked_in"
+    :bathed => "bathed"
+    :drying(_) => "drying"
+    :finished => "finished"
+    :canceled => "canceled"
+  }
+}
 
 // `owner` is the pet's, which never changes. `groomer` is none while the booking waits for one.
 pub data Booking {
@@ -82,5 +94,8 @@ fn State.pet_of(self, booking: Booking) -> Pet {
 }
 
 fn wrong_stage(stage: Stage) -> error.Error {
-  error.conflict("that can't be done while the booking's stage is {stage}", code: "wrong_stage")
+  error.conflict(
+    "that can't be done while the booking's stage is {stage.word()}",
+    code: "wrong_stage",
+  )
 }

@@ -35,6 +35,42 @@ pub fn State.set_incompatible(edit self, tx: Tx, pairs: Incompatible) {
   @incompatible = pairs
 }
 
+// Moves a bathed pet into a cage, or from one to another. Changes take effect one at a time, so the
+// space that this finds can't be claimed by another groomer before it's saved.
+pub fn State.put_in_cage(edit self, tx: Tx, id: Str, name: Label) {
+  var booking = @booking(writer_for(tx), id)
+  require_groomer_of(booking, tx)
+  match booking.stage {
+    :bathed => {}
+    :drying(current) => @vacate(current, id)
+    :booked | :checked_in | :finished | :canceled => fail wrong_stage(booking.stage)
+  }
+
+  var target = @cages.get(name) else fail error.not_found("there's no such cage")
+  animal = @pet_of(booking).profile
+  target.occupants[id] = Occupant { kind: animal.kind, size: animal.size }
+  require_safe(target, @incompatible)
+  @cages.put(name, target)
+  booking.stage = :drying(name)
+  @bookings.put(id, booking)
+}
+
+// Anyone on the staff can do this, so that a pet in distress needn't wait for its groomer.
+pub fn State.take_out_of_cage(edit self, tx: Tx, id: Str) {
+  require_role(tx, groomer_role)
+  var booking = @booking(writer_for(tx), id)
+  :drying(name) = booking.stage else fail wrong_stage(booking.stage)
+  @vacate(name, id)
+  booking.stage = :bathed
+  @bookings.put(id, booking)
+}
+
+fn State.vacate(edit self, name: Str, booking_id: Str) {
+  var current = @cages.get(name) else panic("only an empty cage is removed")
+  _ = current.occupants.swap_remove(booking_id)
+  @cages.put(name, current)
+}
+
 fn require_safe(proposed: Cage, incompatible: Incompatible) {
   claim succeeds == cage.is_safe(proposed, incompatible)
 

@@ -34,7 +34,7 @@ pub fn State.add_pet(edit self, edit tx: Tx, name: PetName, profile: Profile) ->
 pub fn State.edit_pet(edit self, tx: Tx, id: Str, name: PetName, profile: Profile) -> Pet {
   writer = writer_for(tx)
   was = @pet(writer, id)
-  if @visit_of(id) is not none {
+  if @visit_of(id) is some(visit) {
     if not writer.is_staff {
       fail error.conflict("only staff can change a pet during its visit", code: "pet_in_salon")
     }
@@ -42,6 +42,10 @@ pub fn State.edit_pet(edit self, tx: Tx, id: Str, name: PetName, profile: Profil
     // Its vaccinations were checked for that kind.
     if profile.kind != was.profile.kind {
       fail error.conflict("a pet's kind can't change during its visit", code: "pet_in_salon")
+    }
+
+    if visit.stage is :drying(_) and profile.size != was.profile.size {
+      fail error.conflict("take the pet out of its cage to change its size", code: "pet_in_cage")
     }
   }
 

@@ -2,7 +2,11 @@
 part of state
 
 spec fn State.is_safe(self) -> Bool {
-  @groomers_are_qualified() and @nobody_is_double_booked() and @cages_are_safe()
+  @groomers_are_qualified()
+    and @nobody_is_double_booked()
+    and @pets_have_one_visit_at_a_time()
+    and @cages_are_safe()
+    and @cages_match_bookings()
 }
 
 pub proof fn a_new_salon_is_safe() { claim State {}.is_safe() }
@@ -32,9 +36,33 @@ spec fn State.nobody_is_double_booked(self) -> Bool {
   }
 }
 
+spec fn State.pets_have_one_visit_at_a_time(self) -> Bool {
+  every a: Text, b: Text {
+    if a != b
+        and @bookings.row(a) is some(first)
+        and @bookings.row(b) is some(second)
+        and first.pet == second.pet {
+      not (first.is_in_salon() and second.is_in_salon())
+    }
+  }
+}
+
 spec fn State.cages_are_safe(self) -> Bool {
   every name: Text {
     if @cages.row(name) is some(found) { cage.is_safe(found, @incompatible) }
+  }
+}
+
+// Without this, a cage could pass as safe by leaving a pet out, or by having its size wrong.
+spec fn State.cages_match_bookings(self) -> Bool {
+  every name: Text, id: Text {
+    listed = @cages.row(name)?.occupants.get(id)
+    if @bookings.row(id) is some(booking) and booking.stage is :drying(place) and place == name {
+      @pets.row(booking.pet) is some(pet)
+        and listed == Occupant { kind: pet.profile.kind, size: pet.profile.size }
+    } else {
+      listed is none
+    }
   }
 }
 

@@ -33,7 +33,7 @@ pub fn State.record_bath(edit self, tx: Tx, id: Str) {
   @bookings.put(id, booking)
 }
 
-// Anyone on the staff can send a pet home, with or without its bath.
+// Anyone on the staff can send a pet home, with or without its bath, once it's out of its cage.
 pub fn State.finish(edit self, tx: Tx, id: Str) {
   require_role(tx, groomer_role)
   var booking = @booking(writer_for(tx), id)
@@ -44,6 +44,14 @@ pub fn State.finish(edit self, tx: Tx, id: Str) {
 
 // The booking on which the pet is in the salon now.
 fn State.visit_of(self, pet_id: Str) -> Booking? {
+  claim if result is some(visit) {
+    visit.pet == pet_id and visit.is_in_salon() and any id: Text { @bookings.row(id) == visit }
+  } else {
+    every id: Text {
+      if @bookings.row(id) is some(other) and other.pet == pet_id { not other.is_in_salon() }
+    }
+  }
+
   ids = @bookings.all_with_key(it => it.open_for_pet, pet_id).keys()
   for id in ids {
     booking = @indexed_booking(id)
