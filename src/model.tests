@@ -1,0 +1,224 @@
+// A day at the salon, run on both the server and a plain model. The proofs show that nothing unsafe
+// is allowed. This also shows that nothing safe is refused.
+import json
+import server/scenarios { TestClient, kill, start }
+import ./desk { Groomer, outcome }
+
+type PetNumber = Int where 0 <= it < 3
+type Which = Int where 0 <= it < 2  // of the two groomers, or the two cages
+type Room = Int where 1 <= it <= 5
+
+// What a pet calls for, or what a groomer can't do.
+data Traits { is_wiry: Bool = false, is_large: Bool = false, bites: Bool = false }
+
+type Action =
+  | groom(PetNumber, Which)  // tries to accept, check in and bathe
+  | dry(PetNumber, Which)    // the same with its present groomer, and then tries that cage
+  | take_out(PetNumber)
+  | describe(PetNumber, Traits)
+  | restrict(Which, Traits)
+  | resize(Which, Room)
+  | part_cats_from_dogs(Bool)
+  | require_rabies(Bool)
+  | vaccinate(PetNumber, Bool)
+  | crash
+
+// A scene only runs a few times, so each run has to be long enough to get somewhere.
+type Actions = [Action; 100]
+
+// Each pet has one booking today, and they don't overlap.
+data ModelPet {
+  id: Text,
+  booking: Text,
+  kind: Text,
+  traits: Traits = Traits {},
+  is_vaccinated: Bool = false,
+  groomer: Int? = none,
+  stage: Text = "booked",
+  cage: Int? = none,
+}
+
+data Salon {
+  manager: TestClient,
+  groomers: List<Groomer>,
+  pets: List<ModelPet> = [],
+  cannot_do: List<Traits> = [Traits {}, Traits {}],
+  room: List<Int> = [2, 4],
+  parts_cats_from_dogs: Bool = false,
+  requires_rabies: Bool = false,
+}
+
+fn open_salon() -> Salon {
+  manager = desk.log_in("manager")
+  var salon = Salon { manager, groomers: ["gil", "hal"].map(name => desk.hire(manager, name)) }
+  for at, kind in ["dog", "dog", "cat"] {
+    id = desk.add_pet(manager, desk.PetForm { kind })
+    salon.pets.push(ModelPet { id, booking: desk.book(manager, id, "03-01T1{at * 3}:00"), kind })
+  }
+
+  for which in 0..2 {
+    salon.restrict(which, Traits {})
+    salon.resize(which, salon.room[which])
+  }
+
+  salon
+}
+
+fn expect_allowed(answer: Str, is_allowed: Bool) {
+  expect if is_allowed {
+    answer == "200"
+  } else {
+    answer.starts_with("403") or answer.starts_with("409")
+  }
+}
+
+fn Salon.can_take(self, groomer: Int, pet: ModelPet) -> Bool {
+  (limits, needs) = (@cannot_do[groomer], pet.traits)
+  not ((limits.is_wiry and needs.is_wiry)
+    or (limits.is_large and needs.is_large)
+    or (limits.bites and needs.bites))
+}
+
+fn Salon.are_cages_safe(self) -> Bool {
+  [0, 1].all(cage => {
+    inside = @pets.filter(pet => pet.cage == cage)
+    is_mixed = inside.any(pet => pet.kind == "cat") and inside.any(pet => pet.kind == "dog")
+    inside.sum(pet => if pet.traits.is_large { 3 } else { 1 }) <= @room[cage]
+      and not (is_mixed and @parts_cats_from_dogs)
+  })
+}
+
+fn Salon.drop_unqualified(edit self) {
+  for at in 0..@pets.size {
+    if @pets[at].groomer is some(groomer) and not @can_take(groomer, @pets[at]) {
+      @pets[at].groomer = none
+    }
+  }
+}
+
+fn Salon.groom(edit self, number: Int, which: Int) {
+  var pet = copy @pets[number]
+  may_accept = pet.groomer is none and @can_take(which, pet)
+  expect_allowed(@groomers[which].try_to("accept", pet.booking), may_accept)
+  if may_accept { pet.groomer = which }
+
+  may_enter =
+    pet.groomer == which and pet.stage == "booked" and (pet.is_vaccinated or not @requires_rabies)
+  for step in ["check-in", "bath"] {
+    expect_allowed(@groomers[which].try_to(step, pet.booking), may_enter)
+  }
+
+  if may_enter { pet.stage = "bathed" }
+  @pets[number] = pet
+}
+
+fn Salon.dry(edit self, number: Int, cage: Int) {
+  which = @pets[number].groomer else 0
+  @groom(number, which)
+  pet = copy @pets[number]
+  var moved = copy self
+  moved.pets[number] = ModelPet { ..pet, stage: "drying", cage }
+  may_move = pet.groomer == which and pet.stage != "booked" and moved.are_cages_safe()
+  expect_allowed(outcome(@groomers[which].move_to("{cage}", pet.booking)), may_move)
+  if may_move { self = moved }
+}
+
+fn Salon.take_out(edit self, number: Int) {
+  pet = copy @pets[number]
+  expect_allowed(outcome(@manager.delete("{pet.booking}/cage")), pet.cage is not none)
+  if pet.cage is not none {
+    @pets[number] = ModelPet { ..pet, stage: "bathed", cage: none }
+  }
+}
+
+fn Salon.describe(edit self, number: Int, traits: Traits) {
+  pet = copy @pets[number]
+  form = desk.PetForm {
+    kind: pet.kind,
+    coat: if traits.is_wiry { "wire" } else { "short" },
+    size: if traits.is_large { "large" } else { "small" },
+    handling: if traits.bites { ["biting"] } else { [] },
+  }
+
+  may_change = pet.cage is none or traits.is_large == pet.traits.is_large
+  expect_allowed(desk.edit_pet(@manager, pet.id, form), may_change)
+  if not may_change { return }
+  @pets[number].traits = traits
+  if traits.is_large and not pet.traits.is_large { @pets[number].groomer = none }
+  @drop_unqualified()
+}
+
+fn Salon.restrict(edit self, which: Int, limits: Traits) {
+  form = desk.AbilitiesForm {
+    coats: if limits.is_wiry { ["short"] } else { ["short", "wire"] },
+    sizes: if limits.is_large { ["small"] } else { ["small", "large"] },
+    handling: if limits.bites { [] } else { ["biting"] },
+  }
+
+  expect @manager.put("/groomers/{@groomers[which].id}", json.encode(form)).status() == 200
+  @cannot_do[which] = limits
+  @drop_unqualified()
+}
+
+fn Salon.resize(edit self, cage: Int, room: Int) {
+  var resized = copy self
+  resized.room[cage] = room
+  expect_allowed(desk.set_cage(@manager, "{cage}", room), resized.are_cages_safe())
+  if resized.are_cages_safe() { self = resized }
+}
+
+fn Salon.part_cats_from_dogs(edit self, is_on: Bool) {
+  is_safe = Salon { ..self, parts_cats_from_dogs: is_on }.are_cages_safe()
+  expect_allowed(desk.keep_apart(@manager, if is_on { `[["cat","dog"]]` } else { "[]" }), is_safe)
+  if is_safe { @parts_cats_from_dogs = is_on }
+}
+
+fn Salon.perform(edit self, action: Action) {
+  match action {
+    :groom(number, which) => @groom(number, which)
+    :dry(number, cage) => @dry(number, cage)
+    :take_out(number) => @take_out(number)
+    :describe(number, traits) => @describe(number, traits)
+    :restrict(which, limits) => @restrict(which, limits)
+    :resize(cage, room) => @resize(cage, room)
+    :part_cats_from_dogs(is_on) => @part_cats_from_dogs(is_on)
+    :require_rabies(is_on) => {
+      for kind in ["dog", "cat"] {
+        expect desk.require_vaccines(@manager, kind, if is_on { ["rabies"] } else { [] }) == "200"
+      }
+
+      @requires_rabies = is_on
+    }
+    :vaccinate(number, is_current) => {
+      last_day = if is_current { "2027-03-01" } else { "2027-02-28" }
+      expect desk.vaccinate(@manager, @pets[number].id, "rabies", last_day) == "200"
+      @pets[number].is_vaccinated = is_current
+    }
+    :crash => {
+      kill()
+      start([])
+    }
+  }
+}
+
+fn Salon.expect_same_as_server(self) {
+  listed = @manager.get("/bookings")
+  for at, pet in @pets {
+    expect listed.text_at("bookings.{at}.stage") == pet.stage
+    expect listed.json_at("bookings.{at}.groomer")
+      == (pet.groomer.map(which => json.quote(@groomers[which].id)) else "null")
+    expect listed.json_at("bookings.{at}.cage")
+      == (pet.cage.map(cage => json.quote("{cage}")) else "null")
+  }
+}
+
+test "the server agrees with a plain model of the salon" (actions: Actions) with scenarios {
+  set_time_limit(2m)
+  desk.with_server(() => {
+    var salon = open_salon()
+    for action in actions {
+      salon.perform(action)
+      salon.expect_same_as_server()
+    }
+  })
+}
