@@ -1,0 +1,166 @@
+// Runs the built server with real sockets and files: the largest inputs, a race for a cage, and a
+// kill. It starts in an empty folder, with the program's path in PROGRAM and its address in URL.
+import exec
+import json { Json }
+import settings
+import tasks
+import time
+import unix
+import web { Client }
+
+data Joined is Json { id: Text, token: Text }
+data Row is Json { id: Text }
+data Rows is Json { bookings: List<Row> }
+data CageUse is Json { used: Int }
+data Cages is Json { cages: List<CageUse> }
+
+const password: Str = "a long password"
+const largest_cage = 100
+const most_cages = 200
+const most_vaccines = 100
+
+// Starts the server, and waits until it says that it's ready.
+fn start() -> exec.Child {
+  program = settings.program("PROGRAM") else panic("PROGRAM isn't set")
+  options = exec.Start {
+    output: :pipe,
+    error: :inherit,
+    overrides: exec.any_environment(),
+    settings: [
+      exec.EnvVar {
+        name: "TIME_ZONE",
+        value: if is_late_in_utc() { "Pacific/Honolulu" } else { "UTC" },
+      },
+      exec.EnvVar { name: "MANAGER_NAME", value: "manager" },
+      exec.EnvVar { name: "MANAGER_PASSWORD", value: "a long password" },
+    ],
+  }
+
+  :started(server) = exec.start(program, options) else panic("the server didn't start")
+  if Exec.stream(server, :output)?.next() is none { panic("the server didn't start") }
+  server
+}
+
+// The visits have to be booked and checked in on one day, so the salon is put far from midnight.
+fn is_late_in_utc() -> Bool { Clock.now() - time.date(Clock.now()).start_of_day() > 20h }
+
+// Signs up or logs in, and returns the member's id and a client that has their token.
+fn enter(path: Url, name: Str) -> (Text, Client) {
+  url = settings.url("URL") else panic("URL isn't set")
+  var client = Client { site: web.site(url) }
+  joined = client.post_json<Joined>(
+    path,
+    json.object().put("name", name).put("password", password).finish(),
+  )
+  client.auth = web.bearer_from_secret(copy joined.token, url)
+  (joined.id, client)
+}
+
+fn put(client: Client, path: Url, body: json.Whole) {
+  _ = client.request(path, web.Request { method: "PUT", body: :json(body) })
+}
+
+fn longest_label(number: Int) -> Text { number.zero_pad(64) }
+
+fn set_up(manager: Client) {
+  for cage in 0..most_cages {
+    put(
+      manager,
+      "/cages/{longest_label(cage)}",
+      json.object().put("capacity", largest_cage).finish(),
+    )
+  }
+
+  put(
+    manager,
+    "/required-vaccinations/dog",
+    json.object().put("vaccines", List.filled_by(most_vaccines, longest_label)).finish(),
+  )
+  keep_most_pairs_apart(manager)
+}
+
+fn keep_most_pairs_apart(manager: Client) {
+  pairs: List<(Text, Text)> = List.filled(100, ("dog", "cat"))
+  put(manager, "/incompatible-kinds", json.object().put("pairs", pairs).finish())
+}
+
+// Takes a small dog with every vaccination as far as its bath, and returns its booking's id.
+fn bathe_a_dog(owner: Client, groomer: Client) -> Text {
+  form = json.object()
+    .put("name", "x".repeat(200))
+    .put("kind", "dog")
+    .put("coat", "short")
+    .put("size", "small")
+    .put("handling", List<Text>.filled(20, "biting"))
+  pet = owner.post_json<Row>("/pets", form.finish()).id
+  _ = tasks.map_index(most_vaccines, vaccine => {
+    put(
+      groomer,
+      "/pets/{pet}/vaccinations/{longest_label(vaccine)}",
+      `{"valid_through":"9999-12-31"}`,
+    )
+  })
+
+  booking = owner.post_json<Row>(
+    "/bookings",
+    json.object().put("pet", pet).put("starts", Clock.now() + 10m).finish(),
+  ).id
+  for step in ["accept", "check-in", "bath"] {
+    _ = groomer.post("/bookings/{booking}/{step}", :empty)
+  }
+
+  booking
+}
+
+// Returns false if the cage is full.
+fn try_to_cage(groomer: Client, booking: Str) -> Bool {
+  body = json.object().put("cage", longest_label(0)).finish()
+  match groomer.send("/bookings/{booking}/cage", web.Request { method: "PUT", body: :json(body) }) {
+    :response(reply) if reply.status == 200 => true
+    :response(reply) if reply.json().at("error").text() == "cage_full" => false
+    else => panic("a move got some other answer")
+  }
+}
+
+fn hire(manager: Client, name: Str) -> Client {
+  (id, groomer) = enter("/join", name)
+  put(manager, "/groomers/{id}", `{"coats":["short"],"sizes":["small"],"handling":["biting"]}`)
+  groomer
+}
+
+fn main() {
+  var server = start()
+  (_, manager) = enter("/login", "manager")
+  (_, owner) = enter("/join", "ann")
+  set_up(manager)
+  groomers = List.filled_by(6, number => hire(manager, "groomer{number}"))
+
+  // Fill the cage until there's room for one more, and have every groomer claim that at once.
+  for _ in 1..largest_cage {
+    booking = bathe_a_dog(owner, groomers[0])
+    if not try_to_cage(groomers[0], booking) { panic("a cage with room refused a dog") }
+
+    // The appointments all overlap, so each is handed back before the next is accepted.
+    _ = groomers[0].post("/bookings/{booking}/withdraw", :empty)
+  }
+
+  wet = groomers.map(groomer => bathe_a_dog(owner, groomer))
+  claims = tasks.map_index(wet.size, at => try_to_cage(groomers[at], wet[at]))
+  if claims.count(is_caged => is_caged) != 1 { panic("the last place didn't go to just one dog") }
+  keep_most_pairs_apart(manager)
+  _ = owner.get("/pets?limit=200")
+
+  // It's all really on the disk.
+  _ = exec.stop(server, :kill, 0s)
+  server = start()
+  if manager.get_json<Cages>("/cages").cages[0].used != largest_cage { panic("a move is lost") }
+  if owner.get_json<Rows>("/bookings?limit=200").bookings.size != largest_cage - 1 + wet.size {
+    panic("a booking is lost")
+  }
+
+  // On Windows, :term is a kill.
+  stopped = exec.stop(server, :term, 10s)
+  if stopped is not :exited(0) and Process.system() is not :windows {
+    panic("the server didn't stop cleanly")
+  }
+}
