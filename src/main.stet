@@ -1,14 +1,15 @@
 // The front desk of a pet grooming salon. routes/ has the HTTP API, and state.stet has the data.
 //
 // What must never happen, and what stops it:
-// - A groomer has a pet that they aren't qualified for, or two at once. `State.is_safe` rules
-//   those out, and is proved for every route.
-// - A pet is let in without a vaccination that it needs that day. So is
-//   `admits_only_the_vaccinated`.
-// - A cage holds too much, or a pair that can't share. `State.is_safe` rules those out too.
-// - A pet is registered or booked under someone else's name. `State.rules` refuses that.
-// - An owner sees another's pet. Rows are only given out by state/access.stet.
-// - Anyone but the manager changes the salon's setup. So does `State.rules`, besides each route.
+// - A groomer has a pet that they aren't qualified for, or two bookings that overlap.
+//   `State.is_safe` rules that out, and is proved for every route.
+// - A cage holds too much, or a pair that can't share. `State.is_safe` rules that out too.
+// - A pet is let in without a vaccination that it needs that day. `admits_only_the_vaccinated` is
+//   proved for every route.
+// - An owner changes another's pet or booking, or anyone but the manager changes the salon's setup.
+//   `State.rules` refuses those.
+// - An owner sees another's pet or booking. The tables are private, and state/access.stet gives out
+//   their rows.
 
 import cores
 import settings

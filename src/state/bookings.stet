@@ -26,9 +26,18 @@ pub data Booking {
   stage: Stage = :booked,
 }
 
-pub fn Booking.is_open(self) -> Bool { @stage is not :finished | :canceled }
+// The code and the safety rules both call these two, so only their claims would notice a slip.
+fn Booking.is_open(self) -> Bool {
+  claim result == (@stage is :booked | :checked_in | :bathed | :drying(_))
 
-fn Booking.is_in_salon(self) -> Bool { @is_open() and @stage is not :booked }
+  @stage is not :finished | :canceled
+}
+
+fn Booking.is_in_salon(self) -> Bool {
+  claim result == (@stage is :checked_in | :bathed | :drying(_))
+
+  @is_open() and @stage is not :booked
+}
 
 // Whether the groomer has accepted the booking, and isn't done with it.
 spec fn Booking.is_with(self, groomer_id: Str) -> Bool { @is_open() and @groomer == groomer_id }
