@@ -16,3 +16,32 @@
 5. A booking has one groomer, and a groomer is never booked for two pets at the same time.
 6. Owners see, book and change only their own pets, and only the manager sets the salon's rules.
 7. What the desk has confirmed is still there after a crash.
+
+## Other rules
+- A vaccination is valid through its `valid_through` date. A new record replaces the old one, even
+  if its date is earlier, so that a slip can be corrected.
+- A kind of animal needs no vaccinations until the manager lists some.
+- Vaccinations never block a booking. Until check-in, its `vaccinations_due` warns of those that
+  wouldn't be valid on its day. A pet that's already in isn't checked again.
+- An appointment starts between now and 730 days ahead, at any hour. Its day is the one on which it
+  starts, in the time zone that the salon had when it was booked.
+- A pet can be checked in at any time on that day, and on no other, and not while its last visit is
+  unfinished.
+- A pet has at most one open booking a day. A booking is open until it's finished or canceled, so
+  one that nobody turns up for stays open until someone cancels it. Canceling is free.
+- A groomer needs every one of a pet's coat, size and handling needs listed. Being qualified for
+  large animals doesn't cover small ones.
+- When a groomer is let go, loses an ability, or a pet's needs change, the open bookings that they
+  no longer suit go back to waiting for a groomer, even in the middle of a visit.
+- A change of a pet's size changes the length of its open bookings. One that gets longer has to be
+  accepted again.
+- During a visit only staff can change a pet. Its kind can't change then, and nor can its size while
+  it's in a cage.
+- The manager can't shrink or remove a cage, or add an incompatible pair, if animals that are drying
+  now would be affected. They have to be moved first.
+- A kind can be paired with itself, which keeps two of that kind out of one cage.
+- The manager accepts bookings only after entering abilities for themselves.
+- Accounts, pets and bookings are never deleted.
+- Vaccines and cages are named with up to 64 lower-case letters, digits, hyphens and underscores.
+- Quotas: an owner has 200 pets and 10,000 bookings in all, a pet has 100 vaccinations, and a kind
+  needs at most 100. The salon has 200 cages of 1 to 100 units, and 100 incompatible pairs.

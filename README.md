@@ -1,4 +1,108 @@
 # Grooming appointment safety desk
 
-An HTTP service for a pet grooming salon, written in Stet. SPEC.md says what it's for, and NOTES.md
-has the rules that it keeps.
+An HTTP service for a pet grooming salon, written in Stet. It matches bookings to qualified
+groomers, checks vaccinations on arrival, and keeps drying cages safely occupied. SPEC.md is the
+brief, and NOTES.md has the open questions and the smaller rules.
+
+## Running it
+
+    stet build
+    TIME_ZONE=Europe/Paris MANAGER_NAME=manager MANAGER_PASSWORD='a long password' tmp/main
+
+`TIME_ZONE` is required, and decides when the salon's day begins. The other two make the manager's
+account, the first time that name is used. `HOST` (127.0.0.1), `PORT` (8080) and `DATA` (the folder
+`data`) are optional.
+
+Here is one visit, in another shell:
+
+```sh
+api() { curl -s -X "$2" "127.0.0.1:8080$3" -H "Authorization: Bearer $1" ${4:+--json "$4"}; echo; }
+enter() { curl -s "127.0.0.1:8080/$1" --json "{\"name\":\"$2\",\"password\":\"a long password\"}"; }
+field() { python3 -c "import json, sys; print(json.load(sys.stdin)['$1'])"; }
+
+manager=$(enter login manager | field token)
+ann=$(enter join ann | field token)
+gil_id=$(enter join gil | field id)
+gil=$(enter login gil | field token)
+
+api $manager PUT /groomers/$gil_id '{"coats":["short"],"sizes":["large"],"handling":["biting"]}'
+api $manager PUT /required-vaccinations/dog '{"vaccines":["rabies"]}'
+api $manager PUT /cages/left '{"capacity":4}'
+api $manager PUT /incompatible-kinds '{"pairs":[["dog","cat"]]}'
+
+rex=$(api $ann POST /pets \
+  '{"name":"Rex","kind":"dog","coat":"short","size":"large","handling":["biting"]}' | field id)
+soon=$(date -u -d '+1 minute' +%FT%TZ)
+visit=/bookings/$(api $ann POST /bookings "{\"pet\":\"$rex\",\"starts\":\"$soon\"}" | field id)
+
+api $gil POST $visit/accept
+api $gil POST $visit/check-in  # refused, with "vaccinations_due":["rabies"]
+api $gil PUT /pets/$rex/vaccinations/rabies '{"valid_through":"2099-01-01"}'
+api $gil POST $visit/check-in
+api $gil POST $visit/bath
+api $gil PUT $visit/cage '{"cage":"left"}'
+api $gil DELETE $visit/cage
+api $gil POST $visit/finish
+```
+
+## The API
+Whoever joins is an owner (role 0). The manager (2) makes a member a groomer (1) by entering their
+abilities. *Staff* are the groomers and the manager.
+
+| Route | Who | Body, or what it does |
+|-|-|-|
+| `POST /join`, `POST /login` | anyone | `name`, `password`. The reply has a bearer `token` |
+| `POST /logout` | any member | |
+| `GET /healthz` | anyone | |
+| `GET /members`, `GET /groomers` | staff | |
+| `PUT`, `DELETE /groomers/:id` | manager | `coats`, `sizes`, `handling`, for that member |
+| `GET /required-vaccinations` | any member | |
+| `PUT /required-vaccinations/:kind` | manager | `vaccines` |
+| `GET /cages`, `GET /incompatible-kinds` | staff | |
+| `PUT`, `DELETE /cages/:name` | manager | `capacity` |
+| `PUT /incompatible-kinds` | manager | `pairs`, which replaces the whole list |
+| `POST /pets` | any member | `name`, `kind`, `coat`, `size`, `handling` |
+| `GET /pets`, `GET`, `PUT /pets/:id` | its owner, staff | the same |
+| `PUT`, `DELETE /pets/:id/vaccinations/:vaccine` | staff | `valid_through`, a date |
+| `POST /bookings` | the pet's owner | `pet`, and `starts` in RFC 3339 |
+| `GET /bookings`, `GET /bookings/:id` | its owner, staff | `?day=2027-03-01` lists one day |
+| `POST /bookings/:id/cancel` | its owner, staff | any time before check-in |
+| `POST /bookings/:id/accept` | a qualified groomer | for a booking whose `groomer` is null |
+| `POST /bookings/:id/withdraw` | its groomer, manager | leaves it for another groomer |
+| `POST /bookings/:id/check-in`, `…/bath` | its groomer | in that order |
+| `PUT /bookings/:id/cage` | its groomer | `cage`: after the bath, or from another cage |
+| `DELETE /bookings/:id/cage` | staff | takes the pet out |
+| `POST /bookings/:id/finish` | staff | sends the pet home, once it's out of its cage |
+
+- **Kinds:** dog, cat, rabbit, guinea_pig, ferret, bird, other.
+- **Coats:** short, long, double, curly, wire, hairless, feathered.
+- **Handling** is a list, which may be empty: biting, anxious, elderly, young, medical.
+- **Sizes** set an appointment's length, and the units of a cage's capacity that a pet takes: small
+  (60 minutes, 1 unit), medium (75, 2), large (90, 3) and giant (120, 4).
+- **Stages:** booked, checked_in, bathed, drying, finished, canceled.
+
+Members, pets and bookings are listed in pages: pass `limit`, and a page's `next` as `from`. A
+refusal looks like `{"error":"cage_full","message":"…"}`. A write that repeats an `Idempotency-Key`
+header is done only once.
+
+## What's proved
+These hold after every change, by any route, and changes take effect one at a time:
+- The groomer of an open booking is qualified for its pet's coat, size and handling needs, and has
+  no other open booking that overlaps it.
+- A pet is checked in only during its booking's day, and only if every vaccination then required
+  for its kind is valid on that day. Working out that day from the time zone is only tested.
+- No cage is over its capacity or holds a pair that can't share. A cage lists exactly the pets that
+  are drying in it, with their present kinds and sizes, and a pet is on one visit at a time. How
+  many units each size takes is only tested.
+- Only the manager changes abilities, required vaccinations, cages or incompatible pairs. Only staff
+  record a vaccination. Pets are registered and booked by their owners, and no other owner changes
+  a pet or a booking. These are also checked on every change.
+
+The proofs trust the server library's store and sign-in.
+
+## What's only tested
+- That safe requests succeed, against a plain model of the salon.
+- That owners see only their own pets and bookings, on every route, and who gets which role.
+- The order of a visit's steps, who may take each, appointment lengths and cancellations.
+- Groomers racing for a booking or a cage, and that confirmed changes outlast crashes, power losses
+  and disk faults.
