@@ -70,8 +70,8 @@ spec fn State.cages_match_bookings(self) -> Bool {
 spec fn admits_only_the_vaccinated(before: State, after: State, now: Moment) -> Bool {
   every id: Text {
     if after.bookings.row(id) is some(booking)
-        and was_let_in(booking)
-        and not was_let_in(before.bookings.row(id)) {
+        and booking.is_in_salon()
+        and not (before.bookings.row(id) is some(was) and was.is_in_salon()) {
       day = booking.slot.day
       day.starts <= now < day.ends
         and after.pets.row(booking.pet) is some(pet)
@@ -82,10 +82,6 @@ spec fn admits_only_the_vaccinated(before: State, after: State, now: Moment) -> 
         )
     }
   }
-}
-
-spec fn was_let_in(row: Booking?) -> Bool {
-  row is some(booking) and booking.stage is not :booked | :canceled
 }
 
 // What the loops over bookings do to one: it may lose its groomer, and can only get longer if so.
