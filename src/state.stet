@@ -3,6 +3,7 @@
 part state/access
 part state/bookings
 part state/cages
+part state/changes
 part state/groomers
 part state/pets
 part state/safety
@@ -88,8 +89,17 @@ pub State is saved_state.Stored {
     )
     proved require kept_own_bookings
 
+    steps_allowed = bookings.all_changes(before.bookings, (_, was, now) => {
+      now is some(booking) and is_allowed_step(was, booking, tx)
+    })
+
+    kept_steps =
+      tx.keeps_rule("a visit's steps are taken in order, by those who may take them", steps_allowed)
+    proved require kept_steps
+
     if not tx.skips_proof {
       proved require if before.is_safe() { after.is_safe() }
+      proved require if before.is_safe() { is_handled_by_the_qualified(before, after, tx.user_id) }
       proved require admits_only_the_vaccinated(before, after, tx.now)
     }
   }

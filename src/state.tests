@@ -9,16 +9,59 @@ fn booking_of(owner: Str) -> Booking {
   Booking { pet: "rex", owner, slot }
 }
 
-// Whether the rules let this member make this edit, when Ann has a dog and a booking for it.
-fn is_allowed(member: Str, role: Int, make_edit: fn(edit State)) -> Bool {
-  var before = State {}
-  before.pets.put("rex", Pet { owner: "ann", name: "Rex", profile: dog })
-  before.bookings.put("visit", booking_of("ann"))
-  var after = copy before, tx = saved_state.fake_tx(member, Moment.epoch(), role)
+// Ann has a dog and this booking for it. Gil and Hal are both qualified for it.
+fn salon_with(visit: Booking) -> State {
+  var state = State {}
+  state.pets.put("rex", Pet { owner: "ann", name: "Rex", profile: dog })
+  state.bookings.put("visit", visit)
+  for groomer in ["gil", "hal"] {
+    state.groomers.put(groomer, Abilities { coats: [:short], sizes: BodySize.all, handling: [] })
+  }
+
+  state
+}
+
+// Whether the rules let this member make this edit.
+fn State.allows(self, member: Str, role: Int, make_edit: fn(edit State)) -> Bool {
+  var after = copy self, tx = saved_state.fake_tx(member, Moment.epoch(), role)
   make_edit(edit after)
-  saved_state.run_rules(before, after, edit tx)
+  saved_state.run_rules(self, after, edit tx)
   tx.broken_rule is none
 }
+
+fn is_allowed(member: Str, role: Int, make_edit: fn(edit State)) -> Bool {
+  salon_with(booking_of("ann")).allows(member, role, make_edit)
+}
+
+const members: List<(Text, Int)> = [
+  ("ann", owner_role),
+  ("bo", owner_role),
+  ("gil", groomer_role),
+  ("hal", groomer_role),
+  ("manager", manager_role),
+]
+
+// The members whom the rules let make this edit, as in "gil manager".
+fn State.who_may(self, make_edit: fn(edit State)) -> Text {
+  members
+    .filter(((name, role)) => @allows(name, role, make_edit))
+    .map(((name, _)) => name)
+    .join(" ")
+}
+
+fn who_may_change(was: Booking, now: Booking) -> Text {
+  salon_with(was).who_may(state => state.bookings.put("visit", now))
+}
+
+const stages: List<Stage> = [
+  :booked,
+  :checked_in,
+  :bathed,
+  :drying("left"),
+  :drying("right"),
+  :finished,
+  :canceled,
+]
 
 test "only the manager changes the salon's setup" {
   role = each(owner_role, groomer_role, manager_role)
@@ -66,6 +109,35 @@ test "a booking is made by the pet's owner, and changed by them or by staff" {
   canceled = Booking { ..booking_of("ann"), stage: :canceled }
   expect is_allowed("bo", groomer_role, state => state.bookings.put("visit", canceled))
   expect not is_allowed("bo", owner_role, state => state.bookings.put("visit", canceled))
+}
+
+test "a visit's steps are taken in order, by those who may take them" {
+  (stage, next, is_accepted) = (each(stages), each(stages), each(true, false))
+  if stage == next { return }
+  its_groomer = if is_accepted { "gil" } else { "" }
+  expected = match "{stage.word()} {next.word()}" {
+    "booked canceled" => "ann gil hal manager"
+    "booked checked_in" | "checked_in bathed" | "bathed drying" | "drying drying" => its_groomer
+    "drying bathed" | "checked_in finished" | "bathed finished" => "gil hal manager"
+    else => ""
+  }
+
+  was = Booking { ..booking_of("ann"), stage, groomer: if is_accepted { "gil" } else { none } }
+  expect who_may_change(was, Booking { ..was, stage: next }) == expected
+}
+
+test "a groomer can't take a step as they accept a booking or hand it back" {
+  waiting = booking_of("ann")
+  accepted = Booking { ..waiting, groomer: "gil" }
+  expect who_may_change(waiting, Booking { ..accepted, stage: :checked_in }) == ""
+  expect who_may_change(accepted, Booking { ..waiting, stage: :checked_in }) == ""
+}
+
+test "a new booking can't skip a step" {
+  stage = each(stages)
+  booking = Booking { ..booking_of("ann"), stage }
+  expect is_allowed("ann", owner_role, state => state.bookings.put("new", booking))
+    == (stage is :booked)
 }
 
 test "an owner can make at most 10,000 bookings" {

@@ -66,6 +66,25 @@ spec fn State.cages_match_bookings(self) -> Bool {
   }
 }
 
+// Whoever lets a pet in, bathes it or puts it in a cage is qualified for it. This is the harm that
+// the rules on steps and groomers are there to prevent, said without them.
+spec fn is_handled_by_the_qualified(before: State, after: State, member: Str) -> Bool {
+  every id: Text {
+    if after.bookings.row(id) is some(booking)
+        and is_handling(before.bookings.row(id)?.stage else :booked, booking.stage) {
+      after.groomers.row(member) is some(has)
+        and after.pets.row(booking.pet) is some(pet)
+        and abilities.is_qualified(has, pet.profile)
+    }
+  }
+}
+
+// Getting a pet out of its cage or sending it home calls for no skill.
+spec fn is_handling(stage: Stage, next: Stage) -> Bool {
+  next != stage
+    and (next is :checked_in | :drying(_) or (next is :bathed and stage is not :drying(_)))
+}
+
 // Each pet that a change lets in is covered on its booking's day, and it's that day now.
 spec fn admits_only_the_vaccinated(before: State, after: State, now: Moment) -> Bool {
   every id: Text {

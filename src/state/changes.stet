@@ -1,0 +1,27 @@
+// How a booking may change, and for whom. `State.rules` asks these about every change. No route
+// calls them, so a slip in a route can't change its rule too.
+part of state
+
+type Taker = owner_or_staff | staff | its_groomer | nobody
+
+// Who may take a booking from one stage to another.
+table taker_of(stage: Stage, next: Stage) -> Taker {
+  :booked                | :canceled   => :owner_or_staff
+  :booked                | :checked_in => :its_groomer
+  :checked_in            | :bathed     => :its_groomer
+  :bathed or :drying(_)  | :drying(_)  => :its_groomer
+  :drying(_)             | :bathed     => :staff
+  :checked_in or :bathed | :finished   => :staff
+  _                      | _           => :nobody
+}
+
+fn is_allowed_step(was: Booking?, booking: Booking, tx: Tx) -> Bool {
+  earlier = was else return booking.stage is :booked
+  if earlier.stage == booking.stage { return true }
+  match taker_of(earlier.stage, booking.stage) {
+    :owner_or_staff => tx.user_id == earlier.owner or tx.role >= groomer_role
+    :staff => tx.role >= groomer_role
+    :its_groomer => earlier.groomer == tx.user_id and booking.groomer == tx.user_id
+    :nobody => false
+  }
+}
