@@ -97,6 +97,16 @@ pub State is saved_state.Stored {
       tx.keeps_rule("a visit's steps are taken in order, by those who may take them", steps_allowed)
     proved require kept_steps
 
+    groomers_allowed = bookings.all_changes(before.bookings, (_, was, now) => {
+      now is some(booking) and is_allowed_groomer(was, booking, after, tx)
+    })
+
+    kept_groomers = tx.keeps_rule(
+      "a groomer gets a booking only by accepting it, and loses it only for a reason",
+      groomers_allowed,
+    )
+    proved require kept_groomers
+
     if not tx.skips_proof {
       proved require if before.is_safe() { after.is_safe() }
       proved require if before.is_safe() { is_handled_by_the_qualified(before, after, tx.user_id) }

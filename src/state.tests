@@ -140,6 +140,45 @@ test "a new booking can't skip a step" {
     == (stage is :booked)
 }
 
+test "a groomer gets a booking only by accepting it while it waits" {
+  waiting = booking_of("ann")
+  gils = Booking { ..waiting, groomer: "gil" }
+  expect who_may_change(waiting, gils) == "gil"
+  expect who_may_change(Booking { ..waiting, groomer: "hal" }, gils) == ""
+  expect salon_with(waiting).who_may(state => state.bookings.put("new", gils)) == ""
+}
+
+test "a groomer who suits a booking loses it only by their own choice or the manager's" {
+  waiting = booking_of("ann")
+  expect who_may_change(Booking { ..waiting, groomer: "gil" }, waiting) == "gil manager"
+}
+
+test "whoever may change a pet may take it from a groomer who no longer suits it" {
+  waiting = booking_of("ann")
+  salon = salon_with(Booking { ..waiting, groomer: "gil" })
+  for (profile, expected) in [
+    (Profile { ..dog, handling: [:biting] }, "ann gil hal manager"),
+    (Profile { ..dog, size: :giant }, "ann gil hal manager"),
+    (Profile { ..dog, kind: :cat }, "gil manager"),
+  ] {
+    allowed = salon.who_may(state => {
+      state.pets.put("rex", Pet { owner: "ann", name: "Rex", profile })
+      state.bookings.put("visit", Booking {
+        ..waiting,
+        slot: waiting.slot.resized_for(profile.size),
+      })
+    })
+
+    expect allowed == expected
+  }
+}
+
+test "a booking that's over keeps its groomer, or its lack of one" {
+  over = Booking { ..booking_of("ann"), stage: each(Stage.finished, Stage.canceled) }
+  gils = Booking { ..over, groomer: "gil" }
+  expect who_may_change(over, gils) == "" and who_may_change(gils, over) == ""
+}
+
 test "an owner can make at most 10,000 bookings" {
   var state = State {}, tx = saved_state.fake_tx("ann", Moment.epoch())
   (rex, _) = state.add_pet(edit tx, "Rex", dog)

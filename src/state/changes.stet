@@ -25,3 +25,19 @@ fn is_allowed_step(was: Booking?, booking: Booking, tx: Tx) -> Bool {
     :nobody => false
   }
 }
+
+// A booking passes from one groomer to another only by waiting in between. `after` is the salon as
+// the change leaves it.
+fn is_allowed_groomer(was: Booking?, booking: Booking, after: State, tx: Tx) -> Bool {
+  earlier = was else return booking.groomer is none
+  if earlier.groomer == booking.groomer { return true }
+  if not earlier.is_open() { return false }
+  groomer = earlier.groomer else return booking.groomer == tx.user_id
+
+  // An owner's news about their pet can cost it its groomer in the last two ways.
+  booking.groomer is none
+    and (groomer == tx.user_id
+      or tx.role >= manager_role
+      or booking.slot.ends > earlier.slot.ends
+      or not after.is_qualified_for(groomer, booking))
+}

@@ -60,6 +60,7 @@ fn State.refit_bookings(edit self, writer: Viewer, pet_id: Str, size: BodySize) 
   for done, id in ids {
     invariant every key: Text { asks_no_more((old @bookings).row(key), @bookings.row(key)) }
     invariant every i in 0..done { @is_well_matched(ids[i]) }
+    invariant every i in done..ids.size { @bookings.row(ids[i]) == (old @bookings).row(ids[i]) }
 
     var booking = @booking(writer, id)
     slot = booking.slot.resized_for(size)
