@@ -107,6 +107,14 @@ pub State is saved_state.Stored {
     )
     proved require kept_groomers
 
+    times_allowed = bookings.all_changes(before.bookings, (_, was, now) => {
+      now is some(booking) and is_allowed_time(was, booking, after, tx.now)
+    })
+
+    kept_times =
+      tx.keeps_rule("an appointment isn't moved, and is as long as its pet needs", times_allowed)
+    proved require kept_times
+
     if not tx.skips_proof {
       proved require if before.is_safe() { after.is_safe() }
       proved require if before.is_safe() { is_handled_by_the_qualified(before, after, tx.user_id) }

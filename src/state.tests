@@ -179,6 +179,42 @@ test "a booking that's over keeps its groomer, or its lack of one" {
   expect who_may_change(over, gils) == "" and who_may_change(gils, over) == ""
 }
 
+test "nobody moves an appointment, or changes its length while its pet stays the same size" {
+  was = booking_of("ann")
+  Slot { day, starts, ends } = was.slot
+  tomorrow = schedule.slot_at(Zone.new_utc(), starts + 24h, :small, starts) else panic("it's soon")
+  slot = each(
+    Slot { day, starts: starts + 1h, ends: ends + 1h },
+    Slot { day: tomorrow.day, starts, ends },
+    Slot { day, starts, ends: ends + 1m },
+    Slot { day, starts, ends: ends - 1m },
+  )
+  expect who_may_change(was, Booking { ..was, slot }) == ""
+}
+
+test "a booking that's over keeps its length when its pet grows" {
+  over = Booking { ..booking_of("ann"), stage: each(Stage.finished, Stage.canceled) }
+  allowed = salon_with(over).who_may(state => {
+    state.pets.put("rex", Pet {
+      owner: "ann",
+      name: "Rex",
+      profile: Profile { ..dog, size: :giant },
+    })
+
+    state.bookings.put("visit", Booking { ..over, slot: over.slot.resized_for(:giant) })
+  })
+
+  expect allowed == ""
+}
+
+test "a new booking isn't in the past, and is as long as its pet needs" {
+  usual = booking_of("ann")
+  Slot { day, starts, ends } = usual.slot
+  slot = each(Slot { day, starts: starts - 1m, ends: ends - 1m }, usual.slot.resized_for(:giant))
+  booking = Booking { ..usual, slot }
+  expect not is_allowed("ann", owner_role, state => state.bookings.put("new", booking))
+}
+
 test "an owner can make at most 10,000 bookings" {
   var state = State {}, tx = saved_state.fake_tx("ann", Moment.epoch())
   (rex, _) = state.add_pet(edit tx, "Rex", dog)

@@ -77,6 +77,7 @@ fn State.release_unqualified(edit self, groomer_id: Str) {
   ids = @bookings.all_with_key(it => it.open_for_groomer, groomer_id).keys()
   for done, id in ids {
     invariant every key: Text { asks_no_more((old @bookings).row(key), @bookings.row(key)) }
+    invariant every key: Text { @bookings.row(key)?.slot == (old @bookings).row(key)?.slot }
     invariant every i in 0..done { @is_well_matched(ids[i]) }
 
     var booking = @indexed_booking(id)

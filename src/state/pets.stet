@@ -60,7 +60,16 @@ fn State.refit_bookings(edit self, writer: Viewer, pet_id: Str, size: BodySize) 
   for done, id in ids {
     invariant every key: Text { asks_no_more((old @bookings).row(key), @bookings.row(key)) }
     invariant every i in 0..done { @is_well_matched(ids[i]) }
+    invariant every i in 0..done {
+      @bookings.row(ids[i]) is some(row) and row.is_timed_for(size)
+    }
+
     invariant every i in done..ids.size { @bookings.row(ids[i]) == (old @bookings).row(ids[i]) }
+    invariant every key: Text {
+      if (old @bookings).row(key) is some(was) and not (was.pet == pet_id and was.is_open()) {
+        @bookings.row(key) == was
+      }
+    }
 
     var booking = @booking(writer, id)
     slot = booking.slot.resized_for(size)

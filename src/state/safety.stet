@@ -2,7 +2,8 @@
 part of state
 
 spec fn State.is_safe(self) -> Bool {
-  @groomers_are_qualified()
+  @bookings_match_pets()
+    and @groomers_are_qualified()
     and @nobody_is_double_booked()
     and @pets_have_one_visit_at_a_time()
     and @cages_are_safe()
@@ -10,6 +11,22 @@ spec fn State.is_safe(self) -> Bool {
 }
 
 pub proof fn a_new_salon_is_safe() { claim State {}.is_safe() }
+
+// Without this, two appointments could pass as apart by being too short, and a booking could tell
+// one owner which vaccinations another's pet lacks.
+spec fn State.bookings_match_pets(self) -> Bool {
+  every id: Text {
+    if @bookings.row(id) is some(booking) {
+      @pets.row(booking.pet) is some(pet)
+        and booking.owner == pet.owner
+        and if booking.is_open() { booking.is_timed_for(pet.profile.size) }
+    }
+  }
+}
+
+spec fn Booking.is_timed_for(self, size: BodySize) -> Bool {
+  @slot.ends == @slot.starts + schedule.length(size)
+}
 
 spec fn State.groomers_are_qualified(self) -> Bool {
   every id: Text { @is_well_matched(id) }
