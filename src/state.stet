@@ -118,6 +118,10 @@ pub State is saved_state.Stored {
     if not tx.skips_proof {
       proved require if before.is_safe() { after.is_safe() }
       proved require if before.is_safe() { is_handled_by_the_qualified(before, after, tx.user_id) }
+      proved require if before.is_safe() and tx.role < groomer_role {
+        only_cancels_or_follows_pet(before, after)
+      }
+
       proved require admits_only_the_vaccinated(before, after, tx.now)
     }
   }

@@ -179,6 +179,16 @@ test "a booking that's over keeps its groomer, or its lack of one" {
   expect who_may_change(over, gils) == "" and who_may_change(gils, over) == ""
 }
 
+test "an owner can't act as the groomer of their own booking, even if it names them" {
+  waiting = booking_of("ann")
+  anns = Booking { ..waiting, groomer: "ann" }
+  var salon = salon_with(anns)
+  salon.groomers.put("ann", Abilities { coats: [:short], sizes: [:small], handling: [] })
+  expect salon.who_may(state => state.bookings.put("visit", waiting)) == "manager"
+  expect who_may_change(waiting, anns) == ""
+  expect who_may_change(anns, Booking { ..anns, stage: :checked_in }) == ""
+}
+
 test "nobody moves an appointment, or changes its length while its pet stays the same size" {
   was = booking_of("ann")
   Slot { day, starts, ends } = was.slot

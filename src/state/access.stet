@@ -86,6 +86,7 @@ pub fn State.booking_ids(
 
 // Only the groomer who has the booking is known to be qualified to handle its pet.
 fn require_groomer_of(booking: Booking, tx: Tx) {
+  require_role(tx, groomer_role)
   if booking.groomer != tx.user_id {
     fail error.forbidden(
       "only the groomer who accepted the booking can do that",

@@ -15,13 +15,18 @@ table taker_of(stage: Stage, next: Stage) -> Taker {
   _                      | _           => :nobody
 }
 
+// Roles are kept apart from bookings, so being named on one doesn't show that a member is staff.
+fn is_by_groomer(groomer: Text?, tx: Tx) -> Bool {
+  groomer == tx.user_id and tx.role >= groomer_role
+}
+
 fn is_allowed_step(was: Booking?, booking: Booking, tx: Tx) -> Bool {
   earlier = was else return booking.stage is :booked
   if earlier.stage == booking.stage { return true }
   match taker_of(earlier.stage, booking.stage) {
     :owner_or_staff => tx.user_id == earlier.owner or tx.role >= groomer_role
     :staff => tx.role >= groomer_role
-    :its_groomer => earlier.groomer == tx.user_id and booking.groomer == tx.user_id
+    :its_groomer => is_by_groomer(earlier.groomer, tx) and booking.groomer == earlier.groomer
     :nobody => false
   }
 }
@@ -32,11 +37,11 @@ fn is_allowed_groomer(was: Booking?, booking: Booking, after: State, tx: Tx) -> 
   earlier = was else return booking.groomer is none
   if earlier.groomer == booking.groomer { return true }
   if not earlier.is_open() { return false }
-  groomer = earlier.groomer else return booking.groomer == tx.user_id
+  groomer = earlier.groomer else return is_by_groomer(booking.groomer, tx)
 
   // An owner's news about their pet can cost it its groomer in the last two ways.
   booking.groomer is none
-    and (groomer == tx.user_id
+    and (is_by_groomer(groomer, tx)
       or tx.role >= manager_role
       or booking.slot.ends > earlier.slot.ends
       or not after.is_qualified_for(groomer, booking))

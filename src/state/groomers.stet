@@ -18,6 +18,7 @@ pub fn State.all_groomers(self) -> List<(Text, Abilities)> { @groomers.all().to_
 
 // Gives the booking to the groomer whom the change is for.
 pub fn State.accept(edit self, tx: Tx, id: Str) {
+  require_role(tx, groomer_role)
   var booking = @booking(writer_for(tx), id)
   abilities = @groomers.get(tx.user_id)
     else fail error.forbidden("you have no abilities as a groomer", code: "not_a_groomer")

@@ -102,6 +102,23 @@ spec fn is_handling(stage: Stage, next: Stage) -> Bool {
     and (next is :checked_in | :drying(_) or (next is :bathed and stage is not :drying(_)))
 }
 
+// All that an owner can do to a booking once it's made. They can cancel it before check-in. If they
+// change its pet's description, its length may change too, and it may lose its groomer.
+spec fn only_cancels_or_follows_pet(before: State, after: State) -> Bool {
+  every id: Text {
+    if before.bookings.row(id) is some(was) {
+      after.bookings.row(id) is some(now)
+        and (now.stage == was.stage or (was.stage is :booked and now.stage is :canceled))
+        and now.slot.day == was.slot.day
+        and now.slot.starts == was.slot.starts
+        and (now.groomer == was.groomer or now.groomer is none)
+        and if after.pets.row(was.pet)?.profile == before.pets.row(was.pet)?.profile {
+          now.slot == was.slot and now.groomer == was.groomer
+        }
+    }
+  }
+}
+
 // Each pet that a change lets in is covered on its booking's day, and it's that day now.
 spec fn admits_only_the_vaccinated(before: State, after: State, now: Moment) -> Bool {
   every id: Text {
