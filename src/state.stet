@@ -74,6 +74,16 @@ pub State is saved_state.Stored {
       tx.keeps_rule("only staff record a vaccination", tx.role >= groomer_role or same_records)
     proved require kept_records
 
+    visits_undisturbed = pets.all_changes(before.pets, (id, old_pet, new_pet) => {
+      was = old_pet else return true
+      (tx.role >= groomer_role and new_pet?.profile.kind == was.profile.kind)
+        or before.visit_of(id) is none
+    })
+
+    kept_visits =
+      tx.keeps_rule("during a visit only staff change a pet, and not its kind", visits_undisturbed)
+    proved require kept_visits
+
     own_bookings = bookings.all_changes(before.bookings, (_, old_booking, new_booking) => {
       booking = new_booking else return false
       if old_booking is some(was) {
@@ -123,6 +133,7 @@ pub State is saved_state.Stored {
       }
 
       proved require admits_only_the_vaccinated(before, after, tx.now)
+      proved require keeps_what_was_checked(before, after)
     }
   }
 }

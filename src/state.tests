@@ -100,6 +100,20 @@ test "only staff record a vaccination" {
   expect not is_allowed("ann", owner_role, state => state.pets.put("rex", rex))
 }
 
+test "during a visit only staff change a pet, and not its kind" {
+  stage = each(stages)
+  salon = salon_with(Booking { ..booking_of("ann"), stage })
+  rex = Pet { owner: "ann", name: "Rex", profile: dog }
+  renamed = Pet { ..rex, name: "Rexy" }
+  as_cat = Pet { ..rex, profile: Profile { ..dog, kind: :cat } }
+  allowed = [renamed, as_cat].map(pet => salon.who_may(state => state.pets.put("rex", pet)))
+  if stage is :booked | :finished | :canceled {
+    expect allowed == ["ann gil hal manager", "ann gil hal manager"]
+  } else {
+    expect allowed == ["gil hal manager", ""]
+  }
+}
+
 test "a booking is made by the pet's owner, and changed by them or by staff" {
   expect is_allowed("ann", owner_role, state => state.bookings.put("new", booking_of("ann")))
   for owner in ["ann", "bo"] {

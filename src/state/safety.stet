@@ -137,6 +137,20 @@ spec fn admits_only_the_vaccinated(before: State, after: State, now: Moment) -> 
   }
 }
 
+// For as long as a pet stays in the salon, it's still the animal and the day that were checked.
+spec fn keeps_what_was_checked(before: State, after: State) -> Bool {
+  every id: Text {
+    if before.bookings.row(id) is some(was)
+        and was.is_in_salon()
+        and before.pets.row(was.pet) is some(pet) {
+      after.bookings.row(id) is some(booking)
+        and booking.pet == was.pet
+        and booking.slot.day == was.slot.day
+        and after.pets.row(was.pet)?.profile.kind == pet.profile.kind
+    }
+  }
+}
+
 // What the loops over bookings do to one: it may lose its groomer, and can only get longer if so.
 spec fn asks_no_more(before: Booking?, after: Booking?) -> Bool {
   was = before else return after is none
