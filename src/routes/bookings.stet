@@ -70,11 +70,17 @@ data BookingPage { bookings: List<BookingView>, next: Text? }
 BookingPage is Json { writes_null = true }
 
 fn list(caller: SignedIn<Text>, request: Request, wanted: BookingsWanted) -> BookingPage {
-  database.read(request, state => {
-    viewer = viewer_for(caller)
-    page = state.booking_ids(viewer, wanted.day, wanted.from, wanted.limit)
-    BookingPage { bookings: page.items.map(id => view_of(state, viewer, id)), next: page.next }
-  })
+  database.read(request, state => page_for(state, caller, wanted))
+}
+
+fn page_for(state: State, caller: SignedIn<Text>, wanted: BookingsWanted) -> BookingPage {
+  claim if succeeds {
+    every booking in result.bookings { booking.owner == caller.id or caller.role >= 1 }
+  }
+
+  viewer = viewer_for(caller)
+  page = state.booking_ids(viewer, wanted.day, wanted.from, wanted.limit)
+  BookingPage { bookings: page.items.map(id => view_of(state, viewer, id)), next: page.next }
 }
 
 fn show(caller: SignedIn<Text>, request: Request, id: Str) -> BookingView {

@@ -3,7 +3,7 @@ import json { Json }
 import server/http { Created, Request, Response, SignedIn }
 import server/verbs { Verbs }
 import ../animal { BodySize, Choices, Coat, Handling, Kind, Profile }
-import ../state { database, Pet, PetName, viewer_for }
+import ../state { database, Pet, PetName, State, viewer_for }
 import ../vaccination { Records }
 import ./paging { PageWanted }
 
@@ -62,10 +62,14 @@ data PetPage { pets: List<PetView>, next: Text? }
 PetPage is Json { writes_null = true }
 
 fn list(caller: SignedIn<Text>, request: Request, wanted: PageWanted) -> PetPage {
-  database.read(request, state => {
-    page = state.pets_page(viewer_for(caller), wanted.from, wanted.limit)
-    PetPage { pets: page.items.map(((id, pet)) => view_of(id, pet)), next: page.next }
-  })
+  database.read(request, state => page_for(state, caller, wanted))
+}
+
+fn page_for(state: State, caller: SignedIn<Text>, wanted: PageWanted) -> PetPage {
+  claim every pet in result.pets { pet.owner == caller.id or caller.role >= 1 }
+
+  page = state.pets_page(viewer_for(caller), wanted.from, wanted.limit)
+  PetPage { pets: page.items.map(((id, pet)) => view_of(id, pet)), next: page.next }
 }
 
 fn show(caller: SignedIn<Text>, request: Request, id: Str) -> PetView {

@@ -45,6 +45,12 @@ pub fn State.pet(self, viewer: Viewer, id: Str) -> Pet {
 
 // Staff get every pet, and an owner gets their own.
 pub fn State.pets_page(self, viewer: Viewer, cursor: Str, limit: Int) -> store.Page<(Text, Pet)> {
+  claim every item in result.items {
+    @pets.row(item.0) is some(pet)
+      and identical(pet, item.1)
+      and (viewer.is_staff or pet.owner == viewer.id)
+  }
+
   if viewer.is_staff {
     return @pets.all().page(cursor, limit, (id, pet) => (id, pet))
   }
@@ -73,6 +79,10 @@ pub fn State.booking_ids(
   cursor: Str,
   limit: Int,
 ) -> store.Page<Text> {
+  claim every id in result.items {
+    @bookings.row(id) is some(booking) and (viewer.is_staff or booking.owner == viewer.id)
+  }
+
   if viewer.is_staff {
     var rows = @bookings.all_by(it => it.time)
     if day is some(date) { rows = rows.under(date) }
@@ -80,7 +90,9 @@ pub fn State.booking_ids(
   } else {
     var rows = @bookings.all_by(it => it.owner).under(viewer.id)
     if day is some(date) { rows = rows.under((viewer.id, date)) }
-    rows.page(cursor, limit, (id, _) => id)
+
+    // A proof doesn't know which rows a page of an index's range has, so each is tested too.
+    rows.page(cursor, limit, (id, booking) => if viewer.may_see(booking.owner) { id } else { none })
   }
 }
 
