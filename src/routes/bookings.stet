@@ -46,7 +46,11 @@ fn view_of(state: State, viewer: Viewer, id: Str) -> BookingView {
     groomer: booking.groomer,
     stage: "{booking.stage.word()}",
     cage: if booking.stage is :drying(name) { name } else { none },
-    vaccinations_due: if booking.stage is :booked { state.vaccinations_due(booking) } else { [] },
+    vaccinations_due: if booking.stage is :booked {
+      state.vaccinations_due(viewer, booking)
+    } else {
+      []
+    },
   }
 }
 

@@ -32,9 +32,9 @@ fn view_of(name: Str, shown: Cage) -> CageView {
   }
 }
 
-fn list(_: Staff, request: Request) -> CageList {
+fn list(caller: Staff, request: Request) -> CageList {
   database.read(request, state => {
-    CageList { cages: state.all_cages().map(((name, shown)) => view_of(name, shown)) }
+    CageList { cages: state.all_cages(caller).map(((name, shown)) => view_of(name, shown)) }
   })
 }
 

@@ -3,7 +3,9 @@ part of state
 
 const max_cages = 200
 
-pub fn State.all_cages(self) -> List<(Text, Cage)> { @cages.all().to_list() }
+// A cage lists other people's pets, so this takes the proof that the caller is on the staff.
+pub fn State.all_cages(self, _: Staff) -> List<(Text, Cage)> { @cages.all().to_list() }
+
 pub fn State.incompatible_kinds(self) -> Incompatible { @incompatible }
 
 // Adds the cage if it's new, and returns it as it now is.

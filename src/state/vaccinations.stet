@@ -42,7 +42,11 @@ pub fn State.remove_vaccination(edit self, tx: Tx, pet_id: Str, vaccine: Label) 
 }
 
 // What the pet would be turned away for on the booking's day, going by today's records.
-pub fn State.vaccinations_due(self, booking: Booking) -> List<Label> {
-  pet = @pet_of(booking)
+pub fn State.vaccinations_due(self, viewer: Viewer, booking: Booking) -> List<Label> {
+  claim if succeeds {
+    @pets.row(booking.pet) is some(pet) and (viewer.is_staff or pet.owner == viewer.id)
+  }
+
+  pet = @pet(viewer, booking.pet)
   vaccination.due(@required_for(pet.profile.kind), pet.vaccinations, booking.slot.day.date)
 }

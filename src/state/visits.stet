@@ -19,7 +19,7 @@ pub fn State.check_in(edit self, tx: Tx, id: Str) {
     fail error.conflict("the pet's last visit hasn't been finished", code: "already_here")
   }
 
-  vaccines = @vaccinations_due(booking)
+  vaccines = @vaccinations_due(writer_for(tx), booking)
   if not vaccines.is_empty() { fail VaccinationsDue { vaccines } }
   booking.stage = :checked_in
   @bookings.put(id, booking)
