@@ -19,7 +19,7 @@ pub fn add_routes(edit router: http.Router<Text>) {
   router.write("POST /bookings/:id/withdraw", withdraw)
 }
 
-data BookingView {
+pub data BookingView {
   id: Text,
   pet: Text,
   owner: Text,
@@ -88,7 +88,12 @@ fn page_for(state: State, caller: SignedIn<Text>, wanted: BookingsWanted) -> Boo
 }
 
 fn show(caller: SignedIn<Text>, request: Request, id: Str) -> BookingView {
-  database.read(request, state => view_of(state, viewer_for(caller), id))
+  database.read(request, state => view_for(state, caller, id))
+}
+
+// privacy.stet's proof covers this, so put any new logic here and not in the handler.
+pub fn view_for(state: State, caller: SignedIn<Text>, id: Str) -> BookingView {
+  view_of(state, viewer_for(caller), id)
 }
 
 fn cancel(caller: SignedIn<Text>, request: Request, id: Str) -> Response {

@@ -73,7 +73,12 @@ fn page_for(state: State, caller: SignedIn<Text>, wanted: PageWanted) -> PetPage
 }
 
 fn show(caller: SignedIn<Text>, request: Request, id: Str) -> PetView {
-  database.read(request, state => view_of(id, state.pet(viewer_for(caller), id)))
+  database.read(request, state => view_for(state, caller, id))
+}
+
+// privacy.stet's proof covers this, so put any new logic here and not in the handler.
+pub fn view_for(state: State, caller: SignedIn<Text>, id: Str) -> PetView {
+  view_of(id, state.pet(viewer_for(caller), id))
 }
 
 fn replace_details(caller: SignedIn<Text>, request: Request, id: Str, form: PetForm) -> Response {

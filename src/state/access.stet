@@ -34,6 +34,22 @@ pub fn writer_for(tx: Tx) -> Viewer {
 
 fn Viewer.may_see(self, owner: Str) -> Bool { @is_staff or @id == owner }
 
+// Whether two salons have the same pets and bookings of this owner's, and require the same
+// vaccinations. All else may differ. This doesn't call `may_see`, or a slip there would change it.
+pub spec fn State.agrees_for(self, other: State, owner: Str) -> Bool {
+  identical(@required_vaccines, other.required_vaccines)
+    and every id: Text {
+      if @pets.row(id)?.owner == owner or other.pets.row(id)?.owner == owner {
+        identical(@pets.row(id), other.pets.row(id))
+      }
+    }
+    and every id: Text {
+      if @bookings.row(id)?.owner == owner or other.bookings.row(id)?.owner == owner {
+        identical(@bookings.row(id), other.bookings.row(id))
+      }
+    }
+}
+
 // Someone else's pet gets 404, as if it didn't exist.
 pub fn State.pet(self, viewer: Viewer, id: Str) -> Pet {
   claim if succeeds { @pets.row(id) is some(pet) and identical(pet, result) }
