@@ -55,6 +55,11 @@ pub State is saved_state.Stored {
     )
     proved require kept_setup
 
+    // Every other rule trusts the roles. A proof doesn't know that a change starts with none set.
+    roles_allowed =
+      tx.members.new_roles().all(given => tx.role >= manager_role and given.role < manager_role)
+    tx.guard_rule("only the manager changes a role, and to no more than groomer", roles_allowed)
+
     own_pets = pets.all_changes(before.pets, (_, old_pet, new_pet) => {
       pet = new_pet else return false
       if old_pet is some(was) {

@@ -1,5 +1,6 @@
 // These tests break each guarded rule in `State.rules` on purpose. The routes never do, so nothing
 // else would notice if a rule were weakened.
+import server/members
 
 const dog = Profile { kind: :dog, coat: :short, size: :small, handling: [] }
 
@@ -33,7 +34,7 @@ fn is_allowed(member: Str, role: Int, make_edit: fn(edit State)) -> Bool {
   salon_with(booking_of("ann")).allows(member, role, make_edit)
 }
 
-const members: List<(Text, Int)> = [
+const everyone: List<(Text, Int)> = [
   ("ann", owner_role),
   ("bo", owner_role),
   ("gil", groomer_role),
@@ -43,7 +44,7 @@ const members: List<(Text, Int)> = [
 
 // The members whom the rules let make this edit, as in "gil manager".
 fn State.who_may(self, make_edit: fn(edit State)) -> Text {
-  members
+  everyone
     .filter(((name, role)) => @allows(name, role, make_edit))
     .map(((name, _)) => name)
     .join(" ")
@@ -77,6 +78,16 @@ test "only the manager changes the salon's setup" {
   ] {
     expect is_saved == (role == manager_role)
   }
+}
+
+test "only the manager changes a role, and to no more than groomer" {
+  roles = [owner_role, groomer_role, manager_role]
+  (role, given) = (each(roles), each(roles))
+  var tx = saved_state.fake_tx("bo", Moment.epoch(), role)
+  cy = members.add_account(edit tx, "cyd", members.no_password(), database)
+  members.set_role(edit tx, cy.id, given, members.allowed_by_app(), database)
+  saved_state.run_rules(State {}, State {}, edit tx)
+  expect (tx.broken_rule is none) == (role == manager_role and given != manager_role)
 }
 
 test "a pet is registered by its owner, and changed by them or by staff" {
