@@ -7,6 +7,7 @@ part state/changes
 part state/groomers
 part state/pets
 part state/safety
+part state/service
 part state/vaccinations
 part state/visits
 

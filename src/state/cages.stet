@@ -40,6 +40,10 @@ pub fn State.set_incompatible(edit self, tx: Tx, pairs: Incompatible) {
 // Moves a bathed pet into a cage, or from one to another. Changes take effect one at a time, so the
 // space that this finds can't be claimed by another groomer before it's saved.
 pub fn State.put_in_cage(edit self, tx: Tx, id: Str, name: Label) {
+  claim if (old self).is_asked_by_its_groomer(id, tx) and (old self).has_place_for(id, name) {
+    succeeds and @bookings.row(id)?.stage == :drying(name)
+  }
+
   var booking = @booking(writer_for(tx), id)
   require_groomer_of(booking, tx)
   match booking.stage {
@@ -59,6 +63,10 @@ pub fn State.put_in_cage(edit self, tx: Tx, id: Str, name: Label) {
 
 // Anyone on the staff can do this, so that a pet in distress needn't wait for its groomer.
 pub fn State.take_out_of_cage(edit self, tx: Tx, id: Str) {
+  claim if tx.role >= groomer_role and (old @bookings).row(id)?.stage is some(:drying(_)) {
+    succeeds and @bookings.row(id)?.stage == :bathed
+  }
+
   require_role(tx, groomer_role)
   var booking = @booking(writer_for(tx), id)
   :drying(name) = booking.stage else fail wrong_stage(booking.stage)

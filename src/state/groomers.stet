@@ -18,6 +18,10 @@ pub fn State.all_groomers(self) -> List<(Text, Abilities)> { @groomers.all().to_
 
 // Gives the booking to the groomer whom the change is for.
 pub fn State.accept(edit self, tx: Tx, id: Str) {
+  claim if tx.role >= groomer_role and (old self).is_on_offer_to(tx.user_id, id) {
+    succeeds and @bookings.row(id)?.groomer == tx.user_id
+  }
+
   require_role(tx, groomer_role)
   var booking = @booking(writer_for(tx), id)
   abilities = @groomers.get(tx.user_id)

@@ -5,6 +5,10 @@ part of state
 pub data VaccinationsDue { vaccines: List<Label> }
 
 pub fn State.check_in(edit self, tx: Tx, id: Str) {
+  claim if (old self).is_asked_by_its_groomer(id, tx) and (old self).is_fit_to_enter(id, tx.now) {
+    succeeds and @bookings.row(id)?.stage == :checked_in
+  }
+
   var booking = @booking(writer_for(tx), id)
   require_groomer_of(booking, tx)
   if booking.stage is not :booked { fail wrong_stage(booking.stage) }

@@ -1,0 +1,53 @@
+// What the desk has to say yes to. One that refused everything would keep every rule in
+// safety.stet, so `accept`, `check_in` and `put_in_cage` claim to succeed in these cases.
+part of state
+
+// The booking is waiting, and the groomer is qualified for it and free at that time.
+spec fn State.is_on_offer_to(self, groomer: Str, id: Str) -> Bool {
+  @bookings.row(id) is some(booking)
+    and booking.is_open()
+    and booking.groomer is none
+    and @groomers.row(groomer) is some(has)
+    and @pets.row(booking.pet) is some(pet)
+    and abilities.is_qualified(has, pet.profile)
+    and every key: Text {
+      if @bookings.row(key) is some(other) and other.is_with(groomer) {
+        not schedule.overlap(booking.slot, other.slot)
+      }
+    }
+}
+
+spec fn State.is_asked_by_its_groomer(self, id: Str, tx: Tx) -> Bool {
+  tx.role >= groomer_role and @bookings.row(id)?.groomer == tx.user_id
+}
+
+// It's the booking's day, and its pet has every vaccination and isn't here already.
+spec fn State.is_fit_to_enter(self, id: Str, now: Moment) -> Bool {
+  @bookings.row(id) is some(booking)
+    and booking.stage is :booked
+    and booking.slot.day.starts <= now < booking.slot.day.ends
+    and @pets.row(booking.pet) is some(pet)
+    and vaccination.is_covered(
+      @required_vaccines.row(pet.profile.kind.name) else [],
+      pet.vaccinations,
+      booking.slot.day.date,
+    )
+    and every key: Text {
+      if @bookings.row(key) is some(other) and other.pet == booking.pet { not other.is_in_salon() }
+    }
+}
+
+// The pet has had its bath, and the cage has room for it and nothing that it can't share with.
+spec fn State.has_place_for(self, id: Str, name: Str) -> Bool {
+  @bookings.row(id) is some(booking)
+    and booking.stage is :bathed
+    and @pets.row(booking.pet) is some(pet)
+    and @cages.row(name) is some(found)
+    and cage.is_safe(found, @incompatible)
+    and not found.occupants.has(id)
+    and found.used() + cage.units(pet.profile.size) <= found.capacity
+    and every _, other in found.occupants {
+      not @incompatible.has((pet.profile.kind, other.kind))
+        and not @incompatible.has((other.kind, pet.profile.kind))
+    }
+}
