@@ -4,6 +4,14 @@ fn cage_of(capacity: Capacity, animals: [(Kind, BodySize)]) -> Cage {
   cage
 }
 
+// The code and `is_safe` both use this table, so no proof would notice a slip in it.
+test units {
+  :small  => 1
+  :medium => 2
+  :large  => 3
+  :giant  => 4
+}
+
 test "a cage can be filled exactly, and no further" {
   animals: List<(Kind, BodySize)> = [
     (:dog, :small),

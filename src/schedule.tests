@@ -26,6 +26,34 @@ test "a day is shorter or longer when the clocks change" {
   }
 }
 
+// The proofs take a booking's day as given. In the first five zones the clocks change at or next to
+// midnight, in the sixth they change by half an hour, and the last two are the furthest from UTC.
+test "every day that can be booked runs from its first moment to its last, in awkward zones" {
+  name = each(
+    "America/Havana",
+    "America/Santiago",
+    "America/Nuuk",
+    "Asia/Beirut",
+    "Africa/Cairo",
+    "Australia/Lord_Howe",
+    "Pacific/Kiritimati",
+    "Pacific/Pago_Pago",
+  )
+  salon_zone = tzdata.load(name) else panic("that's a zone")
+  now = at("2027-01-01T00:00:00Z")
+  for days in 1..max_days_ahead - 1 {
+    starts = now + 24h * days
+    day = slot_at(salon_zone, starts, :small, now)?.day else panic("it can be booked")
+    expect day.starts <= starts < day.ends
+    expect salon_zone.to_local(day.starts - 1ms).date < day.date
+    expect salon_zone.to_local(day.ends).date > day.date
+    for edge in [day.starts, day.ends - 1ms] {
+      expect salon_zone.to_local(edge).date == day.date
+      expect slot_at(salon_zone, edge, :small, now)?.day == day
+    }
+  }
+}
+
 test "an appointment is from now up to 730 days ahead" {
   expect slot("2026-12-31T23:59:59Z") is none
   expect slot("2027-01-01T00:00:00Z") is not none
