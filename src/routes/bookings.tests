@@ -112,6 +112,31 @@ test "of two groomers who accept a booking at once, one gets it" {
   })
 }
 
+test "a groomer who accepts two overlapping bookings at once gets one" {
+  with_server(() => {
+    (ann, gil) = (sign_up("ann"), hire(log_in("manager"), "gil"))
+    bookings = ["10:00", "10:30"].map(at => book(ann, add_pet(ann), "03-01T{at}"))
+    outcomes = simulate(only: [], () => tasks.map_index(2, i => gil.try_to("accept", bookings[i])))
+    expect outcomes.sorted() == ["200", "409 groomer_busy"]
+  })
+}
+
+test "a groomer isn't left with a pet that starts to bite as they accept it" {
+  with_server(() => {
+    (ann, gil) = (sign_up("ann"), hire(log_in("manager"), "gil"))
+    rex = add_pet(ann)
+    booking = book(ann, rex)
+    outcomes = simulate(only: [], () => tasks.map_index(2, i => if i == 0 {
+      gil.try_to("accept", booking)
+    } else {
+      desk.edit_pet(ann, rex, desk.PetForm { handling: ["biting"] })
+    }))
+
+    expect outcomes == ["200", "200"] or outcomes == ["409 not_qualified", "200"]
+    expect ann.get(booking).json_at("groomer") == "null"
+  })
+}
+
 test "a booking is handed back by its groomer or the manager" {
   with_server(() => {
     (ann, manager) = (sign_up("ann"), log_in("manager"))

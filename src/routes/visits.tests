@@ -1,3 +1,4 @@
+import tasks
 import server/scenarios { TestClient, move_clock }
 import ../desk {
   add_pet, book, edit_pet, Groomer, hire, log_in, require_vaccines, sign_up, vaccinate, with_server,
@@ -102,5 +103,61 @@ test "during a visit only staff change a pet, and not its kind" {
     // Gil finds out that it bites, and can't go on with it.
     expect edit_pet(gil.client, rex, desk.PetForm { handling: ["biting"] }) == "200"
     expect gil.try_to("bath", booking) == "403 not_your_booking"
+  })
+}
+
+test "a pet isn't checked in as its owner makes it a kind whose vaccinations it lacks" {
+  with_server(() => {
+    Scene { manager, ann, gil, rex, booking } = booked_for("03-01T10:00")
+    expect require_vaccines(manager, "cat", ["leukemia"]) == "200"
+    outcomes = simulate(only: [], () => tasks.map_index(2, i => if i == 0 {
+      gil.try_to("check-in", booking)
+    } else {
+      edit_pet(ann, rex, desk.PetForm { kind: "cat" })
+    }))
+
+    now = "{ann.get("/pets/{rex}").text_at("kind")} {ann.get(booking).text_at("stage")}"
+    if outcomes[0] == "200" {
+      expect outcomes[1] == "409 pet_in_salon" and now == "dog checked_in"
+    } else {
+      expect outcomes == ["409 vaccinations_due", "200"] and now == "cat booked"
+    }
+  })
+}
+
+test "a booking that's canceled and checked in at once ends up as just one of those" {
+  with_server(() => {
+    Scene { ann, gil, booking, .. } = booked_for("03-01T10:00")
+    outcomes = simulate(only: [], () => tasks.map_index(2, i => if i == 0 {
+      gil.try_to("check-in", booking)
+    } else {
+      desk.outcome(ann.post("{booking}/cancel", ""))
+    }))
+
+    expect outcomes.sorted() == ["200", "409 wrong_stage"]
+    expect ann.get(booking).text_at("stage")
+      == if outcomes[0] == "200" { "checked_in" } else { "canceled" }
+  })
+}
+
+// This runs many times, each with a crash, a power loss or a disk fault at a different point.
+test "whatever fails, a visit is never behind its last confirmed step" {
+  with_server(() => {
+    Scene { manager, gil, booking, .. } = booked_for("03-01T10:00")
+    steps = ["check-in", "bath", "finish"]
+    confirmed = simulate(() => {
+      for at, step in steps {
+        if gil.client.post("{booking}/{step}", "").end is not :status(200) { return at }
+      }
+
+      steps.size
+    })
+
+    // The step that failed may have been saved without its reply.
+    saved = manager.get(booking)
+    done = ["booked", "checked_in", "bathed", "finished"].find(saved.text_at("stage"))
+      else panic("those are the visit's stages")
+    expect confirmed <= done <= confirmed + 1 and saved.text_at("groomer") == gil.id
+    for step in steps[done..] { expect gil.try_to(step, booking) == "200" }
   })
 }
