@@ -74,10 +74,19 @@ pub State is saved_state.Stored {
       tx.keeps_rule("a pet is registered by its owner, and changed by them or by staff", own_pets)
     proved require kept_own_pets
 
-    same_records =
-      pets.all_new_values(before.pets, pet => pet.vaccinations, records => records.is_empty())
-    kept_records =
-      tx.keeps_rule("only staff record a vaccination", tx.role >= groomer_role or same_records)
+    same_records = pets.all_changes(before.pets, (_, old_pet, new_pet) => {
+      pet = new_pet else return false
+      if old_pet is some(was) {
+        pet.vaccinations == was.vaccinations
+      } else {
+        pet.vaccinations.is_empty()
+      }
+    })
+
+    kept_records = tx.keeps_rule(
+      "only staff record or remove a vaccination",
+      tx.role >= groomer_role or same_records,
+    )
     proved require kept_records
 
     visits_undisturbed = pets.all_changes(before.pets, (id, old_pet, new_pet) => {

@@ -104,11 +104,17 @@ test "a pet is registered by its owner, and changed by them or by staff" {
   expect not is_allowed("ann", owner_role, state => state.pets.remove("rex"))
 }
 
-test "only staff record a vaccination" {
+test "only staff record or remove a vaccination" {
   vaccinations: Records = Map.of_pairs([("rabies", time.date(Moment.epoch()))])
   rex = Pet { owner: "ann", name: "Rex", profile: dog, vaccinations }
   expect is_allowed("gil", groomer_role, state => state.pets.put("rex", rex))
   expect not is_allowed("ann", owner_role, state => state.pets.put("rex", rex))
+  expect not is_allowed("ann", owner_role, state => state.pets.put("fido", rex))
+
+  var salon = salon_with(booking_of("ann"))
+  salon.pets.put("rex", rex)
+  expect salon.who_may(state => state.pets.put("rex", Pet { ..rex, vaccinations: Map() }))
+    == "gil hal manager"
 }
 
 test "during a visit only staff change a pet, and not its kind" {
