@@ -142,6 +142,22 @@ test "a booking is made by the pet's owner, and changed by them or by staff" {
   expect not is_allowed("bo", owner_role, state => state.bookings.put("visit", canceled))
 }
 
+test "a booking isn't removed, or passed to another pet or owner" {
+  was = booking_of("ann")
+  var salon = salon_with(was)
+  salon.pets.put("fido", Pet { owner: "ann", name: "Fido", profile: dog })
+  expect salon.who_may(state => state.bookings.remove("visit")) == ""
+  for now in [Booking { ..was, pet: "fido" }, Booking { ..was, owner: "bo" }] {
+    expect salon.who_may(state => state.bookings.put("visit", now)) == ""
+  }
+}
+
+test "another owner can't change a booking even in a way that the later rules allow" {
+  waiting = booking_of("ann")
+  expect who_may_change(Booking { ..waiting, groomer: "unqualified" }, waiting)
+    == "ann gil hal manager"
+}
+
 test "a visit's steps are taken in order, by those who may take them" {
   (stage, next, is_accepted) = (each(stages), each(stages), each(true, false))
   if stage == next { return }

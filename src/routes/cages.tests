@@ -21,6 +21,15 @@ test "the manager adds, resizes and removes cages, and a groomer only sees them"
   })
 }
 
+test "a salon has at most 200 cages, and can still resize them then" {
+  with_server(() => {
+    manager = log_in("manager")
+    for number in 0..200 { expect set_cage(manager, "{number}", 1) == "200" }
+    expect set_cage(manager, "extra", 1) == "409 too_many_cages"
+    expect set_cage(manager, "0", 2) == "200"
+  })
+}
+
 test "the manager says which kinds can't share" {
   with_server(() => {
     manager = log_in("manager")

@@ -34,6 +34,19 @@ test "staff record, correct and remove a vaccination, and an owner can't" {
   })
 }
 
+test "a pet has at most 100 vaccinations, which can still be renewed then" {
+  with_server(() => {
+    manager = log_in("manager")
+    rex = add_pet(manager)
+    for number in 0..100 {
+      expect vaccinate(manager, rex, "{number}", "2027-06-01") == "200"
+    }
+
+    expect vaccinate(manager, rex, "extra", "2027-06-01") == "409 too_many_vaccinations"
+    expect vaccinate(manager, rex, "0", "2028-06-01") == "200"
+  })
+}
+
 test "a booking warns of what will be missing or expired by its day" {
   with_server(() => {
     (ann, manager) = (sign_up("ann"), log_in("manager"))
