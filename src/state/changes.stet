@@ -51,12 +51,12 @@ fn is_allowed_groomer(was: Booking?, booking: Booking, after: State, tx: Tx) -> 
 // to its time. Only its length changes, to follow its pet's size.
 fn is_allowed_time(was: Booking?, booking: Booking, after: State, now: Moment) -> Bool {
   slot = booking.slot
+  if was?.slot == slot { return true }
   fits_pet = after.pets.get(booking.pet) is some(pet)
     and slot.ends == slot.starts + schedule.length(pet.profile.size)
   earlier = was else return now <= slot.starts and fits_pet
-  slot == earlier.slot
-    or (earlier.is_open()
-      and slot.day == earlier.slot.day
-      and slot.starts == earlier.slot.starts
-      and fits_pet)
+  earlier.is_open()
+    and slot.day == earlier.slot.day
+    and slot.starts == earlier.slot.starts
+    and fits_pet
 }
