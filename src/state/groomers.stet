@@ -71,9 +71,14 @@ fn State.is_free(self, groomer_id: Str, slot: Slot) -> Bool {
   not ids.any(id => slot.clashes_with(@indexed_booking(id).slot))
 }
 
+// The code and the rule on losing a booking both call this, so only its claim would notice a slip.
 fn State.is_qualified_for(self, groomer_id: Str, booking: Booking) -> Bool {
-  @groomers.get(groomer_id) is some(abilities)
-    and abilities.shortfall(@pet_of(booking).profile) is none
+  claim result
+    == (@groomers.row(groomer_id) is some(has)
+      and @pets.row(booking.pet) is some(pet)
+      and abilities.is_qualified(has, pet.profile))
+
+  @groomers.get(groomer_id) is some(listed) and listed.shortfall(@pet_of(booking).profile) is none
 }
 
 // The manager must be able to take an ability away at once, so the bookings that needed it go back
