@@ -7,14 +7,20 @@
   only if all dogs are, even when one of them bites.
 - **May an owner take a handling need off their own pet,** even one that staff added? Here they may,
   except during a visit.
+- **May an owner change their pet's kind,** even to one that needs no vaccinations? Here they may,
+  except during a visit, so it's up to the groomer to see at check-in that the kind is right.
 
 ## Rules that must always hold
-1. No groomer has a pet whose coat, size or handling needs they aren't qualified for.
+1. No groomer has a pet whose coat, size or handling needs they aren't qualified for. Only a
+   booking's own groomer checks its pet in, bathes it or cages it.
 2. No pet is checked in if a required vaccination is missing or has expired on the day of the visit.
+   Its kind and that day stay as they were checked until it goes home.
 3. No cage holds more than it has room for, even when two groomers claim space at once.
 4. No cage holds two animals whose kinds can't share.
-5. A booking has one groomer, and a groomer is never booked for two pets at the same time.
-6. Owners see, book and change only their own pets, and only the manager sets the salon's rules.
+5. A booking has one groomer, and a groomer is never booked for two pets at the same time. Nobody
+   is given a booking that they didn't accept.
+6. Owners see, book and change only their own pets, and can only cancel a booking once it's made.
+   Only the manager sets the salon's rules, and who is a groomer.
 7. What the desk has confirmed is still there after a crash.
 
 ## Other rules
@@ -24,7 +30,8 @@
 - Vaccinations never block a booking. Until check-in, its `vaccinations_due` warns of those that
   wouldn't be valid on its day. A pet that's already in isn't checked again.
 - An appointment starts between now and 730 days ahead, at any hour. Its day is the one on which it
-  starts, in the time zone that the salon had when it was booked.
+  starts, in the time zone that the salon had when it was booked. It can't be moved, only
+  canceled and booked again.
 - A pet can be checked in at any time on that day, and on no other, and not while its last visit is
   unfinished.
 - A pet has at most one open booking a day. A booking is open until it's finished or canceled, so

@@ -86,23 +86,61 @@ refusal looks like `{"error":"cage_full","message":"…"}`. A write that repeats
 header is done only once.
 
 ## What's proved
-These hold after every change, by any route, and changes take effect one at a time:
+### Of every change, by any route
+Changes take effect one at a time. Those marked * are also checked as each change is saved.
 - The groomer of an open booking is qualified for its pet's coat, size and handling needs, and has
   no other open booking that overlaps it.
+- Whoever checks a pet in, bathes it or puts it in a cage is qualified for it.
+- Those three steps are taken only by the booking's groomer, so never while it has none. Only staff
+  take a pet out of its cage or send it home. The steps come in order, and a booking that's finished
+  or canceled never changes again. *
+- A booking starts with no groomer, and gets one only when that groomer accepts it while it waits.
+  They lose it only by their own choice or the manager's, or because it got longer or they're no
+  longer qualified for it. *
+- An appointment isn't booked in the past, and its day and start never change. *
+- An open booking is as long as its pet's size calls for.
+- Once an owner has made a booking, all that they can do to it is cancel it before check-in, or
+  change its pet's description. That can change its length and leave it without a groomer.
 - A pet is checked in only during its booking's day, and only if every vaccination then required
-  for its kind is valid on that day. Working out that day from the time zone is only tested.
+  for its kind is valid on that day.
+- During a visit only staff change a pet, and nobody changes its kind. *
 - No cage is over its capacity or holds a pair that can't share. A cage lists exactly the pets that
-  are drying in it, with their present kinds and sizes, and a pet is on one visit at a time. How
-  many units each size takes is only tested.
+  are drying in it, with their present kinds and sizes, and a pet is on one visit at a time.
 - Only the manager changes abilities, required vaccinations, cages or incompatible pairs. Only staff
-  record a vaccination. Pets are registered and booked by their owners, and no other owner changes
-  a pet or a booking. These are also checked on every change.
+  record or remove a vaccination. Pets are registered and booked by their owners, and no other owner
+  changes a pet or a booking. Neither is ever deleted. *
 
-The proofs trust the server library's store and sign-in.
+### Of what an owner sees
+- Each item in `GET /pets` and `GET /bookings` is the owner's own, whatever the query or the cursor.
+- The reply to `GET /pets/:id` or `GET /bookings/:id`, or its refusal, doesn't depend on anyone
+  else's pets or bookings, or even on whether they exist.
+
+### Of what isn't refused
+- A groomer who is qualified and free can accept a booking that's waiting.
+- Its groomer can check a pet in on its day, if it has its vaccinations and isn't here already.
+- Its groomer can put a bathed pet in a cage that has room, and nothing that it can't share with.
+- Staff can always take a pet out of its cage.
+
+### Where the proofs stop
+- They trust the server library's store and sign-in, and take each member's role as given.
+- They take a booking's day as it was saved. Working it out from the time zone is only tested, and
+  so are the minutes and the units that each size takes.
+- They follow the data from an empty salon. Nothing checks rows that were written in some other way.
+- The last two lists are about the functions that today's handlers call. They don't cover a
+  handler's own line, a route that's added later, a panic, or how long a reply takes.
+
+## What's checked at run time
+- Only the manager changes a member's role, and to no more than groomer. Any other such change is
+  refused. The first manager comes from the settings.
 
 ## What's only tested
-- That safe requests succeed, against a plain model of the salon.
-- That owners see only their own pets and bookings, on every route, and who gets which role.
-- The order of a visit's steps, who may take each, appointment lengths and cancellations.
-- Groomers racing for a booking or a cage, and that confirmed changes outlast crashes, power losses
-  and disk faults.
+- That other safe requests succeed, by examples and against a plain model of the salon.
+- That a list leaves none of an owner's rows out, and its order, its pages and its `day`.
+- That no reply on any route, including a list's cursor and a write's refusal, tells another owner
+  that a pet was registered, booked, vaccinated, groomed or sent home. Each is played in two worlds.
+- That a member is a groomer just while they have abilities, and who may call each route.
+- One open booking a day for a pet, the 730 days, and the quotas.
+- Races for a booking, a groomer's time or a cage, and between a check-in or an acceptance and a
+  change to the pet.
+- That a visit's confirmed steps and moves to a cage outlast crashes, power losses and disk faults.
+  Other changes are only tested against a kill.

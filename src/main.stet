@@ -4,12 +4,17 @@
 // - A groomer has a pet that they aren't qualified for, or two bookings that overlap.
 //   `State.is_safe` rules that out, and is proved for every route.
 // - A cage holds too much, or a pair that can't share. `State.is_safe` rules that out too.
-// - A pet is let in without a vaccination that it needs that day. `admits_only_the_vaccinated` is
-//   proved for every route.
-// - An owner changes another's pet or booking, or anyone but the manager changes the salon's setup.
-//   `State.rules` refuses those.
+// - A pet is handled by someone who isn't its groomer, or a booking skips a step, is moved or is
+//   given away. The rules in state/changes.stet are proved for every route.
+// - A pet is let in without a vaccination that it needs that day, or becomes another kind once it's
+//   in. `admits_only_the_vaccinated` and `keeps_what_was_checked` are proved for every route.
+// - An owner does more to their booking than cancel it or change its pet.
+//   `only_cancels_or_follows_pet` is proved for every route.
+// - An owner changes another's pet or booking, or anyone but the manager changes the salon's setup
+//   or a role. `State.rules` refuses those.
 // - An owner sees another's pet or booking. The tables are private, and state/access.stet gives out
-//   their rows.
+//   their rows. privacy.stet has a proof that refusals reveal nothing, and a test of every route.
+// - A request that's safe is refused. state/service.stet says when the main ones have to succeed.
 
 import cores
 import settings
