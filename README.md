@@ -126,8 +126,9 @@ Changes take effect one at a time. Those marked * are also checked as each chang
 - They take a booking's day as it was saved. Working it out from the time zone is only tested, and
   so are the minutes and the units that each size takes.
 - They follow the data from an empty salon. Nothing checks rows that were written in some other way.
-- The last two lists are about the functions that today's handlers call. They don't cover a
-  handler's own line, a route that's added later, a panic, or how long a reply takes.
+- What an owner sees and what isn't refused are proved of the functions that today's handlers call.
+  That leaves out the handlers themselves, routes that are added later, panics, disk faults and how
+  long a reply takes.
 
 ## What's checked at run time
 - Only the manager changes a member's role, and to no more than groomer. Any other such change is
