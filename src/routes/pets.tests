@@ -84,6 +84,21 @@ test "a pet that starts to bite is taken from the groomers who can't calm it" {
   })
 }
 
+test "an old form doesn't get a biter accepted by a groomer who can't calm it" {
+  with_server(() => {
+    (ann, manager) = (sign_up("ann"), log_in("manager"))
+    (gil, rex) = (hire(manager, "gil"), add_pet(ann))
+    booking = book(ann, rex)
+    expect edit_pet(manager, rex, desk.PetForm { handling: ["biting"] }) == "200"
+
+    // Each of them corrects something else, on a form that was filled in before the bite.
+    for client in [ann, gil.client] {
+      _ = edit_pet(client, rex, desk.PetForm { name: "Rexy" })
+      expect gil.try_to("accept", booking) == "409 not_qualified"
+    }
+  })
+}
+
 test "an appointment follows its pet's size, and has to be accepted again if it gets longer" {
   with_server(() => {
     (ann, gil) = (sign_up("ann"), hire(log_in("manager"), "gil"))
