@@ -89,6 +89,18 @@ pub State is saved_state.Stored {
     )
     proved require kept_records
 
+    // A groomer can see a pet's coat and size, but has only its record to say that it bites.
+    same_needs = pets.all_changes(before.pets, (_, old_pet, new_pet) => {
+      was = old_pet else return true
+      new_pet is some(pet) and was.profile.handling.all(need => pet.profile.handling.has(need))
+    })
+
+    kept_needs = tx.keeps_rule(
+      "only the manager takes a handling need off a pet",
+      tx.role >= manager_role or same_needs,
+    )
+    proved require kept_needs
+
     visits_undisturbed = pets.all_changes(before.pets, (id, old_pet, new_pet) => {
       was = old_pet else return true
       (tx.role >= groomer_role and new_pet?.profile.kind == was.profile.kind)

@@ -1,6 +1,7 @@
 // These tests break each guarded rule in `State.rules` on purpose. The routes never do, so nothing
 // else would notice if a rule were weakened.
 import server/members
+import ./animal { Choices, Handling }
 
 const dog = Profile { kind: :dog, coat: :short, size: :small, handling: [] }
 
@@ -115,6 +116,28 @@ test "only staff record or remove a vaccination" {
   salon.pets.put("rex", rex)
   expect salon.who_may(state => state.pets.put("rex", Pet { ..rex, vaccinations: Map() }))
     == "gil hal manager"
+}
+
+fn rex_needing(handling: Choices<Handling>) -> Pet {
+  Pet { owner: "ann", name: "Rex", profile: Profile { ..dog, handling } }
+}
+
+test "only the manager takes a handling need off a pet" {
+  need = each(Handling.all)
+  others = Handling.all.filter(other => other != need)
+  var salon = salon_with(booking_of("ann"))
+  salon.pets.put("rex", rex_needing([need, others[0]]))
+  cases: List<(Choices<Handling>, Text)> = [
+    (copy Handling.all, "ann gil hal manager"),
+    ([others[0], need], "ann gil hal manager"),
+    ([others[0], others[0]], "manager"),
+    (others, "manager"),
+    ([], "manager"),
+  ]
+
+  for (handling, expected) in cases {
+    expect salon.who_may(state => state.pets.put("rex", rex_needing(handling))) == expected
+  }
 }
 
 test "during a visit only staff change a pet, and not its kind" {
