@@ -5,14 +5,15 @@
   certificate, because an owner who could type in a date could get any pet past check-in.
 - **Is a "kind of animal" its species?** Here it is, from a fixed list. So two dogs are kept apart
   only if all dogs are, even when one of them bites.
-- **May an owner take a handling need off their own pet,** even one that staff added? Here they may,
-  except during a visit.
+- **Who may take a handling need off a pet?** Here only the manager, since nothing but the record
+  tells a groomer that a dog bites. So an owner has to ask, even about a need that they entered.
 - **May an owner change their pet's kind,** even to one that needs no vaccinations? Here they may,
   except during a visit, so it's up to the groomer to see at check-in that the kind is right.
 
 ## Rules that must always hold
 1. No groomer has a pet whose coat, size or handling needs they aren't qualified for. Only a
-   booking's own groomer checks its pet in, bathes it or cages it.
+   booking's own groomer checks its pet in, bathes it or cages it. Only the manager takes a handling
+   need off a pet.
 2. No pet is checked in if a required vaccination is missing or has expired on the day of the visit.
    Its kind and that day stay as they were checked until it goes home.
 3. No cage holds more than it has room for, even when two groomers claim space at once.

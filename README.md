@@ -76,7 +76,8 @@ abilities. *Staff* are the groomers and the manager.
 
 - **Kinds:** dog, cat, rabbit, guinea_pig, ferret, bird, other.
 - **Coats:** short, long, double, curly, wire, hairless, feathered.
-- **Handling** is a list, which may be empty: biting, anxious, elderly, young, medical.
+- **Handling** is a list, which may be empty: biting, anxious, elderly, young, medical. Unless the
+  manager sends it, a `PUT` of a pet has to list every need that the pet already has.
 - **Sizes** set an appointment's length, and the units of a cage's capacity that a pet takes: small
   (60 minutes, 1 unit), medium (75, 2), large (90, 3) and giant (120, 4).
 - **Stages:** booked, checked_in, bathed, drying, finished, canceled.
@@ -103,6 +104,7 @@ Changes take effect one at a time. Those marked * are also checked as each chang
   change its pet's description. That can change its length and leave it without a groomer.
 - A pet is checked in only during its booking's day, and only if every vaccination then required
   for its kind is valid on that day.
+- Only the manager takes a handling need off a pet. *
 - During a visit only staff change a pet, and nobody changes its kind. *
 - No cage is over its capacity or holds a pair that can't share. A cage lists exactly the pets that
   are drying in it, with their present kinds and sizes, and a pet is on one visit at a time.

@@ -4,13 +4,22 @@ import server/access_test { Customer }
 import server/request_search
 import server/scenarios { anonymous }
 import server/two_worlds
+import ./animal { Handling }
 import ./desk { add_pet, book, hire, log_in, sign_up, with_server }
 
 with scenarios
 
 fn set_up_customer(name: Str) -> Customer {
   (owner, spare) = (sign_up(name), log_in(name))
-  pet = add_pet(owner, desk.PetForm { name: "{name}'s dog" })
+
+  // An owner can't replace one need with another, so each need gets a pet of its own.
+  for need in Handling.all {
+    _ = desk.edit_pet(owner, add_pet(owner), desk.PetForm { handling: [need.name] })
+  }
+
+  form = desk.PetForm { name: "{name}'s dog" }
+  pet = add_pet(owner, form)
+  _ = desk.edit_pet(owner, pet, form)
   booking = book(owner, pet)
   manager = log_in("manager")
   groomer = hire(manager, "{name}_groomer")

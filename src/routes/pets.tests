@@ -99,6 +99,21 @@ test "an old form doesn't get a biter accepted by a groomer who can't calm it" {
   })
 }
 
+test "whoever may change a pet adds a handling need, and only the manager takes one off" {
+  with_server(() => {
+    (ann, manager) = (sign_up("ann"), log_in("manager"))
+    gil = hire(manager, "gil").client
+    rex = add_pet(ann, desk.PetForm { handling: ["young"] })
+    expect edit_pet(gil, rex, desk.PetForm { handling: ["biting", "young"] }) == "200"
+    expect edit_pet(ann, rex, desk.PetForm { handling: ["young", "anxious", "biting"] }) == "200"
+
+    grown = desk.PetForm { handling: ["anxious", "biting"] }
+    expect [ann, gil, manager].map(client => edit_pet(client, rex, grown))
+      == ["403 need_left_out", "403 need_left_out", "200"]
+    expect ann.get("/pets/{rex}").json_at("handling") == `["anxious","biting"]`
+  })
+}
+
 test "an appointment follows its pet's size, and has to be accepted again if it gets longer" {
   with_server(() => {
     (ann, gil) = (sign_up("ann"), hire(log_in("manager"), "gil"))

@@ -49,6 +49,13 @@ pub fn State.edit_pet(edit self, tx: Tx, id: Str, name: PetName, profile: Profil
     }
   }
 
+  if tx.role < manager_role and was.profile.handling.any(need => not profile.handling.has(need)) {
+    fail error.forbidden(
+      "only the manager can take a handling need off a pet",
+      code: "need_left_out",
+    )
+  }
+
   pet = Pet { ..was, name, profile }
   @pets.put(id, pet)
   @refit_bookings(writer, id, profile.size)
