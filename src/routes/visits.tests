@@ -1,5 +1,5 @@
 import tasks
-import server/scenarios { TestClient, move_clock }
+import server/scenarios { TestClient, move_clock, start }
 import ../desk {
   add_pet, book, edit_pet, Groomer, hire, log_in, require_vaccines, sign_up, vaccinate, with_server,
 }
@@ -64,6 +64,19 @@ test "check-in is open from midnight to midnight on the salon's clocks" {
     Scene { gil, booking, .. } = booked_for("03-02T10:00")
     move_clock(1h * hours)
     expect gil.try_to("check-in", booking) == expected
+  })
+}
+
+test "a vaccination that ran out yesterday blocks check-in after the time zone is corrected" {
+  with_server(() => {
+    // The pet comes on time, which is 10:00 on March 3 in Auckland.
+    Scene { gil, rex, booking, .. } = booked_for("03-02T16:00")
+    start(["TIME_ZONE=Pacific/Auckland"])
+    move_clock(36h)
+    expect gil.try_to("check-in", booking) == "409 vaccinations_due"
+
+    expect vaccinate(gil.client, rex, "rabies", "2027-03-03") == "200"
+    expect gil.try_to("check-in", booking) == "200"
   })
 }
 
