@@ -1,5 +1,7 @@
 // The routes that take a pet through its visit.
 import json { Json }
+import settings
+import zone { Zone }
 import server/http { Request, Response }
 import server/verbs { Verbs }
 import ../label { Label }
@@ -22,8 +24,9 @@ data TurnedAway is Json {
 }
 
 fn check_in(caller: Staff, request: Request, id: Str) -> Response {
+  salon_zone = settings.Given<Zone>.get()
   database.write(request, caller, (state, tx) => {
-    state.check_in(tx, id) catch VaccinationsDue(due) {
+    state.check_in(tx, id, salon_zone) catch VaccinationsDue(due) {
       return http.json(409, json.encode(TurnedAway { vaccinations_due: due.vaccines }))
     }
 

@@ -137,6 +137,17 @@ spec fn admits_only_the_vaccinated(before: State, after: State, now: Moment) -> 
   }
 }
 
+// The booking's pet has every vaccination that it needs on that date, whatever the booking's day.
+spec fn State.is_vaccinated_on(self, id: Str, date: Date) -> Bool {
+  @bookings.row(id) is some(booking)
+    and @pets.row(booking.pet) is some(pet)
+    and vaccination.is_covered(
+      @required_vaccines.row(pet.profile.kind.name) else [],
+      pet.vaccinations,
+      date,
+    )
+}
+
 // For as long as a pet stays in the salon, it's still the animal and the day that were checked.
 spec fn keeps_what_was_checked(before: State, after: State) -> Bool {
   every id: Text {

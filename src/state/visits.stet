@@ -4,7 +4,8 @@ part of state
 // Check-in fails with this, so that the desk can tell the owner which ones to get.
 pub data VaccinationsDue { vaccines: List<Label> }
 
-pub fn State.check_in(edit self, tx: Tx, id: Str) {
+pub fn State.check_in(edit self, tx: Tx, id: Str, salon_zone: Zone) {
+  claim if succeeds { @is_vaccinated_on(id, salon_zone.to_local(tx.now).date) }
   claim if (old self).is_asked_by_its_groomer(id, tx) and (old self).is_fit_to_enter(id, tx.now) {
     succeeds and @bookings.row(id)?.stage == :checked_in
   }
