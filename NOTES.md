@@ -33,6 +33,8 @@
 - An appointment starts between now and 730 days ahead, at any hour. Its day is the one on which it
   starts, in the time zone that the salon had when it was booked. It can't be moved, only
   canceled and booked again.
+- If the salon's time zone is changed, earlier bookings are still listed and checked in on the days
+  that they had. A vaccination then has to be valid both on that day and on the date of check-in.
 - A pet can be checked in at any time on that day, and on no other, and not while its last visit is
   unfinished.
 - A pet has at most one open booking a day. A booking is open until it's finished or canceled, so

@@ -9,6 +9,7 @@
 //   given away. The rules in state/changes.stet are proved for every route.
 // - A pet is let in without a vaccination that it needs that day, or becomes another kind once it's
 //   in. `admits_only_the_vaccinated` and `keeps_what_was_checked` are proved for every route.
+//   They go by the booking's saved day, so `State.check_in` claims the same of today's date.
 // - An owner does more to their booking than cancel it or change its pet.
 //   `only_cancels_or_follows_pet` is proved for every route.
 // - An owner changes another's pet or booking, or anyone but the manager changes the salon's setup

@@ -295,12 +295,13 @@ test "a new booking isn't in the past, and is as long as its pet needs" {
   expect not is_allowed("ann", owner_role, state => state.bookings.put("new", booking))
 }
 
-test "a made-up booking doesn't tell an owner which vaccinations another's pet lacks" {
+test "an owner isn't told which vaccinations another's pet lacks" {
   var salon = salon_with(booking_of("ann"))
   salon.required_vaccines.put("dog", ["rabies"])
   (ann, bo) = (Viewer { id: "ann", is_staff: false }, Viewer { id: "bo", is_staff: false })
-  expect salon.vaccinations_due(ann, booking_of("ann")) == ["rabies"]
-  expect salon.vaccinations_due(bo, booking_of("bo")) fails error.Error { status: 404, .. }
+  day = time.date(Moment.epoch())
+  expect salon.vaccinations_due(ann, "rex", day) == ["rabies"]
+  expect salon.vaccinations_due(bo, "rex", day) fails error.Error { status: 404, .. }
 }
 
 test "an owner can make at most 10,000 bookings" {

@@ -47,7 +47,7 @@ fn view_of(state: State, viewer: Viewer, id: Str) -> BookingView {
     stage: "{booking.stage.word()}",
     cage: if booking.stage is :drying(name) { name } else { none },
     vaccinations_due: if booking.stage is :booked {
-      state.vaccinations_due(viewer, booking)
+      state.vaccinations_due(viewer, booking.pet, booking.slot.day.date)
     } else {
       []
     },

@@ -22,16 +22,12 @@ spec fn State.is_asked_by_its_groomer(self, id: Str, tx: Tx) -> Bool {
 }
 
 // It's the booking's day, and its pet has every vaccination and isn't here already.
-spec fn State.is_fit_to_enter(self, id: Str, now: Moment) -> Bool {
+spec fn State.is_fit_to_enter(self, id: Str, now: Moment, salon_zone: Zone) -> Bool {
   @bookings.row(id) is some(booking)
     and booking.stage is :booked
     and booking.slot.day.starts <= now < booking.slot.day.ends
-    and @pets.row(booking.pet) is some(pet)
-    and vaccination.is_covered(
-      @required_vaccines.row(pet.profile.kind.name) else [],
-      pet.vaccinations,
-      booking.slot.day.date,
-    )
+    and @is_vaccinated_on(id, booking.slot.day.date)
+    and @is_vaccinated_on(id, salon_zone.to_local(now).date)
     and every key: Text {
       if @bookings.row(key) is some(other) and other.pet == booking.pet { not other.is_in_salon() }
     }

@@ -41,12 +41,12 @@ pub fn State.remove_vaccination(edit self, tx: Tx, pet_id: Str, vaccine: Label) 
   @pets.put(pet_id, pet)
 }
 
-// What the pet would be turned away for on the booking's day, going by today's records.
-pub fn State.vaccinations_due(self, viewer: Viewer, booking: Booking) -> List<Label> {
+// What the pet would be turned away for on that day, going by today's records.
+pub fn State.vaccinations_due(self, viewer: Viewer, pet_id: Str, day: Date) -> List<Label> {
   claim if succeeds {
-    @pets.row(booking.pet) is some(pet) and (viewer.is_staff or pet.owner == viewer.id)
+    @pets.row(pet_id) is some(pet) and (viewer.is_staff or pet.owner == viewer.id)
   }
 
-  pet = @pet(viewer, booking.pet)
-  vaccination.due(@required_for(pet.profile.kind), pet.vaccinations, booking.slot.day.date)
+  pet = @pet(viewer, pet_id)
+  vaccination.due(@required_for(pet.profile.kind), pet.vaccinations, day)
 }

@@ -6,7 +6,8 @@ pub data VaccinationsDue { vaccines: List<Label> }
 
 pub fn State.check_in(edit self, tx: Tx, id: Str, salon_zone: Zone) {
   claim if succeeds { @is_vaccinated_on(id, salon_zone.to_local(tx.now).date) }
-  claim if (old self).is_asked_by_its_groomer(id, tx) and (old self).is_fit_to_enter(id, tx.now) {
+  claim if (old self).is_asked_by_its_groomer(id, tx)
+      and (old self).is_fit_to_enter(id, tx.now, salon_zone) {
     succeeds and @bookings.row(id)?.stage == :checked_in
   }
 
@@ -14,7 +15,6 @@ pub fn State.check_in(edit self, tx: Tx, id: Str, salon_zone: Zone) {
   require_groomer_of(booking, tx)
   if booking.stage is not :booked { fail wrong_stage(booking.stage) }
 
-  // This is what makes the booking's day the day of the visit.
   day = booking.slot.day
   if not (day.starts <= tx.now < day.ends) {
     fail error.conflict("the booking isn't for today", code: "wrong_day")
@@ -24,7 +24,9 @@ pub fn State.check_in(edit self, tx: Tx, id: Str, salon_zone: Zone) {
     fail error.conflict("the pet's last visit hasn't been finished", code: "already_here")
   }
 
-  vaccines = @vaccinations_due(writer_for(tx), booking)
+  // These two dates differ only if the time zone has changed since the booking was made.
+  today = salon_zone.to_local(tx.now).date
+  vaccines = @vaccinations_due(writer_for(tx), booking.pet, max(day.date, today))
   if not vaccines.is_empty() { fail VaccinationsDue { vaccines } }
   booking.stage = :checked_in
   @bookings.put(id, booking)
