@@ -7,8 +7,17 @@
   only if all dogs are, even when one of them bites.
 - **Who may take a handling need off a pet?** Here only the manager, since nothing but the record
   tells a groomer that a dog bites. So an owner has to ask, even about a need that they entered.
-- **May an owner change their pet's kind,** even to one that needs no vaccinations? Here they may,
-  except during a visit, so it's up to the groomer to see at check-in that the kind is right.
+- **May an owner change their pet's kind, coat or size,** even after staff have corrected it? Here
+  they may, except during a visit. A dog that's changed to `other` needs no vaccinations, and can be
+  caged with a cat, so it's up to the groomer to compare the record with the animal before check-in.
+  After that a wrong kind can't be corrected: the visit has to be finished and booked again.
+- **Are groomers trusted with the records?** Here they are. One can change a pet's coat or size to
+  one that they're qualified for and then accept it, or record their own pet's vaccinations.
+- **May anyone sign up?** Here they may, and the manager can't close an account. Each can make
+  10,000 bookings, which crowd the staff's lists and take about 3 MB. Enough of them fill the
+  server's memory, and owners then can't book.
+- **How does someone lose the manager's role, or change a password?** Here neither can be done.
+  Starting with another `MANAGER_NAME` adds a manager, and the old one keeps every right.
 
 ## Rules that must always hold
 1. No groomer has a pet whose coat, size or handling needs they aren't qualified for. Only a
@@ -36,7 +45,7 @@
 - If the salon's time zone is changed, earlier bookings are still listed and checked in on the days
   that they had. A vaccination then has to be valid both on that day and on the date of check-in.
 - A pet can be checked in at any time on that day, and on no other, and not while its last visit is
-  unfinished.
+  unfinished. So a groomer can have several pets in at once, though their appointments are apart.
 - A pet has at most one open booking a day. A booking is open until it's finished or canceled, so
   one that nobody turns up for stays open until someone cancels it. Canceling is free.
 - A groomer needs every one of a pet's coat, size and handling needs listed. Being qualified for

@@ -129,6 +129,8 @@ Changes take effect one at a time. Those marked * are also checked as each chang
 
 ### Where the proofs stop
 - They trust the server library's store and sign-in, and take each member's role as given.
+- They go by the saved records. That a pet, a vaccination, a groomer's abilities or the salon's
+  setup is saved as it was entered is only tested, and nothing checks a record against the animal.
 - They take a booking's day as it was saved. Working it out from the time zone is only tested, and
   so are the minutes and the units that each size takes.
 - They follow the data from an empty salon. Nothing checks rows that were written in some other way.
@@ -142,6 +144,7 @@ Changes take effect one at a time. Those marked * are also checked as each chang
 
 ## What's only tested
 - That other safe requests succeed, by examples and against a plain model of the salon.
+- That `vaccinations_due` names every vaccination that's missing or expired, and no others.
 - That a list leaves none of an owner's rows out, and its order, its pages and its `day`.
 - That no reply on any route, including a list's cursor and a write's refusal, tells another owner
   that a pet was registered, booked, vaccinated, groomed or sent home. Each is played in two worlds.
