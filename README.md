@@ -112,9 +112,9 @@ Changes take effect one at a time. Those marked * are also checked as each chang
   record or remove a vaccination. Pets are registered and booked by their owners, and no other owner
   changes a pet or a booking. Neither is ever deleted. *
 
-### Of check-in
-- A pet's required vaccinations are also valid on today's date by the salon's clocks, even if
-  `TIME_ZONE` has changed since the booking was made.
+### Of a change of time zone
+- A pet is checked in only if its required vaccinations are valid on today's date by the salon's
+  clocks, even if `TIME_ZONE` has changed since the booking was made.
 
 ### Of what an owner sees
 - Each item in `GET /pets` and `GET /bookings` is the owner's own, whatever the query or the cursor.
@@ -134,9 +134,9 @@ Changes take effect one at a time. Those marked * are also checked as each chang
 - They take a booking's day as it was saved. Working it out from the time zone is only tested, and
   so are the minutes and the units that each size takes.
 - They follow the data from an empty salon. Nothing checks rows that were written in some other way.
-- Check-in, what an owner sees and what isn't refused are proved of the functions that today's
-  handlers call. That leaves out the handlers themselves, routes that are added later, panics, disk
-  faults and how long a reply takes.
+- The last three sections are proved of the functions that today's handlers call. That leaves out
+  the handlers themselves, routes that are added later, panics, disk faults and how long a reply
+  takes.
 
 ## What's checked at run time
 - Only the manager changes a member's role, and to no more than groomer. Any other such change is
