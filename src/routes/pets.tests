@@ -130,3 +130,28 @@ test "an appointment follows its pet's size, and has to be accepted again if it 
     expect ann.get(booking).json_at("groomer") == "null"
   })
 }
+
+test "an owner can't get an unvaccinated dog in by calling it another kind" {
+  with_server(() => {
+    (ann, manager) = (sign_up("ann"), log_in("manager"))
+    (gil, rex) = (hire(manager, "gil"), add_pet(ann))
+    expect desk.require_vaccines(manager, "dog", ["rabies"]) == "200"
+    booking = book(ann, rex)
+    expect gil.try_to("accept", booking) == "200"
+    expect gil.client.post("{booking}/check-in", "").json_at("vaccinations_due") == `["rabies"]`
+
+    registered = ann.get("/pets/{rex}").body
+    expect edit_pet(ann, rex, desk.PetForm { name: "Max", kind: "other" }) == "403 ask_staff"
+    expect ann.get("/pets/{rex}").body == registered
+    expect gil.try_to("check-in", booking) == "409 vaccinations_due"
+  })
+}
+
+test "a groomer corrects a pet's kind" {
+  with_server(() => {
+    (ann, gil) = (sign_up("ann"), hire(log_in("manager"), "gil").client)
+    pip = add_pet(ann, desk.PetForm { kind: "rabbit" })
+    expect edit_pet(gil, pip, desk.PetForm { kind: "guinea_pig" }) == "200"
+    expect ann.get("/pets/{pip}").text_at("kind") == "guinea_pig"
+  })
+}
