@@ -101,6 +101,16 @@ pub State is saved_state.Stored {
     )
     proved require kept_needs
 
+    // The kind decides which vaccinations a pet needs, and what it can share a cage with.
+    same_kinds = pets.all_changes(before.pets, (_, old_pet, new_pet) => {
+      was = old_pet else return true
+      new_pet?.profile.kind == was.profile.kind
+    })
+
+    kept_kinds =
+      tx.keeps_rule("only staff change a pet's kind", tx.role >= groomer_role or same_kinds)
+    proved require kept_kinds
+
     visits_undisturbed = pets.all_changes(before.pets, (id, old_pet, new_pet) => {
       was = old_pet else return true
       (tx.role >= groomer_role and new_pet?.profile.kind == was.profile.kind)

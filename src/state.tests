@@ -140,6 +140,13 @@ test "only the manager takes a handling need off a pet" {
   }
 }
 
+test "only staff change a pet's kind" {
+  kind = each(Kind.all)
+  rex = Pet { owner: "ann", name: "Max", profile: Profile { ..dog, kind } }
+  expect salon_with(booking_of("ann")).who_may(state => state.pets.put("rex", rex))
+    == if kind is :dog { "ann gil hal manager" } else { "gil hal manager" }
+}
+
 test "during a visit only staff change a pet, and not its kind" {
   stage = each(stages)
   salon = salon_with(Booking { ..booking_of("ann"), stage })
@@ -148,7 +155,7 @@ test "during a visit only staff change a pet, and not its kind" {
   as_cat = Pet { ..rex, profile: Profile { ..dog, kind: :cat } }
   allowed = [renamed, as_cat].map(pet => salon.who_may(state => state.pets.put("rex", pet)))
   if stage is :booked | :finished | :canceled {
-    expect allowed == ["ann gil hal manager", "ann gil hal manager"]
+    expect allowed == ["ann gil hal manager", "gil hal manager"]
   } else {
     expect allowed == ["gil hal manager", ""]
   }
