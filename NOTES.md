@@ -7,10 +7,9 @@
   only if all dogs are, even when one of them bites.
 - **Who may take a handling need off a pet?** Here only the manager, since nothing but the record
   tells a groomer that a dog bites. So an owner has to ask, even about a need that they entered.
-- **May an owner change their pet's kind, coat or size,** even after staff have corrected it? Here
-  they may, except during a visit. A dog that's changed to `other` needs no vaccinations, and can be
-  caged with a cat, so it's up to the groomer to compare the record with the animal before check-in.
-  After that a wrong kind can't be corrected: the visit has to be finished and booked again.
+- **May an owner change their pet's coat or size,** even after staff have corrected it? Here they
+  may, except during a visit.
+- **Can a wrong kind be corrected during a visit?** Here the visit has to be finished first.
 - **Are groomers trusted with the records?** Here they are. One can change a pet's coat or size to
   one that they're qualified for and then accept it, or record their own pet's vaccinations.
 - **May anyone sign up?** Here they may, and the manager can't close an account. Each can make
@@ -32,6 +31,7 @@
 6. Owners see, book and change only their own pets, and can only cancel a booking once it's made.
    Only the manager sets the salon's rules, and who is a groomer.
 7. What the desk has confirmed is still there after a crash.
+8. An owner never changes a pet's kind.
 
 ## Other rules
 - A vaccination is valid through its `valid_through` date. A new record replaces the old one, even

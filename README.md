@@ -45,6 +45,9 @@ api $gil DELETE $visit/cage
 api $gil POST $visit/finish
 ```
 
+The desk can't tell that a newly registered pet is described falsely. So the groomer compares the
+record with the animal before check-in, and corrects it.
+
 ## The API
 Whoever joins is an owner (role 0). The manager (2) makes a member a groomer (1) by entering their
 abilities. *Staff* are the groomers and the manager.
@@ -74,7 +77,8 @@ abilities. *Staff* are the groomers and the manager.
 | `DELETE /bookings/:id/cage` | staff | takes the pet out |
 | `POST /bookings/:id/finish` | staff | sends the pet home, once it's out of its cage |
 
-- **Kinds:** dog, cat, rabbit, guinea_pig, ferret, bird, other.
+- **Kinds:** dog, cat, rabbit, guinea_pig, ferret, bird, other. Only staff change a pet's kind, and
+  an owner who tries gets 403 `ask_staff`.
 - **Coats:** short, long, double, curly, wire, hairless, feathered.
 - **Handling** is a list, which may be empty: biting, anxious, elderly, young, medical. Unless the
   manager sends it, a `PUT` of a pet has to list every need that the pet already has.
@@ -105,6 +109,7 @@ Changes take effect one at a time. Those marked * are also checked as each chang
 - A pet is checked in only during its booking's day, and only if every vaccination then required
   for its kind is valid on that day.
 - Only the manager takes a handling need off a pet. *
+- An owner never changes a pet's kind. *
 - During a visit only staff change a pet, and nobody changes its kind. *
 - No cage is over its capacity or holds a pair that can't share. A cage lists exactly the pets that
   are drying in it, with their present kinds and sizes, and a pet is on one visit at a time.

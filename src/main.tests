@@ -4,7 +4,7 @@ import server/access_test { Customer }
 import server/request_search
 import server/scenarios { anonymous }
 import server/two_worlds
-import ./animal { Handling }
+import ./animal { Handling, Kind }
 import ./desk { add_pet, book, hire, log_in, sign_up, with_server }
 
 with scenarios
@@ -15,6 +15,12 @@ fn set_up_customer(name: Str) -> Customer {
   // An owner can't replace one need with another, so each need gets a pet of its own.
   for need in Handling.all {
     _ = desk.edit_pet(owner, add_pet(owner), desk.PetForm { handling: [need.name] })
+  }
+
+  // Nor can they change a kind, so each of those gets one too.
+  for kind in Kind.all {
+    of_kind = desk.PetForm { kind: kind.name }
+    _ = desk.edit_pet(owner, add_pet(owner, of_kind), of_kind)
   }
 
   form = desk.PetForm { name: "{name}'s dog" }

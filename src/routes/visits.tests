@@ -119,14 +119,14 @@ test "during a visit only staff change a pet, and not its kind" {
   })
 }
 
-test "a pet isn't checked in as its owner makes it a kind whose vaccinations it lacks" {
+test "a pet isn't checked in as staff make it a kind whose vaccinations it lacks" {
   with_server(() => {
     Scene { manager, ann, gil, rex, booking } = booked_for("03-01T10:00")
     expect require_vaccines(manager, "cat", ["leukemia"]) == "200"
     outcomes = simulate(only: [], () => tasks.map_index(2, i => if i == 0 {
       gil.try_to("check-in", booking)
     } else {
-      edit_pet(ann, rex, desk.PetForm { kind: "cat" })
+      edit_pet(manager, rex, desk.PetForm { kind: "cat" })
     }))
 
     now = "{ann.get("/pets/{rex}").text_at("kind")} {ann.get(booking).text_at("stage")}"

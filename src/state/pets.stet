@@ -49,6 +49,10 @@ pub fn State.edit_pet(edit self, tx: Tx, id: Str, name: PetName, profile: Profil
     }
   }
 
+  if not writer.is_staff and profile.kind != was.profile.kind {
+    fail error.forbidden("only staff can change a pet's kind", code: "ask_staff")
+  }
+
   if tx.role < manager_role and was.profile.handling.any(need => not profile.handling.has(need)) {
     fail error.forbidden(
       "only the manager can take a handling need off a pet",
