@@ -155,3 +155,19 @@ test "a groomer corrects a pet's kind" {
     expect ann.get("/pets/{pip}").text_at("kind") == "guinea_pig"
   })
 }
+
+test "an owner's old form doesn't undo a groomer's correction" {
+  with_server(() => {
+    ann = sign_up("ann")
+    gil = hire(log_in("manager"), "gil", desk.AbilitiesForm { sizes: ["small", "large"] })
+    bo = add_pet(ann, desk.PetForm { name: "Bo" })
+    booking = book(ann, bo)
+    as_found = desk.PetForm { name: "Bo", coat: "double", size: "giant" }
+    expect edit_pet(gil.client, bo, as_found) == "200"
+
+    corrected = ann.get("/pets/{bo}").body
+    expect edit_pet(ann, bo, desk.PetForm { name: "Bobo" }) == "403 ask_staff"
+    expect ann.get("/pets/{bo}").body == corrected
+    expect gil.try_to("accept", booking) == "409 not_qualified"
+  })
+}
