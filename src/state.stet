@@ -111,6 +111,24 @@ pub State is saved_state.Stored {
       tx.keeps_rule("only staff change a pet's kind", tx.role >= groomer_role or same_kinds)
     proved require kept_kinds
 
+    corrections_stand = pets.all_changes(before.pets, (_, old_pet, new_pet) => {
+      pet = new_pet else return false
+      was = old_pet else return not pet.is_corrected
+      if pet.profile.coat == was.profile.coat and pet.profile.size == was.profile.size {
+        pet.is_corrected == was.is_corrected
+      } else if tx.role >= groomer_role {
+        pet.is_corrected
+      } else {
+        not was.is_corrected and not pet.is_corrected
+      }
+    })
+
+    kept_corrections = tx.keeps_rule(
+      "a change of coat or size by staff marks a pet as corrected, and then only staff make one",
+      corrections_stand,
+    )
+    proved require kept_corrections
+
     visits_undisturbed = pets.all_changes(before.pets, (id, old_pet, new_pet) => {
       was = old_pet else return true
       (tx.role >= groomer_role and new_pet?.profile.kind == was.profile.kind)

@@ -147,6 +147,32 @@ test "only staff change a pet's kind" {
     == if kind is :dog { "ann gil hal manager" } else { "gil hal manager" }
 }
 
+test "a change of coat or size by staff marks a pet as corrected, and then only staff make one" {
+  changed = each(Profile { ..dog, coat: :wire }, Profile { ..dog, size: :giant })
+  for (was_corrected, profile, is_corrected, expected) in [
+    (false, changed, false, "ann"),
+    (false, changed, true, "gil hal manager"),
+    (true, changed, true, "gil hal manager"),
+    (true, changed, false, ""),
+    (false, dog, false, "ann gil hal manager"),
+    (true, dog, true, "ann gil hal manager"),
+    (false, dog, true, ""),
+    (true, dog, false, ""),
+  ] {
+    var salon = State {}
+    rex = Pet { owner: "ann", name: "Rex", profile: dog, is_corrected: was_corrected }
+    salon.pets.put("rex", rex)
+    edited = Pet { ..rex, name: "Max", profile, is_corrected }
+    expect salon.who_may(state => state.pets.put("rex", edited)) == expected
+  }
+}
+
+test "a new pet isn't marked as corrected" {
+  fido = Pet { owner: "gil", name: "Fido", profile: dog, is_corrected: each(false, true) }
+  expect is_allowed("gil", groomer_role, state => state.pets.put("fido", fido))
+    == not fido.is_corrected
+}
+
 test "during a visit only staff change a pet, and not its kind" {
   stage = each(stages)
   salon = salon_with(Booking { ..booking_of("ann"), stage })
@@ -233,13 +259,14 @@ test "a groomer who suits a booking loses it only by their own choice or the man
 test "whoever may change a pet may take it from a groomer who no longer suits it" {
   waiting = booking_of("ann")
   salon = salon_with(Booking { ..waiting, groomer: "gil" })
-  for (profile, expected) in [
-    (Profile { ..dog, handling: [:biting] }, "ann gil hal manager"),
-    (Profile { ..dog, size: :giant }, "ann gil hal manager"),
-    (Profile { ..dog, kind: :cat }, "gil manager"),
+  for (profile, is_corrected, expected) in [
+    (Profile { ..dog, handling: [:biting] }, false, "ann gil hal manager"),
+    (Profile { ..dog, size: :giant }, false, "ann"),
+    (Profile { ..dog, size: :giant }, true, "gil hal manager"),
+    (Profile { ..dog, kind: :cat }, false, "gil manager"),
   ] {
     allowed = salon.who_may(state => {
-      state.pets.put("rex", Pet { owner: "ann", name: "Rex", profile })
+      state.pets.put("rex", Pet { owner: "ann", name: "Rex", profile, is_corrected })
       state.bookings.put("visit", Booking {
         ..waiting,
         slot: waiting.slot.resized_for(profile.size),
@@ -281,11 +308,13 @@ test "nobody moves an appointment, or changes its length while its pet stays the
 
 test "a booking that's over keeps its length when its pet grows" {
   over = Booking { ..booking_of("ann"), stage: each(Stage.finished, Stage.canceled) }
+  is_corrected = each(false, true)
   allowed = salon_with(over).who_may(state => {
     state.pets.put("rex", Pet {
       owner: "ann",
       name: "Rex",
       profile: Profile { ..dog, size: :giant },
+      is_corrected,
     })
 
     state.bookings.put("visit", Booking { ..over, slot: over.slot.resized_for(:giant) })

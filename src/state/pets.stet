@@ -6,7 +6,13 @@ const max_pets_per_owner = 200
 pub type PetName = Text
   where not it.is_blank() and it.size <= 200, "must be 1 to 200 bytes, and not blank"
 
-pub data Pet { owner: Text, name: PetName, profile: Profile, vaccinations: Records = Map() }
+pub data Pet {
+  owner: Text,
+  name: PetName,
+  profile: Profile,
+  vaccinations: Records = Map(),
+  is_corrected: Bool = false,  // Staff have changed its coat or its size at some time.
+}
 
 pub data PetIndexes { owner: store.Index<Text> }
 
