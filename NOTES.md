@@ -7,8 +7,6 @@
   only if all dogs are, even when one of them bites.
 - **Who may take a handling need off a pet?** Here only the manager, since nothing but the record
   tells a groomer that a dog bites. So an owner has to ask, even about a need that they entered.
-- **May an owner change their pet's coat or size,** even after staff have corrected it? Here they
-  may, except during a visit.
 - **Can a wrong kind be corrected during a visit?** Here the visit has to be finished first.
 - **Are groomers trusted with the records?** Here they are. One can change a pet's coat or size to
   one that they're qualified for and then accept it, or record their own pet's vaccinations.
@@ -31,7 +29,7 @@
 6. Owners see, book and change only their own pets, and can only cancel a booking once it's made.
    Only the manager sets the salon's rules, and who is a groomer.
 7. What the desk has confirmed is still there after a crash.
-8. An owner never changes a pet's kind.
+8. An owner never changes a pet's kind, or a coat or size that staff have corrected.
 
 ## Other rules
 - A vaccination is valid through its `valid_through` date. A new record replaces the old one, even
@@ -52,6 +50,8 @@
   large animals doesn't cover small ones.
 - When a groomer is let go, loses an ability, or a pet's needs change, the open bookings that they
   no longer suit go back to waiting for a groomer, even in the middle of a visit.
+- A pet stays `corrected` for good, even if staff put back what its owner entered. A groomer's change
+  to their own pet counts too.
 - A change of a pet's size changes the length of its open bookings. One that gets longer has to be
   accepted again.
 - During a visit only staff can change a pet. Its kind can't change then, and nor can its size while

@@ -80,6 +80,8 @@ abilities. *Staff* are the groomers and the manager.
 - **Kinds:** dog, cat, rabbit, guinea_pig, ferret, bird, other. Only staff change a pet's kind, and
   an owner who tries gets 403 `ask_staff`.
 - **Coats:** short, long, double, curly, wire, hairless, feathered.
+- **`corrected`** is in every reply with a pet, and no request sets it. It's true once staff have
+  changed the pet's coat or size. An owner who then changes either gets 403 `ask_staff`.
 - **Handling** is a list, which may be empty: biting, anxious, elderly, young, medical. Unless the
   manager sends it, a `PUT` of a pet has to list every need that the pet already has.
 - **Sizes** set an appointment's length, and the units of a cage's capacity that a pet takes: small
@@ -110,6 +112,8 @@ Changes take effect one at a time. Those marked * are also checked as each chang
   for its kind is valid on that day.
 - Only the manager takes a handling need off a pet. *
 - An owner never changes a pet's kind. *
+- A pet becomes `corrected` just when staff change its coat or size, and stays so. From then on only
+  staff change either. *
 - During a visit only staff change a pet, and nobody changes its kind. *
 - No cage is over its capacity or holds a pair that can't share. A cage lists exactly the pets that
   are drying in it, with their present kinds and sizes, and a pet is on one visit at a time.

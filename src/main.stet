@@ -4,7 +4,8 @@
 // - A groomer has a pet that they aren't qualified for, or two bookings that overlap.
 //   `State.is_safe` rules that out, and is proved for every route.
 // - A pet's handling need is dropped by anyone but the manager. `State.rules` refuses that.
-// - An owner changes a pet's kind. `State.rules` refuses that too.
+// - An owner changes a pet's kind, or a coat or size that staff have corrected. `State.rules`
+//   refuses those too.
 // - A cage holds too much, or a pair that can't share. `State.is_safe` rules that out too.
 // - A pet is handled by someone who isn't its groomer, or a booking skips a step, is moved or is
 //   given away. The rules in state/changes.stet are proved for every route.

@@ -35,6 +35,7 @@ pub data PetView is Json {
   size: BodySize,
   handling: List<Handling>,
   vaccinations: Records,
+  corrected: Bool,
 }
 
 pub fn view_of(id: Str, pet: Pet) -> PetView {
@@ -48,6 +49,7 @@ pub fn view_of(id: Str, pet: Pet) -> PetView {
     size,
     handling,
     vaccinations: pet.vaccinations,
+    corrected: pet.is_corrected,
   }
 }
 

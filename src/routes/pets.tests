@@ -1,5 +1,6 @@
 import json
-import server/scenarios { anonymous }
+import tasks
+import server/scenarios { TestClient, anonymous, kill, start }
 import ../desk { add_pet, book, edit_pet, hire, log_in, outcome, sign_up, with_server }
 
 with scenarios
@@ -152,7 +153,8 @@ test "a groomer corrects a pet's kind" {
     (ann, gil) = (sign_up("ann"), hire(log_in("manager"), "gil").client)
     pip = add_pet(ann, desk.PetForm { kind: "rabbit" })
     expect edit_pet(gil, pip, desk.PetForm { kind: "guinea_pig" }) == "200"
-    expect ann.get("/pets/{pip}").text_at("kind") == "guinea_pig"
+    saved = ann.get("/pets/{pip}")
+    expect saved.text_at("kind") == "guinea_pig" and saved.json_at("corrected") == "false"
   })
 }
 
@@ -169,5 +171,65 @@ test "an owner's old form doesn't undo a groomer's correction" {
     expect edit_pet(ann, bo, desk.PetForm { name: "Bobo" }) == "403 ask_staff"
     expect ann.get("/pets/{bo}").body == corrected
     expect gil.try_to("accept", booking) == "409 not_qualified"
+  })
+}
+
+// Edits the pet, and returns the reply's `corrected`.
+fn corrected_after(client: TestClient, id: Str, pet: desk.PetForm) -> Text {
+  client.put("/pets/{id}", json.encode(pet)).json_at("corrected")
+}
+
+test "once staff have changed a pet's coat or size, its owner can change neither" {
+  with_server(() => {
+    (ann, gil) = (sign_up("ann"), hire(log_in("manager"), "gil").client)
+    bo = add_pet(ann, desk.PetForm { name: "Bo" })
+    expect corrected_after(ann, bo, desk.PetForm { name: "Bo", size: "medium" }) == "false"
+    renamed = desk.PetForm { name: "Beau", size: "medium" }
+    expect corrected_after(gil, bo, renamed) == "false"
+    double = desk.PetForm { ..renamed, coat: "double" }
+    expect corrected_after(gil, bo, double) == "true"
+
+    expect edit_pet(ann, bo, renamed) == "403 ask_staff"
+    expect edit_pet(ann, bo, desk.PetForm { ..double, size: "large" }) == "403 ask_staff"
+    anxious = desk.PetForm { ..double, name: "Bobo", handling: ["anxious"] }
+    expect corrected_after(ann, bo, anxious) == "true"
+
+    kill()
+    start([])
+    short = desk.PetForm { ..anxious, coat: "short" }
+    expect edit_pet(ann, bo, short) == "403 ask_staff"
+    expect edit_pet(ann, bo, renamed) == "403 ask_staff"  // though it leaves out a need too
+    expect corrected_after(gil, bo, short) == "true"
+  })
+}
+
+test "every reply with a pet shows whether it's corrected, and no request sets that" {
+  with_server(() => {
+    (ann, manager) = (sign_up("ann"), log_in("manager"))
+    registered = ann.post("/pets", json.encode(desk.PetForm {}))
+    expect registered.json_at("corrected") == "false"
+    rex = registered.text_at("id")
+    body =
+      `{"name":"Rex","kind":"dog","coat":"short","size":"small","handling":[],"corrected":true}`
+    expect manager.post("/pets", body).status() == 400
+    expect manager.put("/pets/{rex}", body).status() == 400
+
+    expect corrected_after(manager, rex, desk.PetForm { size: "large" }) == "true"
+    vaccinated = manager.put("/pets/{rex}/vaccinations/rabies", `{"valid_through":"2028-01-01"}`)
+    expect vaccinated.json_at("corrected") == "true"
+    expect ann.get("/pets/{rex}").json_at("corrected") == "true"
+    expect ann.get("/pets").json_at("pets.0.corrected") == "true"
+  })
+}
+
+test "a correction stands if the owner changes the pet at the same moment" {
+  with_server(() => {
+    (ann, gil) = (sign_up("ann"), hire(log_in("manager"), "gil").client)
+    rex = add_pet(ann)
+    edits = [(gil, desk.PetForm { coat: "double" }), (ann, desk.PetForm { coat: "long" })]
+    outcomes =
+      simulate(only: [], () => tasks.map_index(2, i => edit_pet(edits[i].0, rex, edits[i].1)))
+    expect outcomes == ["200", "200"] or outcomes == ["200", "403 ask_staff"]
+    expect ann.get("/pets/{rex}").text_at("coat") == "double"
   })
 }

@@ -59,6 +59,14 @@ pub fn State.edit_pet(edit self, tx: Tx, id: Str, name: PetName, profile: Profil
     fail error.forbidden("only staff can change a pet's kind", code: "ask_staff")
   }
 
+  changes_coat_or_size = profile.coat != was.profile.coat or profile.size != was.profile.size
+  if not writer.is_staff and was.is_corrected and changes_coat_or_size {
+    fail error.forbidden(
+      "staff have corrected this pet, so only they can change its coat or size",
+      code: "ask_staff",
+    )
+  }
+
   if tx.role < manager_role and was.profile.handling.any(need => not profile.handling.has(need)) {
     fail error.forbidden(
       "only the manager can take a handling need off a pet",
@@ -66,7 +74,8 @@ pub fn State.edit_pet(edit self, tx: Tx, id: Str, name: PetName, profile: Profil
     )
   }
 
-  pet = Pet { ..was, name, profile }
+  is_corrected = was.is_corrected or (writer.is_staff and changes_coat_or_size)
+  pet = Pet { ..was, name, profile, is_corrected }
   @pets.put(id, pet)
   @refit_bookings(writer, id, profile.size)
   pet
