@@ -1,3 +1,4 @@
+import json
 import tasks
 import server/scenarios { TestClient, move_clock, start }
 import ../desk {
@@ -6,9 +7,9 @@ import ../desk {
 
 with scenarios
 
-// Dogs need rabies, and Gil has accepted a booking for Ann's dog, whose own runs out on March 2.
 data Scene { manager: TestClient, ann: TestClient, gil: Groomer, rex: Text, booking: Text }
 
+// Dogs need rabies, and Gil has accepted a booking for Ann's dog, whose own runs out on March 2.
 fn booked_for(starts: Str) -> Scene {
   (manager, ann) = (log_in("manager"), sign_up("ann"))
   (gil, rex) = (hire(manager, "gil"), add_pet(ann))
@@ -116,6 +117,63 @@ test "during a visit only staff change a pet, and not its kind" {
     // Gil finds out that it bites, and can't go on with it.
     expect edit_pet(gil.client, rex, desk.PetForm { handling: ["biting"] }) == "200"
     expect gil.try_to("bath", booking) == "403 not_your_booking"
+  })
+}
+
+// Dogs need rabies and can't share with cats. Rex is a dog with no vaccinations, but he's
+// registered as `other`, so Gil has checked him in and bathed him.
+fn bathed_as_other() -> Scene {
+  (manager, ann) = (log_in("manager"), sign_up("ann"))
+  expect require_vaccines(manager, "dog", ["rabies"]) == "200"
+  expect desk.keep_apart(manager, `[["dog","cat"]]`) == "200"
+  expect desk.set_cage(manager, "left", 6) == "200"
+  (gil, rex) = (hire(manager, "gil"), add_pet(ann, desk.PetForm { kind: "other" }))
+  booking = book(ann, rex)
+  for step in ["accept", "check-in", "bath"] { expect gil.try_to(step, booking) == "200" }
+  Scene { manager, ann, gil, rex, booking }
+}
+
+// Returns the path of the cat's booking.
+fn Scene.dry_a_cat(self) -> Text {
+  booking = book(@ann, add_pet(@ann, desk.PetForm { kind: "cat" }), "03-01T12:00")
+  for step in ["accept", "check-in", "bath"] { expect @gil.try_to(step, booking) == "200" }
+  expect @gil.move_to("left", booking).status() == 200
+  booking
+}
+
+const as_dog = desk.PetForm { kind: "dog" }
+
+test "staff correct a pet's kind during its visit, once it has that kind's vaccinations" {
+  with_server(() => {
+    scene = bathed_as_other()
+    Scene { gil, rex, booking, .. } = scene
+    refusal = gil.client.put("/pets/{rex}", json.encode(as_dog))
+    expect desk.outcome(refusal) == "409 vaccinations_due"
+    expect refusal.json_at("vaccinations_due") == `["rabies"]`
+    expect gil.client.get("/pets/{rex}").text_at("kind") == "other"
+
+    expect vaccinate(gil.client, rex, "rabies", "2027-02-28") == "200"
+    expect gil.client.put("/pets/{rex}", json.encode(as_dog)).body == refusal.body
+    expect vaccinate(gil.client, rex, "rabies", "2027-03-01") == "200"
+    expect edit_pet(gil.client, rex, as_dog) == "200"
+    visit = gil.client.get(booking)
+    expect visit.text_at("groomer") == gil.id and visit.text_at("stage") == "bathed"
+
+    _ = scene.dry_a_cat()
+    expect desk.outcome(gil.move_to("left", booking)) == "409 incompatible"
+  })
+}
+
+test "a pet's kind doesn't change while it's in a cage" {
+  with_server(() => {
+    Scene { manager, ann, gil, rex, booking } = bathed_as_other()
+    expect gil.move_to("left", booking).status() == 200
+    expect edit_pet(manager, rex, as_dog) == "409 pet_in_cage"
+    expect edit_pet(ann, rex, as_dog) == "409 pet_in_salon"
+
+    expect gil.client.delete("{booking}/cage").status() == 200
+    expect gil.try_to("finish", booking) == "200"
+    expect edit_pet(manager, rex, as_dog) == "200"
   })
 }
 
