@@ -1,5 +1,7 @@
 // The routes for pets.
 import json { Json }
+import settings
+import zone { Zone }
 import server/http { Created, Request, Response, SignedIn }
 import server/verbs { Verbs }
 import ../animal { BodySize, Choices, Coat, Handling, Kind, Profile }
@@ -84,7 +86,8 @@ pub fn view_for(state: State, caller: SignedIn<Text>, id: Str) -> PetView {
 }
 
 fn replace_details(caller: SignedIn<Text>, request: Request, id: Str, form: PetForm) -> Response {
+  salon_zone = settings.Given<Zone>.get()
   database.write(request, caller, (state, tx) => {
-    http.json_of(200, view_of(id, state.edit_pet(tx, id, form.name, form.profile())))
+    http.json_of(200, view_of(id, state.edit_pet(tx, id, form.name, form.profile(), salon_zone)))
   })
 }

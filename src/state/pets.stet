@@ -37,7 +37,19 @@ pub fn State.add_pet(edit self, edit tx: Tx, name: PetName, profile: Profile) ->
 
 // Returns the pet as it now is. News that a dog bites isn't refused because its groomer can't calm
 // it. The booking goes back to waiting instead.
-pub fn State.edit_pet(edit self, tx: Tx, id: Str, name: PetName, profile: Profile) -> Pet {
+pub fn State.edit_pet(
+  edit self,
+  tx: Tx,
+  id: Str,
+  name: PetName,
+  profile: Profile,
+  salon_zone: Zone,
+) -> Pet {
+  claim if tx.role >= groomer_role
+      and (old self).is_safe_correction(id, profile, tx.now, salon_zone) {
+    succeeds and @pets.row(id)?.profile == profile
+  }
+
   writer = writer_for(tx)
   was = @pet(writer, id)
   if @visit_of(id) is some(visit) {

@@ -1,5 +1,6 @@
 // What the desk has to say yes to. One that refused everything would keep every rule in
-// safety.stet, so `accept`, `check_in` and `put_in_cage` claim to succeed in these cases.
+// safety.stet, so `accept`, `check_in`, `put_in_cage` and `edit_pet` claim to succeed in these
+// cases.
 part of state
 
 // The booking is waiting, and the groomer is qualified for it and free at that time.
@@ -45,5 +46,28 @@ spec fn State.has_place_for(self, id: Str, name: Str) -> Bool {
     and every _, other in found.occupants {
       not @incompatible.has((pet.profile.kind, other.kind))
         and not @incompatible.has((other.kind, pet.profile.kind))
+    }
+}
+
+// The new description keeps the pet's needs. If the pet is here, it's out of its cage, and has the
+// vaccinations that its new kind needs.
+spec fn State.is_safe_correction(
+  self,
+  id: Str,
+  profile: Profile,
+  now: Moment,
+  salon_zone: Zone,
+) -> Bool {
+  required = @required_vaccines.row(profile.kind.name) else []
+  @pets.row(id) is some(pet)
+    and (every need in pet.profile.handling { profile.handling.has(need) })
+    and every key: Text {
+      if @bookings.row(key) is some(visit) and visit.pet == id and visit.is_in_salon() {
+        visit.stage is not :drying(_)
+          and if profile.kind != pet.profile.kind {
+            vaccination.is_covered(required, pet.vaccinations, visit.slot.day.date)
+              and vaccination.is_covered(required, pet.vaccinations, salon_zone.to_local(now).date)
+          }
+      }
     }
 }
