@@ -7,7 +7,6 @@
   only if all dogs are, even when one of them bites.
 - **Who may take a handling need off a pet?** Here only the manager, since nothing but the record
   tells a groomer that a dog bites. So an owner has to ask, even about a need that they entered.
-- **Can a wrong kind be corrected during a visit?** Here the visit has to be finished first.
 - **Are groomers trusted with the records?** Here they are. One can change a pet's coat or size to
   one that they're qualified for and then accept it, or record their own pet's vaccinations.
 - **May anyone sign up?** Here they may, and the manager can't close an account. Each can make
@@ -21,7 +20,7 @@
    booking's own groomer checks its pet in, bathes it or cages it. Only the manager takes a handling
    need off a pet.
 2. No pet is checked in if a required vaccination is missing or has expired on the day of the visit.
-   Its kind and that day stay as they were checked until it goes home.
+   A pet in the salon has passed that check for the kind that it now has, and its day never changes.
 3. No cage holds more than it has room for, even when two groomers claim space at once.
 4. No cage holds two animals whose kinds can't share.
 5. A booking has one groomer, and a groomer is never booked for two pets at the same time. Nobody
@@ -36,7 +35,8 @@
   if its date is earlier, so that a slip can be corrected.
 - A kind of animal needs no vaccinations until the manager lists some.
 - Vaccinations never block a booking. Until check-in, its `vaccinations_due` warns of those that
-  wouldn't be valid on its day. A pet that's already in isn't checked again.
+  wouldn't be valid on its day. A pet that's already in is checked again only if its kind changes,
+  for both its booking's day and the date of the change.
 - An appointment starts between now and 730 days ahead, at any hour. Its day is the one on which it
   starts, in the time zone that the salon had when it was booked. It can't be moved, only
   canceled and booked again.
@@ -54,8 +54,7 @@
   to their own pet counts too.
 - A change of a pet's size changes the length of its open bookings. One that gets longer has to be
   accepted again.
-- During a visit only staff can change a pet. Its kind can't change then, and nor can its size while
-  it's in a cage.
+- During a visit only staff can change a pet, and not its kind or its size while it's in a cage.
 - The manager can't shrink or remove a cage, or add an incompatible pair, if animals that are drying
   now would be affected. They have to be moved first.
 - A kind can be paired with itself, which keeps two of that kind out of one cage.

@@ -78,7 +78,9 @@ abilities. *Staff* are the groomers and the manager.
 | `POST /bookings/:id/finish` | staff | sends the pet home, once it's out of its cage |
 
 - **Kinds:** dog, cat, rabbit, guinea_pig, ferret, bird, other. Only staff change a pet's kind, and
-  an owner who tries gets 403 `ask_staff`.
+  an owner who tries gets 403 `ask_staff`. During a visit, staff get 409 `pet_in_cage` if the pet is
+  in a cage, or else 409 `vaccinations_due`, as at check-in, if it lacks one that the new kind
+  needs. Any change by an owner then gets 409 `pet_in_salon`.
 - **Coats:** short, long, double, curly, wire, hairless, feathered.
 - **`corrected`** is in every reply with a pet, and no request sets it. It's true once staff have
   changed the pet's coat or size. An owner who then changes either gets 403 `ask_staff`.
@@ -114,16 +116,18 @@ Changes take effect one at a time. Those marked * are also checked as each chang
 - An owner never changes a pet's kind. *
 - A pet becomes `corrected` just when staff change its coat or size, and stays so. From then on only
   staff change either. *
-- During a visit only staff change a pet, and nobody changes its kind. *
+- During a visit only staff change a pet. Its kind then changes only while it's out of its cage, and
+  only if every vaccination then required for the new kind is valid on the booking's day. *
 - No cage is over its capacity or holds a pair that can't share. A cage lists exactly the pets that
   are drying in it, with their present kinds and sizes, and a pet is on one visit at a time.
 - Only the manager changes abilities, required vaccinations, cages or incompatible pairs. Only staff
   record or remove a vaccination. Pets are registered and booked by their owners, and no other owner
   changes a pet or a booking. Neither is ever deleted. *
 
-### Of a change of time zone
-- A pet is checked in only if its required vaccinations are valid on today's date by the salon's
-  clocks, even if `TIME_ZONE` has changed since the booking was made.
+### Of today's date
+- A pet is checked in, or becomes another kind during its visit, only if its required vaccinations
+  are valid on today's date by the salon's clocks. That holds even if it has stayed overnight, or
+  `TIME_ZONE` has changed since the booking was made.
 
 ### Of what an owner sees
 - Each item in `GET /pets` and `GET /bookings` is the owner's own, whatever the query or the cursor.
@@ -135,6 +139,8 @@ Changes take effect one at a time. Those marked * are also checked as each chang
 - Its groomer can check a pet in on its day, if it has its vaccinations and isn't here already.
 - Its groomer can put a bathed pet in a cage that has room, and nothing that it can't share with.
 - Staff can always take a pet out of its cage.
+- Staff can correct the kind, coat or size of a pet that isn't in a cage, if they keep its needs. For
+  a new kind during a visit, it has to have that kind's vaccinations.
 
 ### Where the proofs stop
 - They trust the server library's store and sign-in, and take each member's role as given.
@@ -159,7 +165,7 @@ Changes take effect one at a time. Those marked * are also checked as each chang
   that a pet was registered, booked, vaccinated, groomed or sent home. Each is played in two worlds.
 - That a member is a groomer just while they have abilities, and who may call each route.
 - One open booking a day for a pet, the 730 days, and the quotas.
-- Races for a booking, a groomer's time or a cage, and between a check-in or an acceptance and a
-  change to the pet.
+- Races for a booking, a groomer's time or a cage, and between a change to a pet and a check-in, an
+  acceptance, a move to a cage or another change.
 - That a visit's confirmed steps and moves to a cage outlast crashes, power losses and disk faults.
   Other changes are only tested against a kill.

@@ -9,9 +9,10 @@
 // - A cage holds too much, or a pair that can't share. `State.is_safe` rules that out too.
 // - A pet is handled by someone who isn't its groomer, or a booking skips a step, is moved or is
 //   given away. The rules in state/changes.stet are proved for every route.
-// - A pet is let in without a vaccination that it needs that day, or becomes another kind once it's
-//   in. `admits_only_the_vaccinated` and `keeps_what_was_checked` are proved for every route.
-//   They go by the booking's saved day, so `State.check_in` claims the same of today's date.
+// - A pet is let in without a vaccination that it needs that day, or once it's in becomes a kind
+//   whose vaccinations it lacks. `admits_only_the_vaccinated` and `keeps_what_was_checked` are
+//   proved for every route. They go by the booking's saved day, so `State.check_in` and
+//   `State.edit_pet` claim the same of today's date.
 // - An owner does more to their booking than cancel it or change its pet.
 //   `only_cancels_or_follows_pet` is proved for every route.
 // - An owner changes another's pet or booking, or anyone but the manager changes the salon's setup

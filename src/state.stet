@@ -131,12 +131,19 @@ pub State is saved_state.Stored {
 
     visits_undisturbed = pets.all_changes(before.pets, (id, old_pet, new_pet) => {
       was = old_pet else return true
-      (tx.role >= groomer_role and new_pet?.profile.kind == was.profile.kind)
-        or before.visit_of(id) is none
+      pet = new_pet else return false
+      if tx.role >= groomer_role and pet.profile.kind == was.profile.kind { return true }
+      visit = before.visit_of(id) else return true
+      required = after.required_for(pet.profile.kind)
+      tx.role >= groomer_role
+        and visit.stage is not :drying(_)
+        and vaccination.due(required, pet.vaccinations, visit.slot.day.date).is_empty()
     })
 
-    kept_visits =
-      tx.keeps_rule("during a visit only staff change a pet, and not its kind", visits_undisturbed)
+    kept_visits = tx.keeps_rule(
+      "during a visit only staff change a pet, and its kind only if it's vaccinated and uncaged",
+      visits_undisturbed,
+    )
     proved require kept_visits
 
     own_bookings = bookings.all_changes(before.bookings, (_, old_booking, new_booking) => {
@@ -188,7 +195,7 @@ pub State is saved_state.Stored {
       }
 
       proved require admits_only_the_vaccinated(before, after, tx.now)
-      proved require keeps_what_was_checked(before, after)
+      proved require if before.is_safe() { keeps_what_was_checked(before, after) }
     }
   }
 }

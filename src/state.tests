@@ -173,17 +173,21 @@ test "a new pet isn't marked as corrected" {
     == not fido.is_corrected
 }
 
-test "during a visit only staff change a pet, and not its kind" {
+test "during a visit only staff change a pet, and its kind only if it's vaccinated and uncaged" {
   stage = each(stages)
-  salon = salon_with(Booking { ..booking_of("ann"), stage })
+  var salon = salon_with(Booking { ..booking_of("ann"), stage })
+  salon.required_vaccines.put("ferret", ["distemper"])
   rex = Pet { owner: "ann", name: "Rex", profile: dog }
   renamed = Pet { ..rex, name: "Rexy" }
   as_cat = Pet { ..rex, profile: Profile { ..dog, kind: :cat } }
-  allowed = [renamed, as_cat].map(pet => salon.who_may(state => state.pets.put("rex", pet)))
-  if stage is :booked | :finished | :canceled {
-    expect allowed == ["ann gil hal manager", "gil hal manager"]
-  } else {
-    expect allowed == ["gil hal manager", ""]
+  as_ferret = Pet { ..rex, profile: Profile { ..dog, kind: :ferret } }
+  allowed =
+    [renamed, as_cat, as_ferret].map(pet => salon.who_may(state => state.pets.put("rex", pet)))
+  staff = "gil hal manager"
+  match stage {
+    :booked | :finished | :canceled => expect allowed == ["ann {staff}", staff, staff]
+    :checked_in | :bathed => expect allowed == [staff, staff, ""]
+    :drying(_) => expect allowed == [staff, "", ""]
   }
 }
 

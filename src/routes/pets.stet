@@ -5,9 +5,10 @@ import zone { Zone }
 import server/http { Created, Request, Response, SignedIn }
 import server/verbs { Verbs }
 import ../animal { BodySize, Choices, Coat, Handling, Kind, Profile }
-import ../state { database, Pet, PetName, State, viewer_for }
+import ../state { database, Pet, PetName, State, VaccinationsDue, viewer_for }
 import ../vaccination { Records }
 import ./paging { PageWanted }
+import ./visits { turned_away }
 
 pub fn add_routes(edit router: http.Router<Text>) {
   router.write("POST /pets", add)
@@ -88,6 +89,10 @@ pub fn view_for(state: State, caller: SignedIn<Text>, id: Str) -> PetView {
 fn replace_details(caller: SignedIn<Text>, request: Request, id: Str, form: PetForm) -> Response {
   salon_zone = settings.Given<Zone>.get()
   database.write(request, caller, (state, tx) => {
-    http.json_of(200, view_of(id, state.edit_pet(tx, id, form.name, form.profile(), salon_zone)))
+    pet = state.edit_pet(tx, id, form.name, form.profile(), salon_zone) catch VaccinationsDue(due) {
+      return turned_away(due)
+    }
+
+    http.json_of(200, view_of(id, pet))
   })
 }

@@ -23,13 +23,14 @@ data TurnedAway is Json {
   vaccinations_due: List<Label>,
 }
 
+pub fn turned_away(due: VaccinationsDue) -> Response {
+  http.json(409, json.encode(TurnedAway { vaccinations_due: due.vaccines }))
+}
+
 fn check_in(caller: Staff, request: Request, id: Str) -> Response {
   salon_zone = settings.Given<Zone>.get()
   database.write(request, caller, (state, tx) => {
-    state.check_in(tx, id, salon_zone) catch VaccinationsDue(due) {
-      return http.json(409, json.encode(TurnedAway { vaccinations_due: due.vaccines }))
-    }
-
+    state.check_in(tx, id, salon_zone) catch VaccinationsDue(due) { return turned_away(due) }
     changed(state, tx, id)
   })
 }

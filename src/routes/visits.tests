@@ -107,14 +107,16 @@ test "a pet can't be checked in while it's still here from the day before" {
   })
 }
 
-test "during a visit only staff change a pet, and not its kind" {
+test "during a visit only staff change a pet" {
   with_server(() => {
     Scene { ann, gil, rex, booking, .. } = booked_for("03-01T10:00")
     expect gil.try_to("check-in", booking) == "200"
     expect edit_pet(ann, rex, desk.PetForm { coat: "long" }) == "409 pet_in_salon"
-    expect edit_pet(gil.client, rex, desk.PetForm { kind: "cat" }) == "409 pet_in_salon"
+    expect edit_pet(gil.client, rex, desk.PetForm { coat: "long" }) == "200"
+    expect edit_pet(ann, rex, desk.PetForm { coat: "short" }) == "409 pet_in_salon"
 
-    // Gil finds out that it bites, and can't go on with it.
+    // Gil finds out that it bites, and can't go on with it. Its vaccinations aren't checked again.
+    expect vaccinate(gil.client, rex, "rabies", "2027-02-28") == "200"
     expect edit_pet(gil.client, rex, desk.PetForm { handling: ["biting"] }) == "200"
     expect gil.try_to("bath", booking) == "403 not_your_booking"
   })
@@ -177,6 +179,42 @@ test "a pet's kind doesn't change while it's in a cage" {
   })
 }
 
+test "a new kind's vaccinations have to be valid today, if the pet has stayed overnight" {
+  with_server(() => {
+    Scene { gil, rex, .. } = bathed_as_other()
+    move_clock(24h)
+    expect vaccinate(gil.client, rex, "rabies", "2027-03-01") == "200"
+    expect edit_pet(gil.client, rex, as_dog) == "409 vaccinations_due"
+    expect vaccinate(gil.client, rex, "rabies", "2027-03-02") == "200"
+    expect edit_pet(gil.client, rex, as_dog) == "200"
+  })
+}
+
+test "a new kind's vaccinations have to be valid on the booking's day, even if that's tomorrow" {
+  with_server(() => {
+    Scene { gil, rex, .. } = bathed_as_other()
+    start(["TIME_ZONE=Pacific/Honolulu"])  // It's still February 28 there.
+    expect vaccinate(gil.client, rex, "rabies", "2027-02-28") == "200"
+    expect edit_pet(gil.client, rex, as_dog) == "409 vaccinations_due"
+  })
+}
+
+test "a pet isn't caged with a cat as staff correct it to a dog" {
+  with_server(() => {
+    scene = bathed_as_other()
+    Scene { manager, gil, rex, booking, .. } = scene
+    _ = scene.dry_a_cat()
+    expect vaccinate(manager, rex, "rabies", "2027-03-01") == "200"
+    outcomes = simulate(only: [], () => tasks.map_index(2, i => if i == 0 {
+      desk.outcome(gil.move_to("left", booking))
+    } else {
+      edit_pet(manager, rex, as_dog)
+    }))
+
+    expect outcomes == ["200", "409 pet_in_cage"] or outcomes == ["409 incompatible", "200"]
+  })
+}
+
 test "a pet isn't checked in as staff make it a kind whose vaccinations it lacks" {
   with_server(() => {
     Scene { manager, ann, gil, rex, booking } = booked_for("03-01T10:00")
@@ -189,7 +227,7 @@ test "a pet isn't checked in as staff make it a kind whose vaccinations it lacks
 
     now = "{ann.get("/pets/{rex}").text_at("kind")} {ann.get(booking).text_at("stage")}"
     if outcomes[0] == "200" {
-      expect outcomes[1] == "409 pet_in_salon" and now == "dog checked_in"
+      expect outcomes[1] == "409 vaccinations_due" and now == "dog checked_in"
     } else {
       expect outcomes == ["409 vaccinations_due", "200"] and now == "cat booked"
     }

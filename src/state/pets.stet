@@ -50,24 +50,35 @@ pub fn State.edit_pet(
     succeeds and @pets.row(id)?.profile == profile
   }
 
+  claim if succeeds and (old @pets).row(id)?.profile.kind != profile.kind {
+    every key: Text {
+      if @bookings.row(key) is some(visit) and visit.pet == id and visit.is_in_salon() {
+        @is_vaccinated_on(key, salon_zone.to_local(tx.now).date)
+      }
+    }
+  }
+
   writer = writer_for(tx)
   was = @pet(writer, id)
+  changes_kind = profile.kind != was.profile.kind
   if @visit_of(id) is some(visit) {
     if not writer.is_staff {
       fail error.conflict("only staff can change a pet during its visit", code: "pet_in_salon")
     }
 
-    // Its vaccinations were checked for that kind.
-    if profile.kind != was.profile.kind {
-      fail error.conflict("a pet's kind can't change during its visit", code: "pet_in_salon")
+    if visit.stage is :drying(_) and (changes_kind or profile.size != was.profile.size) {
+      fail error.conflict(
+        "take the pet out of its cage to change its kind or its size",
+        code: "pet_in_cage",
+      )
     }
 
-    if visit.stage is :drying(_) and profile.size != was.profile.size {
-      fail error.conflict("take the pet out of its cage to change its size", code: "pet_in_cage")
+    if changes_kind {
+      @require_vaccinated(Pet { ..was, profile }, visit, tx.now, salon_zone)
     }
   }
 
-  if not writer.is_staff and profile.kind != was.profile.kind {
+  if not writer.is_staff and changes_kind {
     fail error.forbidden("only staff can change a pet's kind", code: "ask_staff")
   }
 

@@ -148,7 +148,8 @@ spec fn State.is_vaccinated_on(self, id: Str, date: Date) -> Bool {
     )
 }
 
-// For as long as a pet stays in the salon, it's still the animal and the day that were checked.
+// For as long as a pet stays in the salon, it's still the animal and the day that were checked. If
+// it becomes another kind, it passes that kind's check too.
 spec fn keeps_what_was_checked(before: State, after: State) -> Bool {
   every id: Text {
     if before.bookings.row(id) is some(was)
@@ -157,7 +158,8 @@ spec fn keeps_what_was_checked(before: State, after: State) -> Bool {
       after.bookings.row(id) is some(booking)
         and booking.pet == was.pet
         and booking.slot.day == was.slot.day
-        and after.pets.row(was.pet)?.profile.kind == pet.profile.kind
+        and (after.pets.row(was.pet)?.profile.kind == pet.profile.kind
+          or after.is_vaccinated_on(id, was.slot.day.date))
     }
   }
 }

@@ -50,3 +50,14 @@ pub fn State.vaccinations_due(self, viewer: Viewer, pet_id: Str, day: Date) -> L
   pet = @pet(viewer, pet_id)
   vaccination.due(@required_for(pet.profile.kind), pet.vaccinations, day)
 }
+
+// A refusal that lets the desk tell the owner which ones to get.
+pub data VaccinationsDue { vaccines: List<Label> }
+
+// A pet has to pass this as it's checked in, and again if its kind changes during the visit.
+fn State.require_vaccinated(self, pet: Pet, booking: Booking, now: Moment, salon_zone: Zone) {
+  // The two dates differ if the pet has stayed overnight, or the time zone has been changed.
+  day = max(booking.slot.day.date, salon_zone.to_local(now).date)
+  vaccines = vaccination.due(@required_for(pet.profile.kind), pet.vaccinations, day)
+  if not vaccines.is_empty() { fail VaccinationsDue { vaccines } }
+}

@@ -1,9 +1,6 @@
 // A visit, from check-in to going home.
 part of state
 
-// Check-in fails with this, so that the desk can tell the owner which ones to get.
-pub data VaccinationsDue { vaccines: List<Label> }
-
 pub fn State.check_in(edit self, tx: Tx, id: Str, salon_zone: Zone) {
   claim if succeeds { @is_vaccinated_on(id, salon_zone.to_local(tx.now).date) }
   claim if (old self).is_asked_by_its_groomer(id, tx)
@@ -24,10 +21,7 @@ pub fn State.check_in(edit self, tx: Tx, id: Str, salon_zone: Zone) {
     fail error.conflict("the pet's last visit hasn't been finished", code: "already_here")
   }
 
-  // These two dates differ only if the time zone has changed since the booking was made.
-  today = salon_zone.to_local(tx.now).date
-  vaccines = @vaccinations_due(writer_for(tx), booking.pet, max(day.date, today))
-  if not vaccines.is_empty() { fail VaccinationsDue { vaccines } }
+  @require_vaccinated(@pet_of(booking), booking, tx.now, salon_zone)
   booking.stage = :checked_in
   @bookings.put(id, booking)
 }
