@@ -7,6 +7,8 @@ import ./desk { Groomer, outcome }
 type PetNumber = Int where 0 <= it < 3
 type Which = Int where 0 <= it < 2  // of the two groomers, or the two cages
 type Room = Int where 1 <= it <= 5
+type Kind = dog | cat | other  // `other` needs no vaccinations, and can share with anything.
+type Editor = owner | manager
 
 // What a pet calls for, or what a groomer can't do.
 data Traits { is_wiry: Bool = false, is_large: Bool = false, bites: Bool = false }
@@ -15,7 +17,8 @@ type Action =
   | groom(PetNumber, Which)  // tries to accept, check in and bathe
   | dry(PetNumber, Which)    // the same with its present groomer, and then tries that cage
   | take_out(PetNumber)
-  | describe(PetNumber, Traits)
+  | describe(PetNumber, Traits, Editor)
+  | change_kind(PetNumber, Kind, Editor)
   | restrict(Which, Traits)
   | resize(Which, Room)
   | part_cats_from_dogs(Bool)
@@ -32,6 +35,7 @@ data ModelPet {
   booking: Text,
   kind: Text,
   traits: Traits = Traits {},
+  is_corrected: Bool = false,
   is_vaccinated: Bool = false,
   groomer: Int? = none,
   stage: Text = "booked",
@@ -40,6 +44,7 @@ data ModelPet {
 
 data Salon {
   manager: TestClient,
+  owner: TestClient,
   groomers: List<Groomer>,
   pets: List<ModelPet> = [],
   cannot_do: List<Traits> = [Traits {}, Traits {}],
@@ -49,11 +54,16 @@ data Salon {
 }
 
 fn open_salon() -> Salon {
-  manager = desk.log_in("manager")
-  var salon = Salon { manager, groomers: ["gil", "hal"].map(name => desk.hire(manager, name)) }
+  (manager, owner) = (desk.log_in("manager"), desk.sign_up("ann"))
+  var salon = Salon {
+    manager,
+    owner,
+    groomers: ["gil", "hal"].map(name => desk.hire(manager, name)),
+  }
+
   for at, kind in ["dog", "dog", "cat"] {
-    id = desk.add_pet(manager, desk.PetForm { kind })
-    salon.pets.push(ModelPet { id, booking: desk.book(manager, id, "03-01T1{at * 3}:00"), kind })
+    id = desk.add_pet(owner, desk.PetForm { kind })
+    salon.pets.push(ModelPet { id, booking: desk.book(owner, id, "03-01T1{at * 3}:00"), kind })
   }
 
   for which in 0..2 {
@@ -79,6 +89,10 @@ fn Salon.can_take(self, groomer: Int, pet: ModelPet) -> Bool {
     or (limits.bites and needs.bites))
 }
 
+fn Salon.passes_check(self, pet: ModelPet) -> Bool {
+  pet.is_vaccinated or pet.kind == "other" or not @requires_rabies
+}
+
 fn Salon.are_cages_safe(self) -> Bool {
   [0, 1].all(cage => {
     inside = @pets.filter(pet => pet.cage == cage)
@@ -102,8 +116,7 @@ fn Salon.groom(edit self, number: Int, which: Int) {
   expect_allowed(@groomers[which].try_to("accept", pet.booking), may_accept)
   if may_accept { pet.groomer = which }
 
-  may_enter =
-    pet.groomer == which and pet.stage == "booked" and (pet.is_vaccinated or not @requires_rabies)
+  may_enter = pet.groomer == which and pet.stage == "booked" and @passes_check(pet)
   for step in ["check-in", "bath"] {
     expect_allowed(@groomers[which].try_to(step, pet.booking), may_enter)
   }
@@ -131,20 +144,42 @@ fn Salon.take_out(edit self, number: Int) {
   }
 }
 
-fn Salon.describe(edit self, number: Int, traits: Traits) {
-  pet = copy @pets[number]
+fn changes_coat_or_size(was: Traits, now: Traits) -> Bool {
+  was.is_wiry != now.is_wiry or was.is_large != now.is_large
+}
+
+fn Salon.answer_to_edit(self, was: ModelPet, pet: ModelPet, editor: Editor) -> Text {
+  (is_here, changes_kind) = (was.stage != "booked", pet.kind != was.kind)
+  if editor is :owner {
+    if is_here { return "409 pet_in_salon" }
+    if changes_kind { return "403 ask_staff" }
+    if was.is_corrected and changes_coat_or_size(was.traits, pet.traits) { return "403 ask_staff" }
+    if was.traits.bites and not pet.traits.bites { return "403 need_left_out" }
+  }
+
+  if was.cage is not none and (changes_kind or pet.traits.is_large != was.traits.is_large) {
+    return "409 pet_in_cage"
+  }
+
+  if is_here and changes_kind and not @passes_check(pet) { "409 vaccinations_due" } else { "200" }
+}
+
+fn Salon.edit_pet(edit self, number: Int, take kind: Text, take traits: Traits, editor: Editor) {
+  was = copy @pets[number]
+  var pet = ModelPet { ..was, kind, traits }
   form = desk.PetForm {
-    kind: pet.kind,
+    kind,
     coat: if traits.is_wiry { "wire" } else { "short" },
     size: if traits.is_large { "large" } else { "small" },
     handling: if traits.bites { ["biting"] } else { [] },
   }
 
-  may_change = pet.cage is none or traits.is_large == pet.traits.is_large
-  expect_allowed(desk.edit_pet(@manager, pet.id, form), may_change)
-  if not may_change { return }
-  @pets[number].traits = traits
-  if traits.is_large and not pet.traits.is_large { @pets[number].groomer = none }
+  answer = desk.edit_pet(if editor is :owner { @owner } else { @manager }, pet.id, form)
+  expect answer == @answer_to_edit(was, pet, editor)
+  if answer != "200" { return }
+  if editor is :manager and changes_coat_or_size(was.traits, traits) { pet.is_corrected = true }
+  if traits.is_large and not was.traits.is_large { pet.groomer = none }
+  @pets[number] = pet
   @drop_unqualified()
 }
 
@@ -178,7 +213,8 @@ fn Salon.perform(edit self, action: Action) {
     :groom(number, which) => @groom(number, which)
     :dry(number, cage) => @dry(number, cage)
     :take_out(number) => @take_out(number)
-    :describe(number, traits) => @describe(number, traits)
+    :describe(number, traits, editor) => @edit_pet(number, @pets[number].kind, traits, editor)
+    :change_kind(number, kind, editor) => @edit_pet(number, kind.name, @pets[number].traits, editor)
     :restrict(which, limits) => @restrict(which, limits)
     :resize(cage, room) => @resize(cage, room)
     :part_cats_from_dogs(is_on) => @part_cats_from_dogs(is_on)
@@ -202,8 +238,10 @@ fn Salon.perform(edit self, action: Action) {
 }
 
 fn Salon.expect_same_as_server(self) {
-  listed = @manager.get("/bookings")
+  (listed, records) = (@manager.get("/bookings"), @owner.get("/pets"))
   for at, pet in @pets {
+    expect records.text_at("pets.{at}.kind") == pet.kind
+    expect records.json_at("pets.{at}.corrected") == "{pet.is_corrected}"
     expect listed.text_at("bookings.{at}.stage") == pet.stage
     expect listed.json_at("bookings.{at}.groomer")
       == (pet.groomer.map(which => json.quote(@groomers[which].id)) else "null")
