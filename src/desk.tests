@@ -1,6 +1,6 @@
 // What the scenario tests share. They run the real server on a simulated network, disk and clock.
 import json
-import server/scenarios { Reply, TestClient, anonymous, as_user }
+import server/scenarios { Reply, TestClient, anonymous, as_user, start }
 import ./main
 
 // A scene starts at 04:00 on 2027-03-01, by the salon's clocks.
@@ -16,12 +16,23 @@ pub fn with_server(scene: fn()) {
   )
 }
 
-fn enter(path: Str, name: Str) -> Reply {
+pub fn enter(path: Str, name: Str) -> Reply {
   anonymous().post(path, "name={name}&password={name}+password", :form)
 }
 
 pub fn sign_up(name: Str) -> TestClient { as_user(name).with_login(enter("/join", name)) }
 pub fn log_in(name: Str) -> TestClient { as_user(name).with_login(enter("/login", name)) }
+
+// Restarts the server with this MANAGER_NAME, which adds a manager if the name is new.
+pub fn restart_under(name: Str) {
+  start(["MANAGER_NAME={name}", "MANAGER_PASSWORD={name} password"])
+}
+
+pub fn id_of(name: Str) -> Text { enter("/login", name).text_at("id") }
+
+pub fn close_account(client: TestClient, id: Str) -> Text {
+  outcome(client.post("/members/{id}/close", ""))
+}
 
 // The status and the error's code, as in "409 cage_full", or just the status of a success.
 pub fn outcome(reply: Reply) -> Text {

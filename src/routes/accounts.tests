@@ -1,0 +1,96 @@
+import json
+import tasks
+import server/scenarios { TestClient }
+import ../desk {
+  add_pet, book, close_account, enter, hire, id_of, outcome, restart_under, set_cage, sign_up,
+  with_server,
+}
+
+with scenarios
+
+// Each member's name, role and `closed`, as in "ann 0 false".
+fn members_seen_by(staff: TestClient) -> List<Text> {
+  reply = staff.get("/members")
+  List.filled_by(reply.int_at("members.size"), i => {
+    name = reply.text_at("members.{i}.name")
+    "{name} {reply.int_at("members.{i}.role")} {reply.json_at("members.{i}.closed")}"
+  })
+}
+
+test "a new manager shuts the former one out" {
+  with_server(() => {
+    (former, former_id) = (desk.log_in("manager"), id_of("manager"))
+    gil = hire(former, "gil").client
+    expect desk.require_vaccines(former, "dog", ["rabies"]) == "200"
+    restart_under("mia")
+    mia = desk.log_in("mia")
+    expect close_account(mia, former_id) == "200" and close_account(mia, former_id) == "200"
+
+    for name in ["mia", "manager"] {
+      restart_under(name)
+      expect desk.require_vaccines(former, "dog", []).starts_with("401")
+      expect outcome(enter("/login", "manager")) == "403 shut_out"
+      expect enter("/join", "manager").status() == 409
+      expect members_seen_by(gil) == ["manager 2 true", "gil 1 false", "mia 2 false"]
+    }
+
+    expect gil.get("/required-vaccinations").json_at("dog") == `["rabies"]`
+  })
+}
+
+test "only a manager closes an account, and not their own" {
+  with_server(() => {
+    (manager, ann) = (desk.log_in("manager"), sign_up("ann"))
+    gil = hire(manager, "gil").client
+    for name in ["manager", "ann", "gil"] {
+      for client in [ann, gil] { expect close_account(client, id_of(name)).starts_with("403") }
+    }
+
+    expect close_account(manager, id_of("manager")) == "409 own_account"
+    expect close_account(manager, "nobody") == "404 not_found"
+    expect members_seen_by(manager) == ["manager 2 false", "ann 0 false", "gil 1 false"]
+  })
+}
+
+test "a closed groomer is let go, and a closed owner's bookings are left for staff" {
+  with_server(() => {
+    (manager, ann) = (desk.log_in("manager"), sign_up("ann"))
+    gil = hire(manager, "gil")
+    expect set_cage(manager, "left", 6) == "200"
+    accepted = book(ann, add_pet(ann))
+    drying = book(ann, add_pet(ann, desk.PetForm { kind: "cat" }), "03-01T12:00")
+    expect gil.try_to("accept", accepted) == "200"
+    for step in ["accept", "check-in", "bath"] { expect gil.try_to(step, drying) == "200" }
+    expect gil.move_to("left", drying).status() == 200
+
+    expect close_account(manager, gil.id) == "200"
+    for booking in [accepted, drying] { expect manager.get(booking).json_at("groomer") == "null" }
+    expect manager.get(drying).text_at("cage") == "left"
+    expect manager.get("/groomers").int_at("groomers.size") == 0
+    expect outcome(manager.put("/groomers/{gil.id}", json.encode(desk.AbilitiesForm {})))
+      == "409 account_closed"
+
+    expect close_account(manager, id_of("ann")) == "200"
+    expect members_seen_by(manager) == ["manager 2 false", "ann 0 true", "gil 0 true"]
+    expect manager.get("/pets").int_at("pets.size") == 2
+    expect manager.delete("{drying}/cage").text_at("stage") == "bathed"
+    expect manager.post("{drying}/finish", "").text_at("stage") == "finished"
+    expect manager.post("{accepted}/cancel", "").text_at("stage") == "canceled"
+  })
+}
+
+test "of two managers who close each other at once, just one succeeds" {
+  with_server(() => {
+    restart_under("mia")
+    managers = ["manager", "mia"].map(name => desk.log_in(name))
+    ids = ["manager", "mia"].map(name => id_of(name))
+    outcomes =
+      simulate(only: [], () => tasks.map_index(2, i => close_account(managers[i], ids[1 - i])))
+
+    expect outcomes.count(answer => answer == "200") == 1
+    for i, manager in managers {
+      expect manager.put("/cages/left", `{"capacity":6}`).status()
+        == if outcomes[i] == "200" { 200 } else { 401 }
+    }
+  })
+}
