@@ -41,6 +41,7 @@ fn set_up_customer(name: Str) -> Customer {
   _ = groomer.client.delete("{booking}/cage")
   _ = groomer.try_to("finish", booking)
   _ = book(owner, pet, "03-02T10:00")
+  closed = hire(manager, "{name}_closed")
   Customer {
     people: [owner],
     staff: [manager, groomer.client],
@@ -55,7 +56,10 @@ fn set_up_customer(name: Str) -> Customer {
         "PUT DELETE /groomers/* /required-vaccinations/* /cages/* /incompatible-kinds",
       ),
     ],
-    leavers: [(spare, spare.new_request("POST", "/logout", ""))],
+    leavers: [
+      (spare, spare.new_request("POST", "/logout", "")),
+      (closed.client, manager.new_request("POST", "/members/{closed.id}/close", "")),
+    ],
   }
 }
 

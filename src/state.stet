@@ -61,6 +61,16 @@ pub State is saved_state.Stored {
       tx.members.new_roles().all(given => tx.role >= manager_role and given.role < manager_role)
     tx.guard_rule("only the manager changes a role, and to no more than groomer", roles_allowed)
 
+    // This is how the change leaves its author, so the last manager can't be closed either.
+    tx.guard_rule(
+      "a closed account changes nothing, and nobody closes their own",
+      not is_closed(tx, tx.user_id),
+    )
+
+    // Only a manager closes an account or enters abilities. A booking's groomer has abilities.
+    groomers_open = tx.role < manager_role or groomers.all().keys().all(id => not is_closed(tx, id))
+    tx.guard_rule("a closed account has no abilities", groomers_open)
+
     own_pets = pets.all_changes(before.pets, (_, old_pet, new_pet) => {
       pet = new_pet else return false
       if old_pet is some(was) {

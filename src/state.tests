@@ -91,6 +91,31 @@ test "only the manager changes a role, and to no more than groomer" {
   expect (tx.broken_rule is none) == (role == manager_role and given != manager_role)
 }
 
+// A change by a manager, during which Cyd's account is closed. Returns it, and Cyd's id.
+fn closing_cyd() -> (Tx, Text) {
+  var tx = saved_state.fake_tx("manager", Moment.epoch(), manager_role)
+  cyd = members.add_account(edit tx, "cyd", members.no_password(), database)
+  members.disable(edit tx, cyd.id, members.allowed_by_app(), database)
+  (tx, cyd.id)
+}
+
+test "a closed account changes nothing, and nobody closes their own" {
+  var (tx, cyd) = closing_cyd()
+  is_by_cyd = each(false, true)
+  if is_by_cyd { saved_state.act_as(edit tx, cyd) }
+  saved_state.run_rules(State {}, State {}, edit tx)
+  expect (tx.broken_rule is none) == not is_by_cyd
+}
+
+test "a closed account has no abilities" {
+  var (tx, cyd) = closing_cyd()
+  var with_cyd = State {}
+  with_cyd.groomers.put(cyd, Abilities { coats: [], sizes: [], handling: [] })
+  (before, after) = (each(State {}, copy with_cyd), each(State {}, with_cyd))
+  saved_state.run_rules(before, after, edit tx)
+  expect (tx.broken_rule is none) == not after.groomers.has(cyd)
+}
+
 test "a pet is registered by its owner, and changed by them or by staff" {
   anns = Pet { owner: "ann", name: "Fido", profile: dog }
   expect is_allowed("ann", owner_role, state => state.pets.put("fido", anns))
