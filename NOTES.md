@@ -9,11 +9,9 @@
   tells a groomer that a dog bites. So an owner has to ask, even about a need that they entered.
 - **Are groomers trusted with the records?** Here they are. One can change a pet's coat or size to
   one that they're qualified for and then accept it, or record their own pet's vaccinations.
-- **May anyone sign up?** Here they may, and the manager can't close an account. Each can make
-  10,000 bookings, which crowd the staff's lists and take about 3 MB. Enough of them fill the
-  server's memory, and owners then can't book.
-- **How does someone lose the manager's role, or change a password?** Here neither can be done.
-  Starting with another `MANAGER_NAME` adds a manager, and the old one keeps every right.
+- **May anyone sign up?** Here they may. Each can make 10,000 bookings, which crowd the staff's
+  lists and take about 3 MB. Enough of them fill the server's memory, and owners then can't book.
+- **How does someone change a password?** Here it can't be done.
 
 ## Rules that must always hold
 1. No groomer has a pet whose coat, size or handling needs they aren't qualified for. Only a
@@ -29,6 +27,8 @@
    Only the manager sets the salon's rules, and who is a groomer.
 7. What the desk has confirmed is still there after a crash.
 8. An owner never changes a pet's kind, or a coat or size that staff have corrected.
+9. A closed account can do nothing and is no open booking's groomer, and one manager's account
+   always stays open, even when two close each other at once.
 
 ## Other rules
 - A vaccination is valid through its `valid_through` date. A new record replaces the old one, even
@@ -59,7 +59,8 @@
   now would be affected. They have to be moved first.
 - A kind can be paired with itself, which keeps two of that kind out of one cage.
 - The manager accepts bookings only after entering abilities for themselves.
-- Accounts, pets and bookings are never deleted.
+- Accounts, pets and bookings are never deleted. A closed groomer is listed with an owner's role,
+  and a closed manager with a manager's, though neither can use it.
 - Vaccines and cages are named with up to 64 lower-case letters, digits, hyphens and underscores.
 - Quotas: an owner has 200 pets and 10,000 bookings in all, a pet has 100 vaccinations, and a kind
   needs at most 100. The salon has 200 cages of 1 to 100 units, and 100 incompatible pairs.

@@ -58,6 +58,7 @@ abilities. *Staff* are the groomers and the manager.
 | `POST /logout` | any member | |
 | `GET /healthz` | anyone | |
 | `GET /members`, `GET /groomers` | staff | |
+| `POST /members/:id/close` | manager | closes any account but their own, for good |
 | `PUT`, `DELETE /groomers/:id` | manager | `coats`, `sizes`, `handling`, for that member |
 | `GET /required-vaccinations` | any member | |
 | `PUT /required-vaccinations/:kind` | manager | `vaccines` |
@@ -89,6 +90,11 @@ abilities. *Staff* are the groomers and the manager.
 - **Sizes** set an appointment's length, and the units of a cage's capacity that a pet takes: small
   (60 minutes, 1 unit), medium (75, 2), large (90, 3) and giant (120, 4).
 - **Stages:** booked, checked_in, bathed, drying, finished, canceled.
+
+A closed member's tokens and logins are refused, their name stays taken, and `GET /members` shows
+them as `closed`. A groomer is let go, and giving them abilities gets 409 `account_closed`. The
+member's own pets and bookings stay, for staff to finish or cancel. To shut out a former manager,
+restart with a `MANAGER_NAME` that no member has, and close the old account as the new manager.
 
 Members, pets and bookings are listed in pages: pass `limit`, and a page's `next` as `from`. A
 refusal looks like `{"error":"cage_full","message":"…"}`. A write that repeats an `Idempotency-Key`
@@ -123,6 +129,8 @@ Changes take effect one at a time. Those marked * are also checked as each chang
 - Only the manager changes abilities, required vaccinations, cages or incompatible pairs. Only staff
   record or remove a vaccination. Pets are registered and booked by their owners, and no other owner
   changes a pet or a booking. Neither is ever deleted. *
+- Only a manager closes an account, and never their own. Closing takes that member off every open
+  booking that they'd accepted.
 
 ### Of today's date
 - A pet is checked in, or becomes another kind during its visit, only if its required vaccinations
@@ -156,6 +164,9 @@ Changes take effect one at a time. Those marked * are also checked as each chang
 ## What's checked at run time
 - Only the manager changes a member's role, and to no more than groomer. Any other such change is
   refused. The first manager comes from the settings.
+- No change is saved if its author's account is closed by the end of it. So one manager's always
+  stays open.
+- No change is saved that leaves a closed account with abilities, which a booking's groomer needs.
 
 ## What's only tested
 - That other safe requests succeed, by examples and against a plain model of the salon.
@@ -164,6 +175,7 @@ Changes take effect one at a time. Those marked * are also checked as each chang
 - That no reply on any route, including a list's cursor and a write's refusal, tells another owner
   that a pet was registered, booked, vaccinated, groomed or sent home. Each is played in two worlds.
 - That a member is a groomer just while they have abilities, and who may call each route.
+- That a closed account's tokens and logins are refused, and that its name stays taken.
 - One open booking a day for a pet, the 730 days, and the quotas.
 - Races for a booking, a groomer's time or a cage, and between a change to a pet and a check-in, an
   acceptance, a move to a cage or another change.

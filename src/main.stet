@@ -17,6 +17,9 @@
 //   `only_cancels_or_follows_pet` is proved for every route.
 // - An owner changes another's pet or booking, or anyone but the manager changes the salon's setup
 //   or a role. `State.rules` refuses those.
+// - A closed account acts or keeps a booking, or the last manager's is closed. server/members shuts
+//   it out, and `State.rules` checks each change. Only `State.close_account` closes one, and it
+//   claims that the caller is a manager who stays open.
 // - An owner sees another's pet or booking. The tables are private, and state/access.stet gives out
 //   their rows. privacy.stet has a proof that refusals reveal nothing, and a test of every route.
 // - A request that's safe is refused. state/service.stet says when the main ones have to succeed.
@@ -39,6 +42,8 @@ import ./routes/pets
 import ./routes/vaccinations
 import ./routes/visits
 import ./state { database, groomer_role, manager_role }
+
+claim never uses members.disable except [state.State.close_account]
 
 fn add_routes(edit router: http.Router<Text>) {
   accounts.add_routes(edit router)

@@ -46,15 +46,17 @@ fn set_up_customer(name: Str) -> Customer {
     people: [owner],
     staff: [manager, groomer.client],
     staff_only: [
-      "/members", "/cages/*", "/incompatible-kinds", "/groomers/*", "/required-vaccinations/:kind",
-      "/pets/:id/vaccinations/*", "/bookings/:id/accept", "/bookings/:id/withdraw",
-      "/bookings/:id/check-in", "/bookings/:id/bath", "/bookings/:id/cage", "/bookings/:id/finish",
+      "/members/*", "/cages/*", "/incompatible-kinds", "/groomers/*",
+      "/required-vaccinations/:kind", "/pets/:id/vaccinations/*", "/bookings/:id/accept",
+      "/bookings/:id/withdraw", "/bookings/:id/check-in", "/bookings/:id/bath",
+      "/bookings/:id/cage", "/bookings/:id/finish",
     ],
     refused: [
       (
         groomer.client,
         "PUT DELETE /groomers/* /required-vaccinations/* /cages/* /incompatible-kinds",
       ),
+      (groomer.client, "POST /members/:id/close"),
     ],
     leavers: [
       (spare, spare.new_request("POST", "/logout", "")),

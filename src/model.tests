@@ -20,6 +20,7 @@ type Action =
   | describe(PetNumber, Traits, Editor)
   | change_kind(PetNumber, Kind, Editor)
   | restrict(Which, Traits)
+  | replace(Which)  // closes that groomer's account, and hires another
   | resize(Which, Room)
   | part_cats_from_dogs(Bool)
   | require_rabies(Bool)
@@ -46,6 +47,7 @@ data Salon {
   manager: TestClient,
   owner: TestClient,
   groomers: List<Groomer>,
+  replacements: Int = 0,
   pets: List<ModelPet> = [],
   cannot_do: List<Traits> = [Traits {}, Traits {}],
   room: List<Int> = [2, 4],
@@ -195,6 +197,19 @@ fn Salon.restrict(edit self, which: Int, limits: Traits) {
   @drop_unqualified()
 }
 
+fn Salon.replace(edit self, which: Int) {
+  closed = copy @groomers[which]
+  expect desk.close_account(@manager, closed.id) == "200"
+  expect closed.client.get("/bookings").status() == 401
+  for edit pet in @pets {
+    if pet.groomer == which { pet.groomer = none }
+  }
+
+  @replacements += 1
+  @groomers[which] = desk.hire(@manager, "groomer{@replacements}")
+  @restrict(which, Traits {})
+}
+
 fn Salon.resize(edit self, cage: Int, room: Int) {
   var resized = copy self
   resized.room[cage] = room
@@ -216,6 +231,7 @@ fn Salon.perform(edit self, action: Action) {
     :describe(number, traits, editor) => @edit_pet(number, @pets[number].kind, traits, editor)
     :change_kind(number, kind, editor) => @edit_pet(number, kind.name, @pets[number].traits, editor)
     :restrict(which, limits) => @restrict(which, limits)
+    :replace(which) => @replace(which)
     :resize(cage, room) => @resize(cage, room)
     :part_cats_from_dogs(is_on) => @part_cats_from_dogs(is_on)
     :require_rabies(is_on) => {

@@ -1,6 +1,7 @@
 // The stored data, and the rules that every change has to follow. The tables are private, so routes
 // reach them only through the methods in this module's parts.
 part state/access
+part state/accounts
 part state/bookings
 part state/cages
 part state/changes
@@ -15,6 +16,7 @@ import error
 import time { Date }
 import zone { Zone }
 import server/http
+import server/members
 import server/saved_state { Tx }
 import server/store
 import server/verbs

@@ -1,6 +1,5 @@
 // These tests break each guarded rule in `State.rules` on purpose. The routes never do, so nothing
 // else would notice if a rule were weakened.
-import server/members
 import ./animal { Choices, Handling }
 
 const dog = Profile { kind: :dog, coat: :short, size: :small, handling: [] }

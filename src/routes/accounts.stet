@@ -1,13 +1,16 @@
-// Signing up, and logging in and out. Whoever signs up is an owner.
+// Signing up, logging in and out, and closing accounts. Whoever signs up is an owner.
+import error
 import json { Json }
 import server/http { Anyone, NoLimit, Request, Response, SignedIn }
 import server/members
 import server/verbs { Verbs }
-import ../state { database, Staff }
+import ../state { database, Manager, owner_role, Staff }
+import ./groomers
 import ./paging { PageWanted }
 
 pub fn add_routes(edit router: http.Router<Text>) {
   router.read("GET /members", list)
+  router.write("POST /members/:id/close", close)
   router.write("POST /logout", log_out)
 
   // These hash a password, so they get a longer time limit.
@@ -30,18 +33,23 @@ fn log_out(caller: SignedIn<Text>, request: Request) -> Response {
   members.log_out(request, caller, database)
 }
 
-data MemberView is Json { id: Text, name: Text, role: Int }
+data MemberView is Json { id: Text, name: Text, role: Int, closed: Bool }
 data MemberPage { members: List<MemberView>, next: Text? }
 MemberPage is Json { writes_null = true }
 
+fn view_of(member: members.Member) -> MemberView {
+  MemberView { id: member.id, name: member.name, role: member.role, closed: member.disabled }
+}
+
 fn list(_: Staff, wanted: PageWanted) -> MemberPage {
   page = database.members().list(wanted.from, wanted.limit)
-  MemberPage {
-    members: page.items.map(member => MemberView {
-      id: member.id,
-      name: member.name,
-      role: member.role,
-    }),
-    next: page.next,
-  }
+  MemberPage { members: page.items.map(view_of), next: page.next }
+}
+
+fn close(manager: Manager, request: Request, id: Str) -> Response {
+  database.write(request, manager.caller, (state, tx) => {
+    groomers.set_role(edit tx, id, owner_role)
+    state.close_account(edit tx, id)
+    http.json_of(200, view_of(error.found(tx.members.get(id))))
+  })
 }

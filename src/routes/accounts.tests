@@ -1,6 +1,6 @@
 import json
 import tasks
-import server/scenarios { TestClient }
+import server/scenarios { TestClient, as_user }
 import ../desk {
   add_pet, book, close_account, enter, hire, id_of, outcome, restart_under, set_cage, sign_up,
   with_server,
@@ -92,5 +92,42 @@ test "of two managers who close each other at once, just one succeeds" {
       expect manager.put("/cages/left", `{"capacity":6}`).status()
         == if outcomes[i] == "200" { 200 } else { 401 }
     }
+  })
+}
+
+test "a manager who grooms is let go too when they're closed" {
+  with_server(() => {
+    (former, former_id) = (desk.log_in("manager"), id_of("manager"))
+    abilities = json.encode(desk.AbilitiesForm {})
+    expect former.put("/groomers/{former_id}", abilities).status() == 200
+    booking = book(former, add_pet(former))
+    expect former.post("{booking}/accept", "").status() == 200
+
+    restart_under("mia")
+    mia = desk.log_in("mia")
+    expect close_account(mia, former_id) == "200"
+    expect mia.get(booking).json_at("groomer") == "null"
+    expect outcome(mia.put("/groomers/{former_id}", abilities)) == "409 account_closed"
+  })
+}
+
+test "a groomer keeps nothing that they get as their account is closed" {
+  with_server(() => {
+    manager = desk.log_in("manager")
+    (gil, booking) = (hire(manager, "gil"), book(manager, add_pet(manager)))
+    replies = simulate(only: [], () => tasks.map_index(4, i => match i {
+      0 => manager.post("/members/{gil.id}/close", "")
+      1 => enter("/login", "gil")
+      2 => gil.client.post("{booking}/accept", "")
+      else => manager.put("/groomers/{gil.id}", json.encode(desk.AbilitiesForm {}))
+    }))
+
+    expect replies[0].status() == 200 and replies.all(reply => reply.status() < 500)
+    if replies[1].status() == 200 {
+      expect as_user("gil").with_login(replies[1]).get("/pets").status() == 401
+    }
+
+    expect manager.get(booking).json_at("groomer") == "null"
+    expect manager.get("/groomers").int_at("groomers.size") == 0
   })
 }

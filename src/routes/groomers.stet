@@ -58,7 +58,7 @@ fn remove(manager: Manager, request: Request, id: Str) -> Response {
 }
 
 // A manager may groom too, and stays a manager when they start or stop.
-fn set_role(edit tx: Tx, member_id: Str, role: Int) {
+pub fn set_role(edit tx: Tx, member_id: Str, role: Int) {
   member = error.found(tx.members.get(member_id))
   if member.role < manager_role {
     members.set_role(edit tx, member_id, role, members.allowed_by_app(), database)

@@ -16,9 +16,6 @@ fn require_role(tx: Tx, least: Int) {
   if tx.role < least { fail error.forbidden() }
 }
 
-// server/members keeps this, and refuses a closed account's tokens and logins.
-fn is_closed(tx: Tx, member_id: Str) -> Bool { tx.members.get(member_id)?.disabled == true }
-
 // Who is asking. Only this module can make one, so a route can't ask as someone else.
 pub check Viewer { id: Text, is_staff: Bool }
 

@@ -3,6 +3,10 @@ part of state
 
 pub fn State.set_abilities(edit self, tx: Tx, groomer_id: Str, abilities: Abilities) {
   require_role(tx, manager_role)
+  if is_closed(tx, groomer_id) {
+    fail error.conflict("that member's account is closed", code: "account_closed")
+  }
+
   @groomers.put(groomer_id, abilities)
   @release_unqualified(groomer_id)
 }
@@ -10,6 +14,10 @@ pub fn State.set_abilities(edit self, tx: Tx, groomer_id: Str, abilities: Abilit
 pub fn State.remove_groomer(edit self, tx: Tx, groomer_id: Str) {
   require_role(tx, manager_role)
   if not @groomers.has(groomer_id) { fail error.not_found() }
+  @let_go(groomer_id)
+}
+
+fn State.let_go(edit self, groomer_id: Str) {
   @groomers.remove(groomer_id)
   @release_unqualified(groomer_id)
 }

@@ -1,0 +1,29 @@
+// Closing a member's account.
+part of state
+
+// server/members keeps this, and refuses a closed account's tokens and logins.
+fn is_closed(tx: Tx, member_id: Str) -> Bool { tx.members.get(member_id)?.disabled == true }
+
+// server/members also refuses a write that's under way when its caller is closed. So of two
+// managers who close each other, one stays. The member's own pets and bookings are left for staff.
+pub fn State.close_account(edit self, edit tx: Tx, member_id: Str) {
+  claim if (old tx).role < manager_role or member_id == (old tx).user_id {
+    members.disable never called
+  }
+
+  claim if succeeds {
+    every id: Text {
+      if @bookings.row(id) is some(booking) { not booking.is_with(member_id) }
+    }
+  }
+
+  require_role(tx, manager_role)
+  if member_id == tx.user_id {
+    fail error.conflict("only another manager can close your account", code: "own_account")
+  }
+
+  @let_go(member_id)
+
+  // `members.as_staff` wouldn't let one manager close another.
+  members.disable(edit tx, member_id, members.allowed_by_app(), database)
+}
