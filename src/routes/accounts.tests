@@ -1,6 +1,6 @@
 import json
 import tasks
-import server/scenarios { TestClient, as_user }
+import server/scenarios { Reply, TestClient, anonymous, as_user }
 import ../desk {
   add_pet, book, close_account, enter, hire, id_of, outcome, restart_under, set_cage, sign_up,
   with_server,
@@ -129,5 +129,55 @@ test "a groomer keeps nothing that they get as their account is closed" {
 
     expect manager.get(booking).json_at("groomer") == "null"
     expect manager.get("/groomers").int_at("groomers.size") == 0
+  })
+}
+
+fn change_password(client: TestClient, password: Str, new_password: Str) -> Reply {
+  client.post(
+    "/password",
+    json.object().put("password", password).put("new_password", new_password).finish(),
+  )
+}
+
+fn log_in_with(name: Str, password: Str) -> Reply {
+  anonymous().post("/login", json.object().put("name", name).put("password", password).finish())
+}
+
+test "a new password stops the old one, and every earlier token" {
+  name = each("ann", "manager")
+  (leaked, chosen) = ("{name} password", "a better secret")
+  with_server(() => {
+    _ = sign_up("ann")
+    earlier = [desk.log_in(name), desk.log_in(name)]
+    expect outcome(change_password(earlier[0], "a wrong guess", chosen)) == "403 bad_password"
+    expect log_in_with(name, leaked).status() == 200 and log_in_with(name, chosen).status() == 401
+
+    changed = change_password(earlier[0], leaked, chosen)
+    expect changed.status() == 200
+    for is_restarted in [false, true] {
+      // MANAGER_PASSWORD is still the leaked one.
+      if is_restarted { restart_under("manager") }
+      expect earlier.all(client => client.get("/pets").status() == 401)
+      expect log_in_with(name, leaked).status() == 401 and log_in_with(name, chosen).status() == 200
+      expect as_user(name).with_login(changed).get("/pets").status() == 200
+    }
+  })
+}
+
+test "a new password follows the rules for joining" {
+  with_server(() => {
+    ann = sign_up("ann")
+    for weak in ["", "seven77", "password", "x".repeat(4097)] {
+      joining = json.object().put("name", "bob").put("password", weak).finish()
+      expect outcome(anonymous().post("/join", joining)) == "400 bad_password"
+      expect outcome(change_password(ann, "ann password", weak)) == "400 bad_password"
+    }
+
+    for half in [`{"password":"ann password"}`, `{"new_password":"a better secret"}`] {
+      expect ann.post("/password", half).status() == 400
+    }
+
+    expect change_password(anonymous(), "ann password", "a better secret").status() == 401
+    expect ann.get("/pets").status() == 200 and log_in_with("ann", "ann password").status() == 200
   })
 }
