@@ -11,7 +11,6 @@
   one that they're qualified for and then accept it, or record their own pet's vaccinations.
 - **May anyone sign up?** Here they may. Each can make 10,000 bookings, which crowd the staff's
   lists and take about 3 MB. Enough of them fill the server's memory, and owners then can't book.
-- **How does someone change a password?** Here it can't be done.
 
 ## Rules that must always hold
 1. No groomer has a pet whose coat, size or handling needs they aren't qualified for. Only a
@@ -61,6 +60,8 @@
 - The manager accepts bookings only after entering abilities for themselves.
 - Accounts, pets and bookings are never deleted. A closed groomer is listed with an owner's role,
   and a closed manager with a manager's, though neither can use it.
+- Only its member can change a password, so one that's forgotten can't be reset. A later
+  `MANAGER_PASSWORD` doesn't change a manager's.
 - Vaccines and cages are named with up to 64 lower-case letters, digits, hyphens and underscores.
 - Quotas: an owner has 200 pets and 10,000 bookings in all, a pet has 100 vaccinations, and a kind
   needs at most 100. The salon has 200 cages of 1 to 100 units, and 100 incompatible pairs.

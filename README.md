@@ -56,6 +56,7 @@ abilities. *Staff* are the groomers and the manager.
 |-|-|-|
 | `POST /join`, `POST /login` | anyone | `name`, `password`. The reply has a bearer `token` |
 | `POST /logout` | any member | |
+| `POST /password` | any member | `password`, `new_password`. Ends all of their tokens, and replies with a new one |
 | `GET /healthz` | anyone | |
 | `GET /members`, `GET /groomers` | staff | |
 | `POST /members/:id/close` | manager | closes any account but their own, for good |
@@ -176,8 +177,11 @@ Changes take effect one at a time. Those marked * are also checked as each chang
   that a pet was registered, booked, vaccinated, groomed or sent home. Each is played in two worlds.
 - That a member is a groomer just while they have abilities, and who may call each route.
 - That a closed account's tokens and logins are refused, and that its name stays taken.
+- That a new password needs the old one, and stops it and every earlier token.
 - One open booking a day for a pet, the 730 days, and the quotas.
 - Races for a booking, a groomer's time or a cage, and between a change to a pet and a check-in, an
   acceptance, a move to a cage or another change.
-- That a visit's confirmed steps and moves to a cage outlast crashes, power losses and disk faults.
-  Other changes are only tested against a kill.
+- Races between two managers who close each other, a closing and what that member is doing, and a
+  new password and a login.
+- That a visit's confirmed steps, moves to a cage, closings and new passwords outlast crashes, power
+  losses and disk faults. Other changes are only tested against a kill.

@@ -34,6 +34,13 @@ pub fn close_account(client: TestClient, id: Str) -> Text {
   outcome(client.post("/members/{id}/close", ""))
 }
 
+pub fn change_password(client: TestClient, password: Str, new_password: Str) -> Reply {
+  client.post(
+    "/password",
+    json.object().put("password", password).put("new_password", new_password).finish(),
+  )
+}
+
 // The status and the error's code, as in "409 cage_full", or just the status of a success.
 pub fn outcome(reply: Reply) -> Text {
   if reply.status() < 400 {

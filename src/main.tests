@@ -2,7 +2,7 @@
 import json
 import server/access_test { Customer }
 import server/request_search
-import server/scenarios { anonymous }
+import server/scenarios { anonymous, as_user }
 import server/two_worlds
 import ./animal { Handling, Kind }
 import ./desk { add_pet, book, hire, log_in, sign_up, with_server }
@@ -10,7 +10,9 @@ import ./desk { add_pet, book, hire, log_in, sign_up, with_server }
 with scenarios
 
 fn set_up_customer(name: Str) -> Customer {
-  (owner, spare) = (sign_up(name), log_in(name))
+  password = "{name} password"
+  owner = as_user(name).with_login(desk.change_password(sign_up(name), password, password))
+  spare = log_in(name)
 
   // An owner can't replace one need with another, so each need gets a pet of its own.
   for need in Handling.all {
@@ -41,7 +43,9 @@ fn set_up_customer(name: Str) -> Customer {
   _ = groomer.client.delete("{booking}/cage")
   _ = groomer.try_to("finish", booking)
   _ = book(owner, pet, "03-02T10:00")
-  closed = hire(manager, "{name}_closed")
+  (closed, robbed) = (hire(manager, "{name}_closed"), hire(manager, "{name}_robbed").client)
+  passwords =
+    json.object().put("password", "{name}_robbed password").put("new_password", "a better secret")
   Customer {
     people: [owner],
     staff: [manager, groomer.client],
@@ -61,6 +65,7 @@ fn set_up_customer(name: Str) -> Customer {
     leavers: [
       (spare, spare.new_request("POST", "/logout", "")),
       (closed.client, manager.new_request("POST", "/members/{closed.id}/close", "")),
+      (robbed, robbed.new_request("POST", "/password", passwords.finish())),
     ],
   }
 }
@@ -85,5 +90,6 @@ test "no other owner can tell that Ann has a pet" {
       outsiders: [bo, anonymous()],
       () => ann.post("/pets", json.encode(desk.PetForm {})),
     )
+    _ = desk.change_password(bo, "ann password", "a better secret")
   })
 }

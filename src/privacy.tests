@@ -58,6 +58,7 @@ test "no other owner can tell what has happened to Ann's dog" {
     // These writes need an id and a body that go together.
     _ = try_to_book(bo, scene.pet, "03-01T10:00")
     _ = desk.edit_pet(bo, scene.pet, desk.PetForm { kind: "cat" })
+    _ = desk.change_password(bo, "ann password", "a better secret")
     if secret is not :registered { _ = bo.post("{scene.booking}/cancel", "") }
     worlds.also_get([
       "/pets?limit=1", "/pets?limit=2", "/bookings?limit=1", "/bookings?limit=2",

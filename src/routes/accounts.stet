@@ -1,6 +1,8 @@
-// Signing up, logging in and out, and closing accounts. Whoever signs up is an owner.
+// Signing up, logging in and out, changing a password and closing an account. Whoever signs up is
+// an owner.
 import error
 import json { Json }
+import server/account
 import server/http { Anyone, NoLimit, Request, Response, SignedIn }
 import server/members
 import server/verbs { Verbs }
@@ -17,6 +19,7 @@ pub fn add_routes(edit router: http.Router<Text>) {
   router.with(members.slow, group => {
     group.write("POST /join", join)
     group.write("POST /login", log_in)
+    group.write("POST /password", replace_password)
   })
 }
 
@@ -31,6 +34,19 @@ fn log_in(_: Anyone<NoLimit>, request: Request) -> Response {
 
 fn log_out(caller: SignedIn<Text>, request: Request) -> Response {
   members.log_out(request, caller, database)
+}
+
+// This ends all of the caller's sessions, so the reply has a new token, as a login's does.
+fn replace_password(caller: SignedIn<Text>, request: Request) -> Response {
+  (current, chosen) = (account.password_in(request), account.password_in(request, "new_password"))
+  members.new_password(
+    request,
+    caller,
+    current,
+    chosen,
+    database,
+    (_, member) => member.to_response(),
+  )
 }
 
 data MemberView is Json { id: Text, name: Text, role: Int, closed: Bool }

@@ -2,8 +2,8 @@ import json
 import tasks
 import server/scenarios { Reply, TestClient, anonymous, as_user }
 import ../desk {
-  add_pet, book, close_account, enter, hire, id_of, outcome, restart_under, set_cage, sign_up,
-  with_server,
+  add_pet, book, change_password, close_account, enter, hire, id_of, outcome, restart_under,
+  set_cage, sign_up, with_server,
 }
 
 with scenarios
@@ -132,13 +132,6 @@ test "a groomer keeps nothing that they get as their account is closed" {
   })
 }
 
-fn change_password(client: TestClient, password: Str, new_password: Str) -> Reply {
-  client.post(
-    "/password",
-    json.object().put("password", password).put("new_password", new_password).finish(),
-  )
-}
-
 fn log_in_with(name: Str, password: Str) -> Reply {
   anonymous().post("/login", json.object().put("name", name).put("password", password).finish())
 }
@@ -179,5 +172,45 @@ test "a new password follows the rules for joining" {
 
     expect change_password(anonymous(), "ann password", "a better secret").status() == 401
     expect ann.get("/pets").status() == 200 and log_in_with("ann", "ann password").status() == 200
+  })
+}
+
+test "a thief who logs in as the password is changed keeps no token" {
+  with_server(() => {
+    ann = sign_up("ann")
+    replies = simulate(only: [], () => tasks.map_index(2, i => if i == 0 {
+      change_password(ann, "ann password", "a better secret")
+    } else {
+      log_in_with("ann", "ann password")
+    }))
+
+    expect replies[0].status() == 200
+    if replies[1].status() == 200 {
+      expect as_user("thief").with_login(replies[1]).get("/pets").status() == 401
+    }
+  })
+}
+
+// This runs many times, each with a crash, a power loss or a disk fault at a different point.
+test "whatever fails, a closing or a new password is saved whole, and kept once it's confirmed" {
+  with_server(() => {
+    (manager, ann) = (desk.log_in("manager"), sign_up("ann"))
+    (gil, booking) = (hire(manager, "gil"), book(ann, add_pet(ann)))
+    expect gil.try_to("accept", booking) == "200"
+    (closing, changing) = simulate(
+      () => (
+        manager.post("/members/{gil.id}/close", ""),
+        change_password(ann, "ann password", "a better secret"),
+      )
+    )
+
+    is_closed = gil.client.get("/pets").status() == 401
+    expect is_closed or closing.end is not :status(200)
+    expect (manager.get(booking).json_at("groomer") == "null") == is_closed
+
+    is_changed = log_in_with("ann", "a better secret").status() == 200
+    expect is_changed or changing.end is not :status(200)
+    expect (ann.get("/pets").status() == 401) == is_changed
+    expect (log_in_with("ann", "ann password").status() == 401) == is_changed
   })
 }
