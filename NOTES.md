@@ -1,16 +1,7 @@
 # Notes
 
 ## Open questions about the spec
-- **Who records a pet's vaccinations?** The spec doesn't say. Here only staff do, from the
-  certificate, because an owner who could type in a date could get any pet past check-in.
-- **Is a "kind of animal" its species?** Here it is, from a fixed list. So two dogs are kept apart
-  only if all dogs are, even when one of them bites.
-- **Who may take a handling need off a pet?** Here only the manager, since nothing but the record
-  tells a groomer that a dog bites. So an owner has to ask, even about a need that they entered.
-- **Are groomers trusted with the records?** Here they are. One can change a pet's coat or size to
-  one that they're qualified for and then accept it, or record their own pet's vaccinations.
-- **May anyone sign up?** Here they may. Each can make 10,000 bookings, which crowd the staff's
-  lists and take about 3 MB. Enough of them fill the server's memory, and owners then can't book.
+None.
 
 ## Rules that must always hold
 1. No groomer has a pet whose coat, size or handling needs they aren't qualified for. Only a
@@ -30,6 +21,14 @@
    always stays open, even when two close each other at once.
 
 ## Other rules
+- Only staff record a pet's vaccinations, from the certificate.
+- A kind of animal is its species, from a fixed list. So two dogs are kept apart only if all dogs
+  are, even when one of them bites.
+- An owner has to ask the manager to take off a handling need, even one that they entered.
+- Groomers are trusted with the records, their own pets' too. One can change a pet's coat or size to
+  one that they're qualified for and then accept it, or record their own pet's vaccinations.
+- Anyone may sign up. Each account can make 10,000 bookings, which take about 3 MB, and closing it
+  doesn't free that. Enough of them fill the server's memory, and owners then can't book.
 - A vaccination is valid through its `valid_through` date. A new record replaces the old one, even
   if its date is earlier, so that a slip can be corrected.
 - A kind of animal needs no vaccinations until the manager lists some.
@@ -61,7 +60,8 @@
 - Accounts, pets and bookings are never deleted. A closed groomer is listed with an owner's role,
   and a closed manager with a manager's, though neither can use it.
 - Only its member can change a password, so one that's forgotten can't be reset. A later
-  `MANAGER_PASSWORD` doesn't change a manager's.
+  `MANAGER_PASSWORD` doesn't change a manager's. The new password may be the old one, which just
+  ends the earlier tokens.
 - Vaccines and cages are named with up to 64 lower-case letters, digits, hyphens and underscores.
 - Quotas: an owner has 200 pets and 10,000 bookings in all, a pet has 100 vaccinations, and a kind
   needs at most 100. The salon has 200 cages of 1 to 100 units, and 100 incompatible pairs.

@@ -2,7 +2,7 @@
 
 An HTTP service for a pet grooming salon, written in Stet. It matches bookings to qualified
 groomers, checks vaccinations on arrival, and keeps drying cages safely occupied. SPEC.md is the
-brief, and NOTES.md has the open questions and the smaller rules.
+brief, and NOTES.md has the rules that must always hold, and the smaller ones.
 
 ## Running it
 
