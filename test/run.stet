@@ -11,6 +11,7 @@ import web { Client }
 data Joined is Json { id: Text, token: Text }
 data Row is Json { id: Text }
 data Rows is Json { bookings: List<Row> }
+data Groomers is Json { groomers: List<Row> }
 data CageUse is Json { used: Int }
 data Cages is Json { cages: List<CageUse> }
 
@@ -84,15 +85,18 @@ fn keep_most_pairs_apart(manager: Client) {
   put(manager, "/incompatible-kinds", json.object().put("pairs", pairs).finish())
 }
 
-// Takes a small dog with every vaccination as far as its bath, and returns its booking's id.
+data LargestPet is Json {
+  kind: Text,
+  name: Text = "x".repeat(200),
+  coat: Text = "short",
+  size: Text = "small",
+  handling: List<Text> = List.filled(20, "biting"),
+}
+
+// Takes a small dog with every vaccination as far as its bath, and returns its booking's id. Its
+// kind is wrong until then.
 fn bathe_a_dog(owner: Client, groomer: Client) -> Text {
-  form = json.object()
-    .put("name", "x".repeat(200))
-    .put("kind", "dog")
-    .put("coat", "short")
-    .put("size", "small")
-    .put("handling", List<Text>.filled(20, "biting"))
-  pet = owner.post_json<Row>("/pets", form.finish()).id
+  pet = owner.post_json<Row>("/pets", json.encode(LargestPet { kind: "other" })).id
   _ = tasks.map_index(most_vaccines, vaccine => {
     put(
       groomer,
@@ -109,6 +113,7 @@ fn bathe_a_dog(owner: Client, groomer: Client) -> Text {
     _ = groomer.post("/bookings/{booking}/{step}", :empty)
   }
 
+  put(groomer, "/pets/{pet}", json.encode(LargestPet { kind: "dog" }))
   booking
 }
 
@@ -126,6 +131,13 @@ fn hire(manager: Client, name: Str) -> Client {
   (id, groomer) = enter("/join", name)
   put(manager, "/groomers/{id}", `{"coats":["short"],"sizes":["small"],"handling":["biting"]}`)
   groomer
+}
+
+fn is_signed_in(client: Client) -> Bool {
+  match client.send("/groomers", web.Request {}) {
+    :response(reply) if reply.status is 200 | 401 => reply.status == 200
+    else => panic("a list got some other answer")
+  }
 }
 
 fn main() {
@@ -150,12 +162,21 @@ fn main() {
   keep_most_pairs_apart(manager)
   _ = owner.get("/pets?limit=200")
 
+  longest = json.object().put("password", password).put("new_password", "xy".repeat(2048))
+  _ = groomers[0].post_json<Joined>("/password", longest.finish())
+  closed = manager.get_json<Groomers>("/groomers").groomers[1].id
+  _ = manager.post("/members/{closed}/close", :empty)
+
   // It's all really on the disk.
   _ = exec.stop(server, :kill, 0s)
   server = start()
   if manager.get_json<Cages>("/cages").cages[0].used != largest_cage { panic("a move is lost") }
   if owner.get_json<Rows>("/bookings?limit=200").bookings.size != largest_cage - 1 + wet.size {
     panic("a booking is lost")
+  }
+
+  if groomers.map(is_signed_in) != [false, false, true, true, true, true] {
+    panic("a new password or a closing didn't end just that member's token")
   }
 
   // On Windows, :term is a kill.
