@@ -82,7 +82,7 @@ abilities. *Staff* are the groomers and the manager.
 - **Kinds:** dog, cat, rabbit, guinea_pig, ferret, bird, other. Only staff change a pet's kind, and
   an owner who tries gets 403 `ask_staff`. During a visit, staff get 409 `pet_in_cage` if the pet is
   in a cage, or else 409 `vaccinations_due`, as at check-in, if it lacks one that the new kind
-  needs. Any change by an owner then gets 409 `pet_in_salon`.
+  needs. Any change by an owner during a visit gets 409 `pet_in_salon`.
 - **Coats:** short, long, double, curly, wire, hairless, feathered.
 - **`corrected`** is in every reply with a pet, and no request sets it. It's true once staff have
   changed the pet's coat or size. An owner who then changes either gets 403 `ask_staff`.
@@ -177,6 +177,7 @@ Changes take effect one at a time. Those marked * are also checked as each chang
   that a pet was registered, booked, vaccinated, groomed or sent home. Each is played in two worlds.
 - That a member is a groomer just while they have abilities, and who may call each route.
 - That a closed account's tokens and logins are refused, and that its name stays taken.
+- That `corrected` and `closed` in a reply show what's saved.
 - That a new password needs the old one, and stops it and every earlier token.
 - One open booking a day for a pet, the 730 days, and the quotas.
 - Races for a booking, a groomer's time or a cage, and between a change to a pet and a check-in, an

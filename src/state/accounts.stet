@@ -7,8 +7,8 @@ fn is_closed(tx: Tx, member_id: Str) -> Bool { tx.members.get(member_id)?.disabl
 // server/members also refuses a write that's under way when its caller is closed. So of two
 // managers who close each other, one stays. The member's own pets and bookings are left for staff.
 pub fn State.close_account(edit self, edit tx: Tx, member_id: Str) {
-  claim if (old tx).role < manager_role or member_id == (old tx).user_id {
-    members.disable never called
+  claim before members.disable(_, closed, _, _) {
+    closed == member_id and closed != (old tx).user_id and (old tx).role >= manager_role
   }
 
   claim if succeeds {
