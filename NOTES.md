@@ -14,11 +14,16 @@ None.
 5. A booking has one groomer, and a groomer is never booked for two pets at the same time. Nobody
    is given a booking that they didn't accept.
 6. Owners see, book and change only their own pets, and can only cancel a booking once it's made.
-   Only the manager sets the salon's rules, and who is a groomer.
+   They may learn that a groomer's time is taken, but nothing else about another's pets or bookings.
+   Only the manager sets the salon's rules, who is a groomer, and their hours.
 7. What the desk has confirmed is still there after a crash.
 8. An owner never changes a pet's kind, or a coat or size that staff have corrected.
 9. A closed account can do nothing and is no open booking's groomer, and one manager's account
    always stays open, even when two close each other at once.
+10. Once hours are in use, a booking is taken just when a groomer is available, unless an older rule
+    refuses it.
+11. Time is held only for a qualified groomer, and a groomer's held and accepted open bookings never
+    overlap, even when two owners book at once.
 
 ## Other rules
 - Only staff record a pet's vaccinations, from the certificate.
@@ -35,9 +40,23 @@ None.
 - Vaccinations never block a booking. Until check-in, its `vaccinations_due` warns of those that
   wouldn't be valid on its day. A pet that's already in is checked again only if its kind changes,
   for both its booking's day and the date of the change.
-- An appointment starts between now and 730 days ahead, at any hour. Its day is the one on which it
-  starts, in the time zone that the salon had when it was booked. It can't be moved, only
-  canceled and booked again.
+- An appointment starts between now and 730 days ahead, and needn't be on a quarter hour. Its day is
+  the one on which it starts, in the time zone that the salon had when it was booked. It can't be
+  moved, only canceled and booked again.
+- Hours need both `week` and `dates`, though either may be empty. Even empty hours put hours in use,
+  and they stay in use if every groomer is let go.
+- A shift that ends at 24:00 and one that starts at 00:00 the next day are two shifts, so no time is
+  held across midnight.
+- When the clocks go back, free times list the repeated quarter hours both times that they come.
+- Shifts are read in the time zone that the salon has now. After a change of zone, a booking keeps its
+  hold or its groomer until that groomer's hours are entered again, but accepting it may get
+  `off_shift`.
+- Only the booking on which a pet is in the salon is let off its groomer's shifts, and not the pet's
+  other bookings. New hours also take away an open booking that's in the past and outside them.
+- A hold never expires, and is never moved to make room for another booking. A closed owner's
+  bookings keep their time until staff cancel them.
+- A withdrawal isn't remembered, so a later request may hold the booking for that groomer again. The
+  manager's withdrawal of an uncovered booking changes nothing.
 - If the salon's time zone is changed, earlier bookings are still listed and checked in on the days
   that they had. A vaccination then has to be valid both on that day and on the date of check-in.
 - A pet can be checked in at any time on that day, and on no other, and not while its last visit is
@@ -47,11 +66,11 @@ None.
 - A groomer needs every one of a pet's coat, size and handling needs listed. Being qualified for
   large animals doesn't cover small ones.
 - When a groomer is let go, loses an ability, or a pet's needs change, the open bookings that they
-  no longer suit go back to waiting for a groomer, even in the middle of a visit.
+  no longer suit are taken from them, even in the middle of a visit.
 - A pet stays `corrected` for good, even if staff put back what its owner entered. A groomer's change
   to their own pet counts too.
 - A change of a pet's size changes the length of its open bookings. One that gets longer has to be
-  accepted again.
+  accepted again, and meanwhile may be held for the groomer who had it.
 - During a visit only staff can change a pet, and not its kind or its size while it's in a cage.
 - The manager can't shrink or remove a cage, or add an incompatible pair, if animals that are drying
   now would be affected. They have to be moved first.
