@@ -4,11 +4,13 @@ import server/scenarios { Reply, TestClient, anonymous, as_user, start }
 import ./main
 
 // A scene starts at 04:00 on 2027-03-01, by the salon's clocks.
-pub fn with_server(scene: fn()) {
+pub fn with_server(scene: fn()) { with_server_in("America/New_York", scene) }
+
+pub fn with_server_in(zone_name: Str, scene: fn()) {
   scenarios.run(
     main.main,
     settings: [
-      "TIME_ZONE=America/New_York",
+      "TIME_ZONE={zone_name}",
       "MANAGER_NAME=manager",
       "MANAGER_PASSWORD=manager password",
     ],

@@ -38,6 +38,7 @@ import ./routes/accounts
 import ./routes/bookings
 import ./routes/cages
 import ./routes/groomers
+import ./routes/hours
 import ./routes/pets
 import ./routes/vaccinations
 import ./routes/visits
@@ -50,6 +51,7 @@ fn add_routes(edit router: http.Router<Text>) {
   bookings.add_routes(edit router)
   cages.add_routes(edit router)
   groomers.add_routes(edit router)
+  hours.add_routes(edit router)
   pets.add_routes(edit router)
   vaccinations.add_routes(edit router)
   visits.add_routes(edit router)

@@ -9,6 +9,9 @@ import ./desk { add_pet, book, hire, log_in, sign_up, with_server }
 
 with scenarios
 
+const week: Str = `{"mon":[["09:00","12:00"],["13:00","17:00"]],"wed":[["00:00","24:00"]]}`
+const dates: Str = `{"2027-03-02":[["10:00","12:00"],["13:00","14:00"]],"2027-03-08":[]}`
+
 fn set_up_customer(name: Str) -> Customer {
   password = "{name} password"
   owner = as_user(name).with_login(desk.change_password(sign_up(name), password, password))
@@ -42,6 +45,7 @@ fn set_up_customer(name: Str) -> Customer {
   _ = groomer.move_to("left", booking)
   _ = groomer.client.delete("{booking}/cage")
   _ = groomer.try_to("finish", booking)
+  _ = manager.put("/groomers/{groomer.id}/hours", "\{\"week\":{week},\"dates\":{dates}}")
   _ = book(owner, pet, "03-02T10:00")
   (closed, robbed) = (hire(manager, "{name}_closed"), hire(manager, "{name}_robbed").client)
   passwords =

@@ -6,6 +6,7 @@ part state/bookings
 part state/cages
 part state/changes
 part state/groomers
+part state/hours
 part state/pets
 part state/safety
 part state/service
@@ -23,6 +24,7 @@ import server/verbs
 import ./abilities { Abilities }
 import ./animal { BodySize, Kind, Profile }
 import ./cage { Cage, Capacity, Incompatible, Occupant }
+import ./hours { Hours }
 import ./label { Label }
 import ./schedule { Slot }
 import ./vaccination { max_vaccines, Records, Vaccines }
@@ -34,6 +36,8 @@ pub type State {
   bookings: store.Table<Text, Booking, store.InMemory, BookingIndexes> = store.Table(),
   cages: store.Table<Text, Cage> = store.Table(),  // by name
   incompatible: Incompatible = [],
+  hours: store.Table<Text, Hours> = store.Table(),  // by member id
+  uses_hours: Bool = false,  // Hours have been entered at some time, though none may be left.
 }
 
 pub State is store.Tables
@@ -46,17 +50,27 @@ pub State is saved_state.Stored {
   // This runs after every change, whichever route made it. If a rule is broken, nothing is saved.
   fn rules(before: State, after: State, edit tx: Tx) {
     // A new table won't compile until it's listed here.
-    State { groomers, required_vaccines, pets, bookings, cages, incompatible } = after
+    State { groomers, required_vaccines, pets, bookings, cages, incompatible, hours, uses_hours } =
+      after
 
     same_setup = groomers.all_changes(before.groomers, (_, _, _) => false)
       and required_vaccines.all_changes(before.required_vaccines, (_, _, _) => false)
       and cages.all_changes(before.cages, (_, was, now) => was?.capacity == now?.capacity)
       and incompatible == before.incompatible
+      and hours.all_changes(before.hours, (_, _, _) => false)
+      and uses_hours == before.uses_hours
     kept_setup = tx.keeps_rule(
       "only the manager changes the salon's setup",
       tx.role >= manager_role or same_setup,
     )
     proved require kept_setup
+
+    kept_in_use = tx.keeps_rule(
+      "hours are in use for good once any have been entered",
+      uses_hours
+        or (not before.uses_hours and hours.all_changes(before.hours, (_, _, now) => now is none)),
+    )
+    proved require kept_in_use
 
     // Every other rule trusts the roles. A proof doesn't know that a change starts with none set.
     roles_allowed =

@@ -75,9 +75,18 @@ test "only the manager changes the salon's setup" {
     is_allowed("bo", role, state => state.required_vaccines.put("dog", [])),
     is_allowed("bo", role, state => state.cages.put("left", Cage { capacity: 1 })),
     is_allowed("bo", role, state => { state.incompatible = [(:dog, :cat)] }),
+    is_allowed("bo", role, state => { state.uses_hours = true }),
+    State { uses_hours: true }.allows("bo", role, state => state.hours.put("bo", no_shifts)),
   ] {
     expect is_saved == (role == manager_role)
   }
+}
+
+const no_shifts = Hours { week: Map(), dates: Map() }
+
+test "hours are in use for good once any have been entered" {
+  expect State {}.who_may(state => state.hours.put("gil", no_shifts)) == ""
+  expect State { uses_hours: true }.who_may(state => { state.uses_hours = false }) == ""
 }
 
 test "only the manager changes a role, and to no more than groomer" {

@@ -19,6 +19,7 @@ pub fn State.remove_groomer(edit self, tx: Tx, groomer_id: Str) {
 
 fn State.let_go(edit self, groomer_id: Str) {
   @groomers.remove(groomer_id)
+  @hours.remove(groomer_id)
   @release_unqualified(groomer_id)
 }
 
