@@ -27,3 +27,10 @@ pub fn Abilities.shortfall(self, animal: Profile) -> Shortfall? {
 
   none
 }
+
+// How many different coats, sizes and needs there are in all.
+pub fn Abilities.breadth(self) -> Int {
+  Coat.all.count(coat => @coats.has(coat))
+    + BodySize.all.count(size => @sizes.has(size))
+    + Handling.all.count(need => @handling.has(need))
+}

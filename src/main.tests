@@ -31,9 +31,10 @@ fn set_up_customer(name: Str) -> Customer {
   form = desk.PetForm { name: "{name}'s dog" }
   pet = add_pet(owner, form)
   _ = desk.edit_pet(owner, pet, form)
-  booking = book(owner, pet)
   manager = log_in("manager")
   groomer = hire(manager, "{name}_groomer")
+  _ = manager.put("/groomers/{groomer.id}/hours", "\{\"week\":{week},\"dates\":{dates}}")
+  booking = book(owner, pet)
   _ = desk.require_vaccines(manager, "dog", ["rabies"])
   _ = desk.vaccinate(groomer.client, pet, "rabies", "2027-03-01")
   _ = desk.set_cage(manager, "left", 2)
@@ -45,7 +46,6 @@ fn set_up_customer(name: Str) -> Customer {
   _ = groomer.move_to("left", booking)
   _ = groomer.client.delete("{booking}/cage")
   _ = groomer.try_to("finish", booking)
-  _ = manager.put("/groomers/{groomer.id}/hours", "\{\"week\":{week},\"dates\":{dates}}")
   _ = book(owner, pet, "03-02T10:00")
   (closed, robbed) = (hire(manager, "{name}_closed"), hire(manager, "{name}_robbed").client)
   passwords =

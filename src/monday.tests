@@ -1,6 +1,8 @@
 // The salon that the tests of hours, held time and free times share. It's in UTC, and its times are
 // on Monday 2027-03-08, a week after a scene starts.
-import server/scenarios { Reply, TestClient }
+import json
+import time
+import server/scenarios { Reply, TestClient, wait }
 import ./desk { AbilitiesForm, Groomer, PetForm }
 
 pub data Salon { manager: TestClient, ann: TestClient, gil: Groomer, hal: Groomer }
@@ -38,3 +40,41 @@ pub fn mondays(shifts: Str, dates: Str = "") -> Text {
 pub fn Salon.set_mondays(self, groomer: Groomer, shifts: Str, dates: Str = "") {
   expect @manager.put("/groomers/{groomer.id}/hours", mondays(shifts, dates)).status() == 200
 }
+
+pub fn Salon.set_abilities(self, groomer: Groomer, abilities: AbilitiesForm) {
+  expect @manager.put("/groomers/{groomer.id}", json.encode(abilities)).status() == 200
+}
+
+fn at(clock: Str) -> Moment {
+  time.parse("2027-03-08T{clock}:00Z") else panic("that's a time")
+}
+
+pub fn wait_until(clock: Str) { wait(at(clock) - Clock.now()) }
+
+pub fn try_to_book(owner: TestClient, pet: Str, starts: Str) -> Reply {
+  owner.post("/bookings", json.object().put("pet", pet).put("starts", at(starts)).finish())
+}
+
+// Books for a new pet of Ann's, and returns the booking's path.
+pub fn Salon.book(self, starts: Str, pet: PetForm = PetForm {}) -> Text {
+  "/bookings/{try_to_book(@ann, desk.add_pet(@ann, pet), starts).text_at("id")}"
+}
+
+pub fn Salon.is_full_at(self, starts: Str) -> Bool {
+  desk.outcome(try_to_book(@ann, desk.add_pet(@ann), starts)) == "409 no_groomer_free"
+}
+
+// Whose time the booking takes, as in "held for gil", "accepted by hal" or "uncovered".
+pub fn Salon.cover(self, booking: Str) -> Text {
+  reply = @manager.get(booking)
+  described = match (reply.json_at("groomer"), reply.json_at("held_for")) {
+    ("null", "null") => "uncovered"
+    ("null", id) => "held for {id}"
+    (id, "null") => "accepted by {id}"
+    else => "both held and accepted"
+  }
+
+  described.replace(json.quote(@gil.id), "gil").replace(json.quote(@hal.id), "hal")
+}
+
+pub fn Salon.covers(self, bookings: [Text]) -> List<Text> { bookings.map(path => @cover(path)) }

@@ -5,6 +5,9 @@ import ./animal { BodySize }
 
 const max_days_ahead = 730
 
+// No appointment is longer, so a search for those that overlap a time needn't look further back.
+pub const max_length = 120m
+
 // A day on the salon's clocks. It isn't 24 hours long when the clocks change.
 pub data Day { date: Date, starts: Moment, ends: Moment }
 

@@ -6,6 +6,7 @@ part state/bookings
 part state/cages
 part state/changes
 part state/groomers
+part state/holds
 part state/hours
 part state/pets
 part state/safety

@@ -27,6 +27,7 @@ pub data BookingView {
   starts: Moment,
   ends: Moment,
   groomer: Text?,
+  held_for: Text?,
   stage: Text,
   cage: Text?,
   vaccinations_due: List<Label>,
@@ -44,6 +45,7 @@ fn view_of(state: State, viewer: Viewer, id: Str) -> BookingView {
     starts: booking.slot.starts,
     ends: booking.slot.ends,
     groomer: booking.groomer,
+    held_for: booking.held_for,
     stage: "{booking.stage.word()}",
     cage: if booking.stage is :drying(name) { name } else { none },
     vaccinations_due: if booking.stage is :booked {
@@ -104,8 +106,9 @@ fn cancel(caller: SignedIn<Text>, request: Request, id: Str) -> Response {
 }
 
 fn accept(caller: Staff, request: Request, id: Str) -> Response {
+  salon_zone = settings.Given<Zone>.get()
   database.write(request, caller, (state, tx) => {
-    state.accept(tx, id)
+    state.accept(tx, id, salon_zone)
     changed(state, tx, id)
   })
 }

@@ -18,13 +18,15 @@ pub fn Stage.word(self) -> Literal {
 }
 
 // `owner` is the pet's, which never changes. `groomer` is none while the booking waits for one.
+// Meanwhile `held_for` may name a groomer whose time is kept for it.
 pub data Booking {
   pet: Text,
   owner: Text,
   slot: Slot,
   groomer: Text? = none,
   stage: Stage = :booked,
-}
+  held_for: Text? = none,
+} where held_for is none or (groomer is none and stage is :booked)
 
 // The code and the safety rules both call these two, so only their claims would notice a slip.
 fn Booking.is_open(self) -> Bool {
@@ -39,14 +41,19 @@ fn Booking.is_in_salon(self) -> Bool {
   @is_open() and @stage is not :booked
 }
 
-// Whether the groomer has accepted the booking, and isn't done with it.
-spec fn Booking.is_with(self, groomer_id: Str) -> Bool { @is_open() and @groomer == groomer_id }
+// Whether the booking takes the groomer's time.
+spec fn Booking.is_with(self, groomer_id: Str) -> Bool {
+  @is_open() and (@groomer == groomer_id or @held_for == groomer_id)
+}
+
+// The groomer who has accepted the booking, or whom it's held for.
+fn Booking.cover(self) -> Text? { @groomer else @held_for }
 
 pub data BookingIndexes {
   time: store.Index<(Date, Moment)>,
   owner: store.Index<(Text, Date, Moment)>,
   open_for_pet: store.Index<Text>,
-  open_for_groomer: store.Index<Text>,
+  groomer_time: store.Index<(Text, Moment)>,
 }
 
 pub BookingIndexes is store.Indexes<Text, Booking> {
@@ -54,7 +61,9 @@ pub BookingIndexes is store.Indexes<Text, Booking> {
     @time.add((booking.slot.day.date, booking.slot.starts))
     @owner.add((booking.owner, booking.slot.day.date, booking.slot.starts))
     if booking.is_open() { @open_for_pet.add(booking.pet) }
-    if booking.is_open() and booking.groomer is some(groomer) { @open_for_groomer.add(groomer) }
+    if booking.is_open() and booking.cover() is some(groomer) {
+      @groomer_time.add((groomer, booking.slot.starts))
+    }
   }
 }
 
@@ -82,16 +91,20 @@ pub fn State.book(edit self, edit tx: Tx, pet_id: Str, starts: Moment, salon_zon
     )
   }
 
+  held_for = @groomer_to_hold(pet.profile, slot, salon_zone)
+  if @uses_hours and held_for is none {
+    fail error.conflict("no groomer is available at that time", code: "no_groomer_free")
+  }
+
   id = tx.new_id()
-  @bookings.insert(id, Booking { pet: pet_id, owner: pet.owner, slot })
+  @bookings.insert(id, Booking { pet: pet_id, owner: pet.owner, slot, held_for })
   id
 }
 
 pub fn State.cancel(edit self, tx: Tx, id: Str) {
-  var booking = @booking(writer_for(tx), id)
+  booking = @booking(writer_for(tx), id)
   if booking.stage is not :booked { fail wrong_stage(booking.stage) }
-  booking.stage = :canceled
-  @bookings.put(id, booking)
+  @bookings.put(id, Booking { ..booking, stage: :canceled, held_for: none })
 }
 
 fn State.indexed_booking(self, id: Str) -> Booking {

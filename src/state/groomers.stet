@@ -26,7 +26,7 @@ fn State.let_go(edit self, groomer_id: Str) {
 pub fn State.all_groomers(self) -> List<(Text, Abilities)> { @groomers.all().to_list() }
 
 // Gives the booking to the groomer whom the change is for.
-pub fn State.accept(edit self, tx: Tx, id: Str) {
+pub fn State.accept(edit self, tx: Tx, id: Str, salon_zone: Zone) {
   claim if tx.role >= groomer_role and (old self).is_on_offer_to(tx.user_id, id) {
     succeeds and @bookings.row(id)?.groomer == tx.user_id
   }
@@ -42,10 +42,15 @@ pub fn State.accept(edit self, tx: Tx, id: Str) {
 
   if abilities.shortfall(@pet_of(booking).profile) is some(lack) { fail not_qualified(lack) }
 
-  if not @is_free(tx.user_id, booking.slot) {
+  if @clashes(tx.user_id, booking.slot).any(other => other != id) {
     fail error.conflict("you have another booking at that time", code: "groomer_busy")
   }
 
+  if @is_off_shift(tx.user_id, booking, salon_zone) {
+    fail error.conflict("the booking isn't within one of your shifts", code: "off_shift")
+  }
+
+  booking.held_for = none
   booking.groomer = tx.user_id
   @bookings.put(id, booking)
 }
@@ -69,17 +74,6 @@ pub fn State.withdraw(edit self, tx: Tx, id: Str) {
   @bookings.put(id, booking)
 }
 
-fn State.is_free(self, groomer_id: Str, slot: Slot) -> Bool {
-  claim result == every id: Text {
-    if @bookings.row(id) is some(other) and other.is_with(groomer_id) {
-      not schedule.overlap(slot, other.slot)
-    }
-  }
-
-  ids = @bookings.all_with_key(it => it.open_for_groomer, groomer_id).keys()
-  not ids.any(id => slot.clashes_with(@indexed_booking(id).slot))
-}
-
 // The code and the rule on losing a booking both call this, so only its claim would notice a slip.
 fn State.is_qualified_for(self, groomer_id: Str, booking: Booking) -> Bool {
   claim result
@@ -93,7 +87,7 @@ fn State.is_qualified_for(self, groomer_id: Str, booking: Booking) -> Bool {
 // The manager must be able to take an ability away at once, so the bookings that needed it go back
 // to waiting for a groomer.
 fn State.release_unqualified(edit self, groomer_id: Str) {
-  ids = @bookings.all_with_key(it => it.open_for_groomer, groomer_id).keys()
+  ids = @bookings.all_by(it => it.groomer_time).under(groomer_id).keys()
   for done, id in ids {
     invariant every key: Text { asks_no_more((old @bookings).row(key), @bookings.row(key)) }
     invariant every key: Text { @bookings.row(key)?.slot == (old @bookings).row(key)?.slot }

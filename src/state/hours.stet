@@ -9,3 +9,9 @@ pub fn State.set_hours(edit self, tx: Tx, groomer_id: Str, hours: Hours) {
   @hours.put(groomer_id, hours)
   @uses_hours = true
 }
+
+// A groomer with no hours is never off shift, and a pet that's here has to be seen to at any hour.
+fn State.is_off_shift(self, groomer_id: Str, booking: Booking, salon_zone: Zone) -> Bool {
+  not booking.is_in_salon()
+    and @hours.read(groomer_id, hours => hours.covers(booking.slot, salon_zone)) == false
+}
