@@ -78,3 +78,7 @@ pub fn Salon.cover(self, booking: Str) -> Text {
 }
 
 pub fn Salon.covers(self, bookings: [Text]) -> List<Text> { bookings.map(path => @cover(path)) }
+
+pub fn Salon.describe_pet_of(self, booking: Str, pet: PetForm) {
+  expect desk.edit_pet(@ann, @ann.get(booking).text_at("pet"), pet) == "200"
+}

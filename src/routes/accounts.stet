@@ -2,6 +2,8 @@
 // an owner.
 import error
 import json { Json }
+import settings
+import zone { Zone }
 import server/account
 import server/http { Anyone, NoLimit, Request, Response, SignedIn }
 import server/members
@@ -63,9 +65,10 @@ fn list(_: Staff, wanted: PageWanted) -> MemberPage {
 }
 
 fn close(manager: Manager, request: Request, id: Str) -> Response {
+  salon_zone = settings.Given<Zone>.get()
   database.write(request, manager.caller, (state, tx) => {
     groomers.set_role(edit tx, id, owner_role)
-    state.close_account(edit tx, id)
+    state.close_account(edit tx, id, salon_zone)
     http.json_of(200, view_of(error.found(tx.members.get(id))))
   })
 }

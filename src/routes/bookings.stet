@@ -114,8 +114,9 @@ fn accept(caller: Staff, request: Request, id: Str) -> Response {
 }
 
 fn withdraw(caller: Staff, request: Request, id: Str) -> Response {
+  salon_zone = settings.Given<Zone>.get()
   database.write(request, caller, (state, tx) => {
-    state.withdraw(tx, id)
+    state.withdraw(tx, id, salon_zone)
     changed(state, tx, id)
   })
 }

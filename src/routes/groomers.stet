@@ -1,6 +1,8 @@
 // The routes by which the manager takes groomers on, and enters their abilities.
 import error
 import json { Json }
+import settings
+import zone { Zone }
 import server/http { Request, Response }
 import server/members
 import server/saved_state { Tx }
@@ -42,17 +44,19 @@ fn list(_: Staff, request: Request) -> GroomerList {
 
 fn set_abilities(manager: Manager, request: Request, id: Str, form: AbilitiesForm) -> Response {
   abilities = Abilities { coats: form.coats, sizes: form.sizes, handling: form.handling }
+  salon_zone = settings.Given<Zone>.get()
   database.write(request, manager.caller, (state, tx) => {
     set_role(edit tx, id, groomer_role)
-    state.set_abilities(tx, id, abilities)
+    state.set_abilities(tx, id, abilities, salon_zone)
     http.json_of(200, view_of(id, abilities))
   })
 }
 
 fn remove(manager: Manager, request: Request, id: Str) -> Response {
+  salon_zone = settings.Given<Zone>.get()
   database.write(request, manager.caller, (state, tx) => {
     set_role(edit tx, id, owner_role)
-    state.remove_groomer(tx, id)
+    state.remove_groomer(tx, id, salon_zone)
     http.empty(204)
   })
 }

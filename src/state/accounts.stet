@@ -6,7 +6,7 @@ fn is_closed(tx: Tx, member_id: Str) -> Bool { tx.members.get(member_id)?.disabl
 
 // server/members also refuses a write that's under way when its caller is closed. So of two
 // managers who close each other, one stays. The member's own pets and bookings are left for staff.
-pub fn State.close_account(edit self, edit tx: Tx, member_id: Str) {
+pub fn State.close_account(edit self, edit tx: Tx, member_id: Str, salon_zone: Zone) {
   claim before members.disable(_, closed, _, _) {
     closed == member_id and closed != (old tx).user_id and (old tx).role >= manager_role
   }
@@ -22,7 +22,7 @@ pub fn State.close_account(edit self, edit tx: Tx, member_id: Str) {
     fail error.conflict("only another manager can close your account", code: "own_account")
   }
 
-  @let_go(member_id)
+  @let_go(member_id, tx.now, salon_zone)
 
   // `members.as_staff` wouldn't let one manager close another.
   members.disable(edit tx, member_id, members.allowed_by_app(), database)

@@ -1,26 +1,32 @@
 // The groomers, what each is qualified for, and which bookings they have.
 part of state
 
-pub fn State.set_abilities(edit self, tx: Tx, groomer_id: Str, abilities: Abilities) {
+pub fn State.set_abilities(
+  edit self,
+  tx: Tx,
+  groomer_id: Str,
+  abilities: Abilities,
+  salon_zone: Zone,
+) {
   require_role(tx, manager_role)
   if is_closed(tx, groomer_id) {
     fail error.conflict("that member's account is closed", code: "account_closed")
   }
 
   @groomers.put(groomer_id, abilities)
-  @release_unqualified(groomer_id)
+  @release_unqualified(groomer_id, tx.now, salon_zone)
 }
 
-pub fn State.remove_groomer(edit self, tx: Tx, groomer_id: Str) {
+pub fn State.remove_groomer(edit self, tx: Tx, groomer_id: Str, salon_zone: Zone) {
   require_role(tx, manager_role)
   if not @groomers.has(groomer_id) { fail error.not_found() }
-  @let_go(groomer_id)
+  @let_go(groomer_id, tx.now, salon_zone)
 }
 
-fn State.let_go(edit self, groomer_id: Str) {
+fn State.let_go(edit self, groomer_id: Str, now: Moment, salon_zone: Zone) {
   @groomers.remove(groomer_id)
   @hours.remove(groomer_id)
-  @release_unqualified(groomer_id)
+  @release_unqualified(groomer_id, now, salon_zone)
 }
 
 pub fn State.all_groomers(self) -> List<(Text, Abilities)> { @groomers.all().to_list() }
@@ -66,12 +72,14 @@ fn not_qualified(lack: abilities.Shortfall) -> error.Error {
 }
 
 // Leaves the booking for another groomer, even in the middle of a visit.
-pub fn State.withdraw(edit self, tx: Tx, id: Str) {
-  var booking = @booking(writer_for(tx), id)
+pub fn State.withdraw(edit self, tx: Tx, id: Str, salon_zone: Zone) {
+  require_role(tx, groomer_role)
+  booking = @booking(writer_for(tx), id)
   if not booking.is_open() { fail wrong_stage(booking.stage) }
-  if tx.role < manager_role { require_groomer_of(booking, tx) }
-  booking.groomer = none
-  @bookings.put(id, booking)
+  if tx.role < manager_role and booking.held_for != tx.user_id { require_groomer_of(booking, tx) }
+  withdrawn_from = booking.cover() else return
+  @release([id])
+  @try_to_hold(id, tx.now, salon_zone, except: withdrawn_from)
 }
 
 // The code and the rule on losing a booking both call this, so only its claim would notice a slip.
@@ -84,18 +92,16 @@ fn State.is_qualified_for(self, groomer_id: Str, booking: Booking) -> Bool {
   @groomers.get(groomer_id) is some(listed) and listed.shortfall(@pet_of(booking).profile) is none
 }
 
+// The open bookings that the groomer has accepted, or that are held for them.
+fn State.bookings_with(self, groomer_id: Str) -> List<Text> {
+  @bookings.all_by(it => it.groomer_time).under(groomer_id).keys()
+}
+
 // The manager must be able to take an ability away at once, so the bookings that needed it go back
 // to waiting for a groomer.
-fn State.release_unqualified(edit self, groomer_id: Str) {
-  ids = @bookings.all_by(it => it.groomer_time).under(groomer_id).keys()
-  for done, id in ids {
-    invariant every key: Text { asks_no_more((old @bookings).row(key), @bookings.row(key)) }
-    invariant every key: Text { @bookings.row(key)?.slot == (old @bookings).row(key)?.slot }
-    invariant every i in 0..done { @is_well_matched(ids[i]) }
-
-    var booking = @indexed_booking(id)
-    if @is_qualified_for(groomer_id, booking) { continue }
-    booking.groomer = none
-    @bookings.put(id, booking)
-  }
+fn State.release_unqualified(edit self, groomer_id: Str, now: Moment, salon_zone: Zone) {
+  lost =
+    @bookings_with(groomer_id).filter(id => not @is_qualified_for(groomer_id, @indexed_booking(id)))
+  @release(lost)
+  @hold_afresh(lost, now, salon_zone)
 }

@@ -18,9 +18,16 @@ fn State.suits(self, groomer_id: Str, animal: Profile, slot: Slot, salon_zone: Z
 }
 
 // The available groomer with the fewest abilities, which keeps specialists free.
-fn State.groomer_to_hold(self, animal: Profile, slot: Slot, salon_zone: Zone) -> Text? {
+fn State.groomer_to_hold(
+  self,
+  animal: Profile,
+  slot: Slot,
+  salon_zone: Zone,
+  except: Text? = none,
+) -> Text? {
   var best: (Int, Text)? = none
   for id in @hours.all().keys() {
+    if except == id { continue }
     if not @suits(id, animal, slot, salon_zone) or not @clashes(id, slot).is_empty() { continue }
     breadth = @groomers.read(id, listed => listed.breadth()) else panic("they're qualified")
     if best is some(other) and other < (breadth, id) { continue }
@@ -28,4 +35,26 @@ fn State.groomer_to_hold(self, animal: Profile, slot: Slot, salon_zone: Zone) ->
   }
 
   best.map(((_, id)) => id)
+}
+
+// Takes these bookings from their groomers, whether they were accepted or held.
+fn State.release(edit self, ids: [Text]) {
+  for id in ids {
+    @bookings.put(id, Booking { ..@indexed_booking(id), groomer: none, held_for: none })
+  }
+}
+
+// Tries to hold each of these uncovered bookings, by earliest start and then smallest id.
+fn State.hold_afresh(edit self, ids: [Text], now: Moment, salon_zone: Zone) {
+  queue = ids.map(id => (@indexed_booking(id).slot.starts, id)).sorted()
+  for (_, id) in queue { @try_to_hold(id, now, salon_zone) }
+}
+
+// The booking stays uncovered if nobody is available, or it's too late to hold time for it.
+fn State.try_to_hold(edit self, id: Str, now: Moment, salon_zone: Zone, except: Text? = none) {
+  booking = @indexed_booking(id)
+  if booking.stage is not :booked or booking.slot.starts < now { return }
+  held_for =
+    @groomer_to_hold(@pet_of(booking).profile, booking.slot, salon_zone, except) else return
+  @bookings.put(id, Booking { ..booking, held_for })
 }

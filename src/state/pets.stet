@@ -100,11 +100,14 @@ pub fn State.edit_pet(
   is_corrected = was.is_corrected or (writer.is_staff and changes_coat_or_size)
   pet = Pet { ..was, name, profile, is_corrected }
   @pets.put(id, pet)
-  @refit_bookings(writer, id, profile.size)
+  lost = @refit_bookings(writer, id, profile.size)
+  @hold_afresh(lost, tx.now, salon_zone)
   pet
 }
 
-fn State.refit_bookings(edit self, writer: Viewer, pet_id: Str, size: BodySize) {
+// Returns the bookings that have lost their groomer or their hold.
+fn State.refit_bookings(edit self, writer: Viewer, pet_id: Str, size: BodySize) -> List<Text> {
+  var lost = List<Text>()
   ids = @bookings.all_with_key(it => it.open_for_pet, pet_id).keys()
   for done, id in ids {
     invariant every key: Text { asks_no_more((old @bookings).row(key), @bookings.row(key)) }
@@ -124,12 +127,16 @@ fn State.refit_bookings(edit self, writer: Viewer, pet_id: Str, size: BodySize) 
     slot = booking.slot.resized_for(size)
 
     // A groomer only agreed to the time that it took then, and may have another booking after it.
-    if booking.groomer is some(groomer)
+    if booking.cover() is some(groomer)
         and (slot.ends > booking.slot.ends or not @is_qualified_for(groomer, booking)) {
       booking.groomer = none
+      booking.held_for = none
+      lost.push(id)
     }
 
     booking.slot = slot
     @bookings.put(id, booking)
   }
+
+  lost
 }
