@@ -71,7 +71,13 @@ fn add(caller: SignedIn<Text>, request: Request, form: BookingForm) -> Response 
   })
 }
 
-data BookingsWanted is http.Query { day: Date?, from: Text = "", limit: PageSize = 50 }
+data BookingsWanted is http.Query {
+  day: Date?,
+  uncovered: Bool = false,
+  from: Text = "",
+  limit: PageSize = 50,
+}
+
 data BookingPage { bookings: List<BookingView>, next: Text? }
 BookingPage is Json { writes_null = true }
 
@@ -85,7 +91,7 @@ fn page_for(state: State, caller: SignedIn<Text>, wanted: BookingsWanted) -> Boo
   }
 
   viewer = viewer_for(caller)
-  page = state.booking_ids(viewer, wanted.day, wanted.from, wanted.limit)
+  page = state.booking_ids(viewer, wanted.day, wanted.uncovered, wanted.from, wanted.limit)
   BookingPage { bookings: page.items.map(id => view_of(state, viewer, id)), next: page.next }
 }
 

@@ -1,5 +1,7 @@
 // The routes for groomers' hours.
 import error
+import settings
+import zone { Zone }
 import server/http { Request, Response }
 import server/verbs { Verbs }
 import ../hours { Hours }
@@ -20,8 +22,9 @@ fn show(caller: Staff, request: Request, id: Str) -> Hours {
 }
 
 fn replace_hours(manager: Manager, request: Request, id: Str, hours: Hours) -> Response {
+  salon_zone = settings.Given<Zone>.get()
   database.write(request, manager.caller, (state, tx) => {
-    state.set_hours(tx, id, hours)
+    state.set_hours(tx, id, hours, salon_zone)
     http.json_of(200, hours)
   })
 }

@@ -92,6 +92,7 @@ pub fn State.booking_ids(
   self,
   viewer: Viewer,
   day: Date?,
+  only_uncovered: Bool,
   cursor: Str,
   limit: Int,
 ) -> store.Page<Text> {
@@ -100,7 +101,12 @@ pub fn State.booking_ids(
   }
 
   if viewer.is_staff {
-    var rows = @bookings.all_by(it => it.time)
+    var rows = if only_uncovered {
+      @bookings.all_by(it => it.uncovered)
+    } else {
+      @bookings.all_by(it => it.time)
+    }
+
     if day is some(date) { rows = rows.under(date) }
     rows.page(cursor, limit, (id, _) => id)
   } else {
@@ -108,7 +114,10 @@ pub fn State.booking_ids(
     if day is some(date) { rows = rows.under((viewer.id, date)) }
 
     // A proof doesn't know which rows a page of an index's range has, so each is tested too.
-    rows.page(cursor, limit, (id, booking) => if viewer.may_see(booking.owner) { id } else { none })
+    rows.page(cursor, limit, (id, booking) => {
+      is_wanted = not only_uncovered or booking.is_uncovered()
+      if viewer.may_see(booking.owner) and is_wanted { id } else { none }
+    })
   }
 }
 

@@ -49,11 +49,14 @@ spec fn Booking.is_with(self, groomer_id: Str) -> Bool {
 // The groomer who has accepted the booking, or whom it's held for.
 fn Booking.cover(self) -> Text? { @groomer else @held_for }
 
+fn Booking.is_uncovered(self) -> Bool { @is_open() and @cover() is none }
+
 pub data BookingIndexes {
   time: store.Index<(Date, Moment)>,
   owner: store.Index<(Text, Date, Moment)>,
   open_for_pet: store.Index<Text>,
   groomer_time: store.Index<(Text, Moment)>,
+  uncovered: store.Index<(Date, Moment)>,
 }
 
 pub BookingIndexes is store.Indexes<Text, Booking> {
@@ -61,6 +64,7 @@ pub BookingIndexes is store.Indexes<Text, Booking> {
     @time.add((booking.slot.day.date, booking.slot.starts))
     @owner.add((booking.owner, booking.slot.day.date, booking.slot.starts))
     if booking.is_open() { @open_for_pet.add(booking.pet) }
+    if booking.is_uncovered() { @uncovered.add((booking.slot.day.date, booking.slot.starts)) }
     if booking.is_open() and booking.cover() is some(groomer) {
       @groomer_time.add((groomer, booking.slot.starts))
     }

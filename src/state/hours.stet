@@ -3,11 +3,19 @@ part of state
 
 pub fn State.hours_of(self, _: Staff, groomer_id: Str) -> Hours? { @hours.get(groomer_id) }
 
-pub fn State.set_hours(edit self, tx: Tx, groomer_id: Str, hours: Hours) {
+// The groomer loses the bookings that are outside their new hours. Then every uncovered booking is
+// tried again, which no other change does.
+pub fn State.set_hours(edit self, tx: Tx, groomer_id: Str, hours: Hours, salon_zone: Zone) {
   require_role(tx, manager_role)
   if not @groomers.has(groomer_id) { fail error.not_found() }
   @hours.put(groomer_id, hours)
   @uses_hours = true
+
+  lost = @bookings_with(groomer_id)
+    .filter(id => @is_off_shift(groomer_id, @indexed_booking(id), salon_zone))
+  @release(lost)
+  uncovered = @bookings.all_by(it => it.uncovered).keys()
+  @hold_afresh(uncovered, tx.now, salon_zone)
 }
 
 // A groomer with no hours is never off shift, and a pet that's here has to be seen to at any hour.
