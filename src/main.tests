@@ -9,10 +9,12 @@ import ./desk { add_pet, book, hire, log_in, sign_up, with_server }
 
 with scenarios
 
-const week: Str = `{"mon":[["09:00","12:00"],["13:00","17:00"]],"wed":[["00:00","24:00"]]}`
+const week: Str =
+  `{"mon":[["09:00","12:00"],["13:00","17:00"]],"wed":[["00:00","12:00"],["13:00","24:00"]]}`
+
 const dates: Str = `{"2027-03-02":[["10:00","12:00"],["13:00","14:00"]],"2027-03-08":[]}`
 
-fn set_up_customer(name: Str) -> Customer {
+fn set_up_customer(name: Str, uses_hours: Bool) -> Customer {
   password = "{name} password"
   owner = as_user(name).with_login(desk.change_password(sign_up(name), password, password))
   spare = log_in(name)
@@ -33,8 +35,13 @@ fn set_up_customer(name: Str) -> Customer {
   _ = desk.edit_pet(owner, pet, form)
   manager = log_in("manager")
   groomer = hire(manager, "{name}_groomer")
-  _ = manager.put("/groomers/{groomer.id}/hours", "\{\"week\":{week},\"dates\":{dates}}")
-  booking = book(owner, pet)
+  if uses_hours {
+    _ = manager.put("/groomers/{groomer.id}/hours", "\{\"week\":{week},\"dates\":{dates}}")
+  }
+
+  // The customers share a salon, so one's bookings would take the other's groomer at the same time.
+  clock = if name == access_test.names[0] { "10:00" } else { "13:00" }
+  booking = book(owner, pet, "03-01T{clock}")
   _ = desk.require_vaccines(manager, "dog", ["rabies"])
   _ = desk.vaccinate(groomer.client, pet, "rabies", "2027-03-01")
   _ = desk.set_cage(manager, "left", 2)
@@ -46,7 +53,8 @@ fn set_up_customer(name: Str) -> Customer {
   _ = groomer.move_to("left", booking)
   _ = groomer.client.delete("{booking}/cage")
   _ = groomer.try_to("finish", booking)
-  _ = book(owner, pet, "03-02T10:00")
+  _ = book(owner, pet, "03-02T{clock}")
+  _ = owner.get("/pets/{pet}/free-times?day=2027-03-03")
   (closed, robbed) = (hire(manager, "{name}_closed"), hire(manager, "{name}_robbed").client)
   passwords =
     json.object().put("password", "{name}_robbed password").put("new_password", "a better secret")
@@ -76,13 +84,26 @@ fn set_up_customer(name: Str) -> Customer {
 
 test "each route keeps owners apart" {
   set_time_limit(5m)
-  access_test.run(with_server, set_up_customer, [:shared_reply("GET /required-vaccinations")])
+  access_test.run(with_server, name => set_up_customer(name, uses_hours: false), [
+    :shared_reply("GET /required-vaccinations"),
+    :untested("/groomers/:id/hours"),
+    :untested("/pets/:id/free-times"),
+  ])
+}
+
+// Each of these two tests has the routes that the other leaves out.
+test "each route keeps owners apart once hours are in use" {
+  set_time_limit(5m)
+  access_test.run(with_server, name => set_up_customer(name, uses_hours: true), [
+    :shared_reply("GET /required-vaccinations"),
+    :untested("PUT /pets/:id"),
+  ])
 }
 
 // This fails if a generated request breaks a rule in state.stet, causes a panic or gets a 500.
-test "no sequence of requests breaks a rule" (seed: request_search.Seed) {
+test "no sequence of requests breaks a rule" (seed: request_search.Seed, uses_hours: Bool) {
   set_time_limit(2m)
-  request_search.run(with_server, seed, set_up_customer)
+  request_search.run(with_server, seed, name => set_up_customer(name, uses_hours))
 }
 
 // Ann registers her pet in only one of two worlds, and the others try every route in both.

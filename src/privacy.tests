@@ -4,6 +4,7 @@ import json
 import server/scenarios { Reply, TestClient, anonymous }
 import server/two_worlds
 import ./desk { add_pet, book, Groomer, hire, log_in, sign_up, try_to_book, with_server }
+import ./monday
 
 with scenarios
 
@@ -62,9 +63,40 @@ test "no other owner can tell what has happened to Ann's dog" {
     if secret is not :registered { _ = bo.post("{scene.booking}/cancel", "") }
     worlds.also_get([
       "/pets?limit=1", "/pets?limit=2", "/bookings?limit=1", "/bookings?limit=2",
-      "/bookings?day=2027-03-01",
+      "/bookings?day=2027-03-01", "/bookings?uncovered=true", "/bookings?uncovered=true&limit=1",
     ])
   })
+}
+
+test "another owner can tell that a groomer's time is taken, but not by what or how" {
+  set_time_limit(5m)
+  two_worlds.run(
+    scene => desk.with_server_in("UTC", scene),
+    worlds => {
+      (manager, ann, bo) = (log_in("manager"), sign_up("ann"), sign_up("bo"))
+      gil = hire(manager, "gil")
+      hours = monday.mondays(monday.gils_shifts)
+      expect manager.put("/groomers/{gil.id}/hours", hours).status() == 200
+      (dog, cat) = (add_pet(ann), add_pet(ann, desk.PetForm { kind: "cat", coat: "long" }))
+      _ = worlds.secretly_either(
+        owner: ann,
+        outsiders: [bo, anonymous()],
+        () => monday.try_to_book(ann, dog, "09:00"),
+        () => {
+          booked = monday.try_to_book(ann, cat, "09:00")
+          expect gil.try_to("accept", "/bookings/{booked.text_at("id")}") == "200"
+          booked
+        },
+      )
+
+      bos = add_pet(bo)
+      expect desk.outcome(monday.try_to_book(bo, bos, "09:30")) == "409 no_groomer_free"
+      expect desk.outcome(monday.try_to_book(bo, bos, "10:00")) == "201"
+      expect desk.edit_pet(bo, bos, desk.PetForm { size: "large" }) == "200"
+      _ = desk.change_password(bo, "ann password", "a better secret")
+      worlds.also_get(["/pets/{bos}/free-times?day=2027-03-08"])
+    },
+  )
 }
 
 test "an owner gets only their own rows from a cursor that was given to someone else" {

@@ -34,6 +34,19 @@ pub fn slot_at(salon_zone: Zone, starts: Moment, size: BodySize, now: Moment) ->
   Slot { day, starts, ends: starts + length(size) }
 }
 
+// A slot at each of the day's quarter hours that can be booked. If the clocks go back, that
+// includes both of the times that they show one.
+pub fn slots_on(salon_zone: Zone, date: Date, size: BodySize, now: Moment) -> List<Slot> {
+  next_date = date.plus_days(1) else return []
+  var slots = List<Slot>(), starts = salon_zone.start_of_day(date)
+  while starts < salon_zone.start_of_day(next_date) {
+    if slot_at(salon_zone, starts, size, now) is some(slot) { slots.push(slot) }
+    starts += 15m
+  }
+
+  slots
+}
+
 pub fn Slot.resized_for(self, size: BodySize) -> Slot {
   Slot { ..self, ends: @starts + length(size) }
 }

@@ -1,14 +1,17 @@
-// The routes for groomers' hours.
+// The routes for groomers' hours, and the times that are still free in them.
 import error
+import json { Json }
 import settings
+import time { Date }
 import zone { Zone }
-import server/http { Request, Response }
+import server/http { Request, Response, SignedIn }
 import server/verbs { Verbs }
 import ../hours { Hours }
-import ../state { database, Manager, Staff }
+import ../state { database, Manager, Staff, viewer_for }
 
 pub fn add_routes(edit router: http.Router<Text>) {
   router.read("GET /groomers/:id/hours", show)
+  router.read("GET /pets/:id/free-times", list_free_times)
 
   // The longest hours don't fit in the usual body if they're indented.
   router.with(http.Options { max_body: 262_144 }, group => {
@@ -26,5 +29,20 @@ fn replace_hours(manager: Manager, request: Request, id: Str, hours: Hours) -> R
   database.write(request, manager.caller, (state, tx) => {
     state.set_hours(tx, id, hours, salon_zone)
     http.json_of(200, hours)
+  })
+}
+
+data DayWanted is http.Query { day: Date }
+data FreeTimes is Json { starts: List<Moment> }
+
+fn list_free_times(
+  caller: SignedIn<Text>,
+  request: Request,
+  id: Str,
+  wanted: DayWanted,
+) -> FreeTimes {
+  (now, salon_zone) = (Clock.now(), settings.Given<Zone>.get())
+  database.read(request, state => {
+    FreeTimes { starts: state.free_times(viewer_for(caller), id, wanted.day, now, salon_zone) }
   })
 }
