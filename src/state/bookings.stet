@@ -95,7 +95,7 @@ pub fn State.book(edit self, edit tx: Tx, pet_id: Str, starts: Moment, salon_zon
     )
   }
 
-  held_for = @groomer_to_hold(pet.profile, slot, salon_zone)
+  held_for = @first_available(@roster(), pet.profile, slot, salon_zone)
   if @uses_hours and held_for is none {
     fail error.conflict("no groomer is available at that time", code: "no_groomer_free")
   }

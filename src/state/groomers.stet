@@ -79,7 +79,8 @@ pub fn State.withdraw(edit self, tx: Tx, id: Str, salon_zone: Zone) {
   if tx.role < manager_role and booking.held_for != tx.user_id { require_groomer_of(booking, tx) }
   withdrawn_from = booking.cover() else return
   @release([id])
-  @try_to_hold(id, tx.now, salon_zone, except: withdrawn_from)
+  others = @roster().filter(groomer_id => groomer_id != withdrawn_from)
+  @try_to_hold(id, others, tx.now, salon_zone)
 }
 
 // The code and the rule on losing a booking both call this, so only its claim would notice a slip.

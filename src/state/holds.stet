@@ -17,24 +17,23 @@ fn State.suits(self, groomer_id: Str, animal: Profile, slot: Slot, salon_zone: Z
     and @hours.read(groomer_id, hours => hours.covers(slot, salon_zone)) == true
 }
 
-// The available groomer with the fewest abilities, which keeps specialists free.
-fn State.groomer_to_hold(
+// The groomers who have hours, by fewest abilities and then smallest id. Holding time in this order
+// keeps specialists free.
+fn State.roster(self) -> List<Text> { @hours.all().keys().sorted_by(id => @rank(id)) }
+
+fn State.rank(self, groomer_id: Str) -> (Int, Text) {
+  listed = @groomers.get(groomer_id) else panic("a groomer's hours go when their abilities do")
+  (listed.breadth(), groomer_id)
+}
+
+fn State.first_available(
   self,
+  roster: [Text],
   animal: Profile,
   slot: Slot,
   salon_zone: Zone,
-  except: Text? = none,
 ) -> Text? {
-  var best: (Int, Text)? = none
-  for id in @hours.all().keys() {
-    if except == id { continue }
-    if not @suits(id, animal, slot, salon_zone) or not @clashes(id, slot).is_empty() { continue }
-    breadth = @groomers.read(id, listed => listed.breadth()) else panic("they're qualified")
-    if best is some(other) and other < (breadth, id) { continue }
-    best = (breadth, id)
-  }
-
-  best.map(((_, id)) => id)
+  roster.first_where(id => @suits(id, animal, slot, salon_zone) and @clashes(id, slot).is_empty())
 }
 
 // The pet's own bookings are ignored, so that its owner can look before canceling one.
@@ -67,15 +66,16 @@ fn State.release(edit self, ids: [Text]) {
 
 // Tries to hold each of these uncovered bookings, by earliest start and then smallest id.
 fn State.hold_afresh(edit self, ids: [Text], now: Moment, salon_zone: Zone) {
-  queue = ids.map(id => (@indexed_booking(id).slot.starts, id)).sorted()
-  for (_, id) in queue { @try_to_hold(id, now, salon_zone) }
+  roster = @roster()
+  queue = ids.sorted_by(id => (@indexed_booking(id).slot.starts, copy id))
+  for id in queue { @try_to_hold(id, roster, now, salon_zone) }
 }
 
 // The booking stays uncovered if nobody is available, or it's too late to hold time for it.
-fn State.try_to_hold(edit self, id: Str, now: Moment, salon_zone: Zone, except: Text? = none) {
+fn State.try_to_hold(edit self, id: Str, roster: [Text], now: Moment, salon_zone: Zone) {
   booking = @indexed_booking(id)
   if booking.stage is not :booked or booking.slot.starts < now { return }
-  held_for =
-    @groomer_to_hold(@pet_of(booking).profile, booking.slot, salon_zone, except) else return
+  animal = @pet_of(booking).profile
+  held_for = @first_available(roster, animal, booking.slot, salon_zone) else return
   @bookings.put(id, Booking { ..booking, held_for })
 }
