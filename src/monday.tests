@@ -45,7 +45,7 @@ pub fn Salon.set_abilities(self, groomer: Groomer, abilities: AbilitiesForm) {
   expect @manager.put("/groomers/{groomer.id}", json.encode(abilities)).status() == 200
 }
 
-fn at(clock: Str) -> Moment {
+pub fn at(clock: Str) -> Moment {
   time.parse("2027-03-08T{clock}:00Z") else panic("that's a time")
 }
 
