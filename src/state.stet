@@ -206,6 +206,16 @@ pub State is saved_state.Stored {
     )
     proved require kept_groomers
 
+    holds_allowed = bookings.all_changes(before.bookings, (_, was, now) => {
+      now is some(booking) and is_allowed_hold(was, booking, after, tx)
+    })
+
+    kept_holds = tx.keeps_rule(
+      "with hours in use a new booking is held, and a hold is gained or lost only for a reason",
+      holds_allowed,
+    )
+    proved require kept_holds
+
     times_allowed = bookings.all_changes(before.bookings, (_, was, now) => {
       now is some(booking) and is_allowed_time(was, booking, after, tx.now)
     })

@@ -330,6 +330,36 @@ test "an owner can't act as the groomer of their own booking, even if it names t
   expect who_may_change(anns, Booking { ..anns, stage: :checked_in }) == ""
 }
 
+test "with hours in use, a new booking has to be held" {
+  waiting = booking_of("ann")
+  salon = State { ..salon_with(waiting), uses_hours: true }
+  held = Booking { ..waiting, held_for: "gil" }
+  expect salon.who_may(state => state.bookings.put("new", waiting)) == ""
+  expect salon.who_may(state => state.bookings.put("new", held)) == "ann"
+}
+
+test "a hold is gained or lost only for a reason" {
+  waiting = booking_of("ann")
+  (gils, hals) = (Booking { ..waiting, held_for: "gil" }, Booking { ..waiting, held_for: "hal" })
+  accepted = Booking { ..waiting, groomer: "hal" }
+  for (was, now, expected) in [
+    (waiting, gils, "manager"),
+    (gils, waiting, "gil manager"),
+    (gils, hals, "gil manager"),
+    (gils, accepted, "hal"),
+    (accepted, gils, "hal manager"),
+    (gils, Booking { ..waiting, stage: :canceled }, "ann gil hal manager"),
+  ] {
+    expect who_may_change(was, now) == expected
+  }
+}
+
+test "no time is held for a booking whose start has passed" {
+  Slot { day, starts, ends } = booking_of("ann").slot
+  missed = Booking { ..booking_of("ann"), slot: Slot { day, starts: starts - 1m, ends: ends - 1m } }
+  expect who_may_change(missed, Booking { ..missed, held_for: "gil" }) == ""
+}
+
 test "nobody moves an appointment, or changes its length while its pet stays the same size" {
   was = booking_of("ann")
   Slot { day, starts, ends } = was.slot

@@ -38,13 +38,26 @@ fn is_allowed_groomer(was: Booking?, booking: Booking, after: State, tx: Tx) -> 
   if earlier.groomer == booking.groomer { return true }
   if not earlier.is_open() { return false }
   groomer = earlier.groomer else return is_by_groomer(booking.groomer, tx)
+  booking.groomer is none and may_lose(groomer, earlier, booking, after, tx)
+}
 
-  // An owner's news about their pet can cost it its groomer in the last two ways.
-  booking.groomer is none
-    and (is_by_groomer(groomer, tx)
-      or tx.role >= manager_role
-      or booking.slot.ends > earlier.slot.ends
-      or not after.is_qualified_for(groomer, booking))
+// An owner's news about their pet can cost it its groomer in the last two ways.
+fn may_lose(groomer: Str, earlier: Booking, booking: Booking, after: State, tx: Tx) -> Bool {
+  is_by_groomer(groomer, tx)
+    or tx.role >= manager_role
+    or booking.slot.ends > earlier.slot.ends
+    or not after.is_qualified_for(groomer, booking)
+}
+
+// Only the manager's change holds a booking that was uncovered, since only new hours retry one.
+fn is_allowed_hold(was: Booking?, booking: Booking, after: State, tx: Tx) -> Bool {
+  earlier = was else return booking.held_for is not none or not after.uses_hours
+  if earlier.held_for == booking.held_for { return true }
+  if booking.held_for is not none and booking.slot.starts < tx.now { return false }
+  groomer = earlier.held_for else return earlier.groomer is not none or tx.role >= manager_role
+  booking.groomer is not none
+    or booking.stage is :canceled
+    or may_lose(groomer, earlier, booking, after, tx)
 }
 
 // An appointment is never moved. The vaccinations are checked for its day, and its groomer agreed
