@@ -47,7 +47,11 @@ spec fn Booking.is_with(self, groomer_id: Str) -> Bool {
 }
 
 // The groomer who has accepted the booking, or whom it's held for.
-fn Booking.cover(self) -> Text? { @groomer else @held_for }
+fn Booking.cover(self) -> Text? {
+  claim every id: Text { (result == id) == (@groomer == id or @held_for == id) }
+
+  @groomer else @held_for
+}
 
 fn Booking.is_uncovered(self) -> Bool { @is_open() and @cover() is none }
 
@@ -55,7 +59,7 @@ pub data BookingIndexes {
   time: store.Index<(Date, Moment)>,
   owner: store.Index<(Text, Date, Moment)>,
   open_for_pet: store.Index<Text>,
-  groomer_time: store.Index<(Text, Moment)>,
+  groomer_time: store.Index<(Text, Int)>,  // A proof can't follow a range of Moments here.
   uncovered: store.Index<(Date, Moment)>,
 }
 
@@ -66,7 +70,7 @@ pub BookingIndexes is store.Indexes<Text, Booking> {
     if booking.is_open() { @open_for_pet.add(booking.pet) }
     if booking.is_uncovered() { @uncovered.add((booking.slot.day.date, booking.slot.starts)) }
     if booking.is_open() and booking.cover() is some(groomer) {
-      @groomer_time.add((groomer, booking.slot.starts))
+      @groomer_time.add((groomer, booking.slot.starts.micros()))
     }
   }
 }

@@ -33,7 +33,7 @@ pub fn State.all_groomers(self) -> List<(Text, Abilities)> { @groomers.all().to_
 
 // Gives the booking to the groomer whom the change is for.
 pub fn State.accept(edit self, tx: Tx, id: Str, salon_zone: Zone) {
-  claim if tx.role >= groomer_role and (old self).is_on_offer_to(tx.user_id, id) {
+  claim if tx.role >= groomer_role and (old self).is_on_offer_to(tx.user_id, id, salon_zone) {
     succeeds and @bookings.row(id)?.groomer == tx.user_id
   }
 
@@ -95,14 +95,57 @@ fn State.is_qualified_for(self, groomer_id: Str, booking: Booking) -> Bool {
 
 // The open bookings that the groomer has accepted, or that are held for them.
 fn State.bookings_with(self, groomer_id: Str) -> List<Text> {
+  claim every id: Text {
+    result.has(id) == (@bookings.row(id) is some(booking) and booking.is_with(groomer_id))
+  }
+
   @bookings.all_by(it => it.groomer_time).under(groomer_id).keys()
 }
 
 // The manager must be able to take an ability away at once, so the bookings that needed it go back
 // to waiting for a groomer.
 fn State.release_unqualified(edit self, groomer_id: Str, now: Moment, salon_zone: Zone) {
-  lost =
-    @bookings_with(groomer_id).filter(id => not @is_qualified_for(groomer_id, @indexed_booking(id)))
+  claim every key: Text {
+    is_at_most_replanned((old @bookings).row(key), @bookings.row(key), now)
+  }
+
+  claim if (old self).is_otherwise_safe() and (old self).others_are_qualified(groomer_id) {
+    @is_safe()
+  }
+
+  claim every key: Text {
+    if @bookings.row(key) is some(booking) and booking.is_with(groomer_id) { @is_well_matched(key) }
+  }
+
+  ids = @bookings_with(groomer_id)
+  var lost = List<Text>()
+  for done, id in ids {
+    invariant every key: Text {
+      lost.has(key) == (ids[..done].has(key) and not @is_well_matched(key))
+    }
+
+    if not @is_qualified_for(groomer_id, @indexed_booking(id)) { lost.push(id) }
+  }
+
+  prove every key: Text {
+    lost.has(key)
+      == (@bookings.row(key) is some(booking)
+        and booking.is_with(groomer_id)
+        and not @is_well_matched(key))
+  }
+
   @release(lost)
+  prove every key: Text { asks_no_more((old @bookings).row(key), @bookings.row(key)) }
+  prove every key: Text {
+    if @bookings.row(key) is some(booking) and booking.is_with(groomer_id) { @is_well_matched(key) }
+  }
+
+  prove if (old self).others_are_qualified(groomer_id) { @groomers_are_qualified() }
   @hold_afresh(lost, now, salon_zone)
+}
+
+spec fn State.others_are_qualified(self, groomer_id: Str) -> Bool {
+  every id: Text {
+    @is_well_matched(id) or (@bookings.row(id) is some(booking) and booking.is_with(groomer_id))
+  }
 }

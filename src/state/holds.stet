@@ -3,12 +3,64 @@ part of state
 
 // The open bookings that the groomer has accepted or that are held for them, and overlap the slot.
 fn State.clashes(self, groomer_id: Str, slot: Slot) -> List<Text> {
+  claim every id in result { @is_clash(id, groomer_id, slot) }
+  claim if @bookings_match_pets() {
+    every id: Text {
+      if @is_clash(id, groomer_id, slot) { result.has(id) }
+    }
+  }
+
+  nearby = @starting_between(groomer_id, slot.starts - schedule.max_length, slot.ends)
+  prove if @bookings_match_pets() {
+    every id: Text {
+      if @bookings.row(id) is some(other) and other.is_open() {
+        other.slot.ends <= other.slot.starts + schedule.max_length
+      }
+    }
+  }
+
+  prove if @bookings_match_pets() {
+    every id: Text {
+      if @is_clash(id, groomer_id, slot) { nearby.has(id) }
+    }
+  }
+
+  var found = List<Text>()
+  for done, id in nearby {
+    invariant every key: Text {
+      found.has(key) == (nearby[..done].has(key) and @is_clash(key, groomer_id, slot))
+    }
+
+    if slot.clashes_with(@indexed_booking(id).slot) { found.push(id) }
+  }
+
+  found
+}
+
+fn State.starting_between(self, groomer_id: Str, earliest: Moment, limit: Moment) -> List<Text> {
+  claim every id in result {
+    @bookings.row(id) is some(booking) and booking.is_with(groomer_id)
+  }
+
+  claim every id: Text {
+    if @bookings.row(id) is some(booking)
+        and booking.is_with(groomer_id)
+        and earliest <= booking.slot.starts < limit {
+      result.has(id)
+    }
+  }
+
   @bookings
     .all_by(it => it.groomer_time)
-    .from((groomer_id, slot.starts - schedule.max_length))
-    .before((groomer_id, slot.ends))
+    .from((groomer_id, earliest.micros()))
+    .before((groomer_id, limit.micros()))
     .keys()
-    .filter(id => slot.clashes_with(@indexed_booking(id).slot))
+}
+
+spec fn State.is_clash(self, id: Str, groomer_id: Str, slot: Slot) -> Bool {
+  @bookings.row(id) is some(other)
+    and other.is_with(groomer_id)
+    and schedule.overlap(slot, other.slot)
 }
 
 // Whether the groomer is qualified for the animal, and works then. They may still be busy.
@@ -33,6 +85,18 @@ fn State.first_available(
   slot: Slot,
   salon_zone: Zone,
 ) -> Text? {
+  claim if result is some(chosen) {
+    @groomers.row(chosen) is some(has) and abilities.is_qualified(has, animal)
+  }
+
+  claim if @bookings_match_pets() and result is some(chosen) {
+    roster.has(chosen) and @is_available(chosen, animal, slot, salon_zone)
+  }
+
+  claim if result is none {
+    every id in roster { not @is_available(id, animal, slot, salon_zone) }
+  }
+
   roster.first_where(id => @suits(id, animal, slot, salon_zone) and @clashes(id, slot).is_empty())
 }
 
@@ -57,23 +121,70 @@ pub fn State.free_times(
   free.map(slot => slot.starts)
 }
 
+fn Booking.released(self) -> Booking { Booking { ..self, groomer: none, held_for: none } }
+
 // Takes these bookings from their groomers, whether they were accepted or held.
 fn State.release(edit self, ids: [Text]) {
-  for id in ids {
-    @bookings.put(id, Booking { ..@indexed_booking(id), groomer: none, held_for: none })
+  claim if (old self).is_otherwise_safe() { @is_otherwise_safe() }
+  claim every key: Text {
+    was = (old @bookings).row(key)
+    @bookings.row(key) == if ids.has(key) { was.map(row => row.released()) } else { was }
+  }
+
+  for done, id in ids {
+    invariant every key: Text {
+      was = (old @bookings).row(key)
+      @bookings.row(key) == if ids[..done].has(key) { was.map(row => row.released()) } else { was }
+    }
+
+    @bookings.put(id, @indexed_booking(id).released())
   }
 }
 
 // Tries to hold each of these uncovered bookings, by earliest start and then smallest id.
 fn State.hold_afresh(edit self, ids: [Text], now: Moment, salon_zone: Zone) {
+  claim if (old self).is_safe() { @is_safe() }
+  claim every key: Text {
+    at_most_gains_hold((old @bookings).row(key), @bookings.row(key), now)
+  }
+
+  claim every key: Text {
+    ids.has(key) or @bookings.row(key) == (old @bookings).row(key)
+  }
+
+  claim every key: Text {
+    if (old self).is_well_matched(key) { @is_well_matched(key) }
+  }
+
   roster = @roster()
   queue = ids.sorted_by(id => (@indexed_booking(id).slot.starts, copy id))
-  for id in queue { @try_to_hold(id, roster, now, salon_zone) }
+  for id in queue {
+    invariant if (old self).is_safe() { @is_safe() }
+    invariant every key: Text {
+      at_most_gains_hold((old @bookings).row(key), @bookings.row(key), now)
+    }
+
+    invariant every key: Text {
+      ids.has(key) or @bookings.row(key) == (old @bookings).row(key)
+    }
+
+    invariant every key: Text {
+      if (old self).is_well_matched(key) { @is_well_matched(key) }
+    }
+
+    @try_to_hold(id, roster, now, salon_zone)
+  }
 }
 
 // The booking stays uncovered if nobody is available, or it's too late to hold time for it.
 fn State.try_to_hold(edit self, id: Str, roster: [Text], now: Moment, salon_zone: Zone) {
+  claim if (old self).is_safe() { @is_safe() }
+  claim at_most_gains_hold((old @bookings).row(id), @bookings.row(id), now)
+  claim @is_well_matched(id)
+  claim @bookings.differs_only_at(old @bookings, id)
+
   booking = @indexed_booking(id)
+  if not booking.is_uncovered() { panic("a booking is released before it's held afresh") }
   if booking.stage is not :booked or booking.slot.starts < now { return }
   animal = @pet_of(booking).profile
   held_for = @first_available(roster, animal, booking.slot, salon_zone) else return

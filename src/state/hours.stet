@@ -6,6 +6,11 @@ pub fn State.hours_of(self, _: Staff, groomer_id: Str) -> Hours? { @hours.get(gr
 // The groomer loses the bookings that are outside their new hours. Then every uncovered booking is
 // tried again, which no other change does.
 pub fn State.set_hours(edit self, tx: Tx, groomer_id: Str, hours: Hours, salon_zone: Zone) {
+  claim if (old self).is_safe() { @is_safe() }
+  claim every key: Text {
+    is_at_most_replanned((old @bookings).row(key), @bookings.row(key), tx.now)
+  }
+
   require_role(tx, manager_role)
   if not @groomers.has(groomer_id) { fail error.not_found() }
   @hours.put(groomer_id, hours)
@@ -13,7 +18,13 @@ pub fn State.set_hours(edit self, tx: Tx, groomer_id: Str, hours: Hours, salon_z
 
   lost = @bookings_with(groomer_id)
     .filter(id => @is_off_shift(groomer_id, @indexed_booking(id), salon_zone))
+  prove if (old self).is_safe() { @is_safe() }
+  prove every key in lost {
+    @bookings.row(key) is some(booking) and booking.is_with(groomer_id)
+  }
+
   @release(lost)
+  prove if (old self).is_safe() { @is_safe() }
   uncovered = @bookings.all_by(it => it.uncovered).keys()
   @hold_afresh(uncovered, tx.now, salon_zone)
 }

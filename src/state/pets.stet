@@ -101,26 +101,41 @@ pub fn State.edit_pet(
   pet = Pet { ..was, name, profile, is_corrected }
   @pets.put(id, pet)
   lost = @refit_bookings(writer, id, profile.size)
+  prove if (old self).is_safe() { @groomers_are_qualified() }
+  prove if (old self).is_safe() { @bookings_match_pets() }
+  prove if (old self).is_safe() { @nobody_is_double_booked() }
+  prove if (old self).is_safe() { @pets_have_one_visit_at_a_time() }
+  prove if (old self).is_safe() { @cages_match_bookings() }
+  prove if (old self).is_safe() { @is_safe() }
   @hold_afresh(lost, tx.now, salon_zone)
   pet
 }
 
 // Returns the bookings that have lost their groomer or their hold.
 fn State.refit_bookings(edit self, writer: Viewer, pet_id: Str, size: BodySize) -> List<Text> {
+  claim if writer.is_staff { succeeds }
+  claim every key: Text { asks_no_more((old @bookings).row(key), @bookings.row(key)) }
+  claim if succeeds {
+    every key: Text {
+      if (old @bookings).row(key) is some(was) and was.pet == pet_id and was.is_open() {
+        writer.may_see(was.owner) and @has_refitted(old self, key, size, result.has(key))
+      } else {
+        @bookings.row(key) == (old @bookings).row(key) and not result.has(key)
+      }
+    }
+  }
+
   var lost = List<Text>()
   ids = @bookings.all_with_key(it => it.open_for_pet, pet_id).keys()
   for done, id in ids {
     invariant every key: Text { asks_no_more((old @bookings).row(key), @bookings.row(key)) }
-    invariant every i in 0..done { @is_well_matched(ids[i]) }
+    invariant every i in 0..done { @has_refitted(old self, ids[i], size, lost.has(ids[i])) }
     invariant every i in 0..done {
-      @bookings.row(ids[i]) is some(row) and row.is_timed_for(size)
+      (old @bookings).row(ids[i]) is some(was) and writer.may_see(was.owner)
     }
 
-    invariant every i in done..ids.size { @bookings.row(ids[i]) == (old @bookings).row(ids[i]) }
     invariant every key: Text {
-      if (old @bookings).row(key) is some(was) and not (was.pet == pet_id and was.is_open()) {
-        @bookings.row(key) == was
-      }
+      ids[..done].has(key) or (@bookings.row(key) == (old @bookings).row(key) and not lost.has(key))
     }
 
     var booking = @booking(writer, id)
@@ -139,4 +154,17 @@ fn State.refit_bookings(edit self, writer: Viewer, pet_id: Str, size: BodySize) 
   }
 
   lost
+}
+
+// The booking fits its pet. If it's lost there's a reason, and if not its groomer is the same.
+spec fn State.has_refitted(self, before: State, id: Str, size: BodySize, is_lost: Bool) -> Bool {
+  before.bookings.row(id) is some(was)
+    and @bookings.row(id) is some(now)
+    and now.is_timed_for(size)
+    and @is_well_matched(id)
+    and if is_lost {
+      was.cover() is not none and (now.slot.ends > was.slot.ends or not before.is_well_matched(id))
+    } else {
+      now.groomer == was.groomer and now.held_for == was.held_for
+    }
 }

@@ -1,10 +1,13 @@
 // What's true of the salon after every change. `State.rules` has this proved for every route.
 part of state
 
-spec fn State.is_safe(self) -> Bool {
+spec fn State.is_safe(self) -> Bool { @groomers_are_qualified() and @is_otherwise_safe() }
+
+// This much still holds between taking an ability away and releasing the bookings that needed it.
+spec fn State.is_otherwise_safe(self) -> Bool {
   @bookings_match_pets()
-    and @groomers_are_qualified()
     and @nobody_is_double_booked()
+    and @only_groomers_have_hours()
     and @pets_have_one_visit_at_a_time()
     and @cages_are_safe()
     and @cages_match_bookings()
@@ -33,7 +36,7 @@ spec fn State.groomers_are_qualified(self) -> Bool {
 }
 
 spec fn State.is_well_matched(self, id: Str) -> Bool {
-  if @bookings.row(id) is some(booking) and booking.is_open() and booking.groomer is some(groomer) {
+  if @bookings.row(id) is some(booking) and booking.is_open() and booking.cover() is some(groomer) {
     @groomers.row(groomer) is some(has)
       and @pets.row(booking.pet) is some(pet)
       and abilities.is_qualified(has, pet.profile)
@@ -45,11 +48,17 @@ spec fn State.nobody_is_double_booked(self) -> Bool {
     if a != b
         and @bookings.row(a) is some(first)
         and @bookings.row(b) is some(second)
-        and first.groomer is some(groomer)
+        and first.cover() is some(groomer)
         and first.is_with(groomer)
         and second.is_with(groomer) {
       not schedule.overlap(first.slot, second.slot)
     }
+  }
+}
+
+spec fn State.only_groomers_have_hours(self) -> Bool {
+  every id: Text {
+    if @hours.row(id) is not none { @uses_hours and @groomers.row(id) is not none }
   }
 }
 
@@ -103,7 +112,8 @@ spec fn is_handling(stage: Stage, next: Stage) -> Bool {
 }
 
 // All that an owner can do to a booking once it's made. They can cancel it before check-in. If they
-// change its pet's description, its length may change too, and it may lose its groomer.
+// change its pet's description, its length may change too, and it may lose its groomer or its hold
+// and be held afresh.
 spec fn only_cancels_or_follows_pet(before: State, after: State) -> Bool {
   every id: Text {
     if before.bookings.row(id) is some(was) {
@@ -113,7 +123,9 @@ spec fn only_cancels_or_follows_pet(before: State, after: State) -> Bool {
         and now.slot.starts == was.slot.starts
         and (now.groomer == was.groomer or now.groomer is none)
         and if after.pets.row(was.pet)?.profile == before.pets.row(was.pet)?.profile {
-          now.slot == was.slot and now.groomer == was.groomer
+          now.slot == was.slot
+            and now.groomer == was.groomer
+            and (now.held_for == was.held_for or now.stage is :canceled)
         }
     }
   }
@@ -164,12 +176,36 @@ spec fn keeps_what_was_checked(before: State, after: State) -> Bool {
   }
 }
 
-// What the loops over bookings do to one: it may lose its groomer, and can only get longer if so.
+// What refitting does to a booking: it may become uncovered, and can only get longer if so.
 spec fn asks_no_more(before: Booking?, after: Booking?) -> Bool {
   was = before else return after is none
   after is some(now)
-    and now == Booking { ..was, groomer: now.groomer, slot: now.slot }
+    and now.pet == was.pet
+    and now.owner == was.owner
+    and now.stage == was.stage
     and now.slot.day == was.slot.day
     and now.slot.starts == was.slot.starts
-    and (now.groomer is none or (now.groomer == was.groomer and now.slot.ends <= was.slot.ends))
+    and (now.cover() is none
+      or (now.groomer == was.groomer
+        and now.held_for == was.held_for
+        and now.slot.ends <= was.slot.ends))
+}
+
+// What trying to hold a booking does to it: it may gain a hold, if its start hasn't passed.
+spec fn at_most_gains_hold(before: Booking?, after: Booking?, time: Moment) -> Bool {
+  was = before else return after is none
+  after is some(now)
+    and (now == was or (Booking { ..now, held_for: none } == was and time <= was.slot.starts))
+}
+
+// What a change to a groomer does to a booking: if it's open, it may be released and held afresh.
+spec fn is_at_most_replanned(before: Booking?, after: Booking?, time: Moment) -> Bool {
+  was = before else return after is none
+  after is some(now)
+    and now.pet == was.pet
+    and now.owner == was.owner
+    and now.stage == was.stage
+    and now.slot == was.slot
+    and (now.groomer == was.groomer or (now.groomer is none and was.is_open()))
+    and (now.held_for == was.held_for or now.held_for is none or time <= was.slot.starts)
 }

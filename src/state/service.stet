@@ -3,17 +3,39 @@
 // cases.
 part of state
 
-// The booking is waiting, and the groomer is qualified for it and free at that time.
-spec fn State.is_on_offer_to(self, groomer: Str, id: Str) -> Bool {
+// The booking is waiting, and the groomer is qualified for it and free at that time. If they have
+// hours, it's within a shift or its pet is here.
+spec fn State.is_on_offer_to(self, groomer: Str, id: Str, salon_zone: Zone) -> Bool {
   @bookings.row(id) is some(booking)
     and booking.is_open()
     and booking.groomer is none
     and @groomers.row(groomer) is some(has)
     and @pets.row(booking.pet) is some(pet)
     and abilities.is_qualified(has, pet.profile)
+    and (if @hours.row(groomer) is some(hours) {
+      booking.is_in_salon() or hours.covers(booking.slot, salon_zone)
+    })
+    and every key: Text {
+      if key != id and @bookings.row(key) is some(other) and other.is_with(groomer) {
+        not schedule.overlap(booking.slot, other.slot)
+      }
+    }
+}
+
+spec fn State.is_available(
+  self,
+  groomer: Str,
+  animal: Profile,
+  slot: Slot,
+  salon_zone: Zone,
+) -> Bool {
+  @groomers.row(groomer) is some(has)
+    and abilities.is_qualified(has, animal)
+    and @hours.row(groomer) is some(hours)
+    and hours.covers(slot, salon_zone)
     and every key: Text {
       if @bookings.row(key) is some(other) and other.is_with(groomer) {
-        not schedule.overlap(booking.slot, other.slot)
+        not schedule.overlap(slot, other.slot)
       }
     }
 }
