@@ -99,14 +99,31 @@ pub fn State.book(edit self, edit tx: Tx, pet_id: Str, starts: Moment, salon_zon
     )
   }
 
-  held_for = @first_available(@roster(), pet.profile, slot, salon_zone)
+  id = tx.new_id()
+  @take_booking(id, Booking { pet: pet_id, owner: pet.owner, slot }, pet.profile, salon_zone)
+  id
+}
+
+// The booking has passed every check but the one for a groomer.
+fn State.take_booking(edit self, id: Str, booking: Booking, animal: Profile, salon_zone: Zone) {
+  claim if (old self).is_safe() {
+    succeeds
+      == (not old @uses_hours or any groomer: Text {
+        (old self).is_available(groomer, animal, booking.slot, salon_zone)
+      })
+  }
+
+  claim if (old self).is_safe() and @uses_hours and succeeds {
+    @bookings.row(id)?.held_for is some(chosen)
+      and (old self).is_first_choice(chosen, animal, booking.slot, salon_zone)
+  }
+
+  held_for = @first_available(@roster(), animal, booking.slot, salon_zone)
   if @uses_hours and held_for is none {
     fail error.conflict("no groomer is available at that time", code: "no_groomer_free")
   }
 
-  id = tx.new_id()
-  @bookings.insert(id, Booking { pet: pet_id, owner: pet.owner, slot, held_for })
-  id
+  @bookings.insert(id, Booking { ..booking, held_for })
 }
 
 pub fn State.cancel(edit self, tx: Tx, id: Str) {

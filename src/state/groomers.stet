@@ -37,6 +37,10 @@ pub fn State.accept(edit self, tx: Tx, id: Str, salon_zone: Zone) {
     succeeds and @bookings.row(id)?.groomer == tx.user_id
   }
 
+  claim if succeeds and (old self).is_safe() {
+    (old self).is_on_offer_to(tx.user_id, id, salon_zone)
+  }
+
   require_role(tx, groomer_role)
   var booking = @booking(writer_for(tx), id)
   abilities = @groomers.get(tx.user_id)

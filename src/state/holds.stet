@@ -71,7 +71,16 @@ fn State.suits(self, groomer_id: Str, animal: Profile, slot: Slot, salon_zone: Z
 
 // The groomers who have hours, by fewest abilities and then smallest id. Holding time in this order
 // keeps specialists free.
-fn State.roster(self) -> List<Text> { @hours.all().keys().sorted_by(id => @rank(id)) }
+fn State.roster(self) -> List<Text> {
+  claim every id: Text { result.has(id) == (@hours.row(id) is not none) }
+  claim if @only_groomers_have_hours() {
+    every i in 0..result.size {
+      every j in i..result.size { @is_no_broader(result[i], result[j]) }
+    }
+  }
+
+  @hours.all().keys().sorted_by(id => @rank(id))
+}
 
 fn State.rank(self, groomer_id: Str) -> (Int, Text) {
   listed = @groomers.get(groomer_id) else panic("a groomer's hours go when their abilities do")
@@ -91,6 +100,13 @@ fn State.first_available(
 
   claim if @bookings_match_pets() and result is some(chosen) {
     roster.has(chosen) and @is_available(chosen, animal, slot, salon_zone)
+  }
+
+  claim if result is some(chosen) {
+    any at in 0..roster.size {
+      roster[at] == chosen
+        and every i in 0..at { not @is_available(roster[i], animal, slot, salon_zone) }
+    }
   }
 
   claim if result is none {

@@ -1,6 +1,6 @@
 // What the desk has to say yes to. One that refused everything would keep every rule in
-// safety.stet, so `accept`, `check_in`, `put_in_cage` and `edit_pet` claim to succeed in these
-// cases.
+// safety.stet, so `take_booking`, `accept`, `check_in`, `put_in_cage` and `edit_pet` claim to
+// succeed in these cases.
 part of state
 
 // The booking is waiting, and the groomer is qualified for it and free at that time. If they have
@@ -38,6 +38,25 @@ spec fn State.is_available(
         not schedule.overlap(slot, other.slot)
       }
     }
+}
+
+// The groomer is available, and nobody else who is has fewer abilities.
+spec fn State.is_first_choice(
+  self,
+  groomer: Str,
+  animal: Profile,
+  slot: Slot,
+  salon_zone: Zone,
+) -> Bool {
+  @is_available(groomer, animal, slot, salon_zone) and every other: Text {
+    if @is_available(other, animal, slot, salon_zone) { @is_no_broader(groomer, other) }
+  }
+}
+
+spec fn State.is_no_broader(self, groomer: Str, other: Str) -> Bool {
+  @groomers.row(groomer) is some(has)
+    and @groomers.row(other) is some(other_has)
+    and has.breadth() <= other_has.breadth()
 }
 
 spec fn State.is_asked_by_its_groomer(self, id: Str, tx: Tx) -> Bool {
