@@ -12,6 +12,7 @@ data Joined is Json { id: Text, token: Text }
 data Row is Json { id: Text }
 data Rows is Json { bookings: List<Row> }
 data Groomers is Json { groomers: List<Row> }
+data FreeTimes is Json { starts: List<Moment> }
 data CageUse is Json { used: Int }
 data Cages is Json { cages: List<CageUse> }
 
@@ -19,6 +20,8 @@ const password: Str = "a long password"
 const largest_cage = 100
 const most_cages = 200
 const most_vaccines = 100
+const most_bookings = 10_000
+const most_dates = 400
 
 // Starts the server, and waits until it says that it's ready.
 fn start() -> exec.Child {
@@ -140,6 +143,50 @@ fn is_signed_in(client: Client) -> Bool {
   }
 }
 
+type Shifts = List<(Text, Text)>
+data Hours is Json { week: Map<Text, Shifts>, dates: Map<Text, Shifts> }
+
+fn give_longest_hours(manager: Client, groomer_id: Str) {
+  shifts: Shifts = [("00:00", "00:15"), ("00:30", "00:45"), ("01:00", "01:15"), ("01:30", "24:00")]
+  weekdays: List<Text> = ["mon", "tue", "wed", "thu", "fri", "sat", "sun"]
+  dates = List.filled_by(most_dates, days => time.date(Clock.now() + 24h * days))
+  put(manager, "/groomers/{groomer_id}/hours", json.encode(Hours {
+    week: Map.of(weekdays, weekday => (copy weekday, copy shifts)),
+    dates: Map.of(dates, date => ("{date}", copy shifts)),
+  }))
+}
+
+// Holds about as many bookings as an owner may make, and closes the second groomer, who has most of
+// them. They're after 12:00 UTC, which is in the last shift in either of the salon's zones.
+fn close_a_fully_booked_groomer(manager: Client) {
+  (_, owner) = enter("/join", "bob")
+  pets = List.filled_by(
+    15,
+    _ => owner.post_json<Row>("/pets", json.encode(LargestPet { kind: "dog" })).id,
+  )
+  first_day = time.date(Clock.now() + 48h)
+  for number, pet in pets {
+    _ = tasks.map_index(most_bookings / pets.size, day => {
+      starts = first_day.start_of_day() + 24h * day + 12h + 1h * (number % 12)
+      _ = owner.post_json<Row>(
+        "/bookings",
+        json.object().put("pet", pet).put("starts", starts).finish(),
+      )
+    })
+  }
+
+  groomers = manager.get_json<Groomers>("/groomers").groomers
+  for groomer in groomers[1..4] { give_longest_hours(manager, groomer.id) }
+  _ = manager.post("/members/{groomers[1].id}/close", :empty)
+  if not owner.get_json<Rows>("/bookings?uncovered=true").bookings.is_empty() {
+    panic("a booking wasn't held, though a groomer was available")
+  }
+
+  if owner.get_json<FreeTimes>("/pets/{pets[0]}/free-times?day={first_day}").starts.is_empty() {
+    panic("a day with room had no free times")
+  }
+}
+
 fn main() {
   var server = start()
   (_, manager) = enter("/login", "manager")
@@ -164,8 +211,7 @@ fn main() {
 
   longest = json.object().put("password", password).put("new_password", "xy".repeat(2048))
   _ = groomers[0].post_json<Joined>("/password", longest.finish())
-  closed = manager.get_json<Groomers>("/groomers").groomers[1].id
-  _ = manager.post("/members/{closed}/close", :empty)
+  close_a_fully_booked_groomer(manager)
 
   // It's all really on the disk.
   _ = exec.stop(server, :kill, 0s)

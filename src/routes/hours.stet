@@ -7,7 +7,7 @@ import zone { Zone }
 import server/http { Request, Response, SignedIn }
 import server/verbs { Verbs }
 import ../hours { Hours }
-import ../state { database, Manager, Staff, viewer_for }
+import ../state { database, Manager, Staff, State, viewer_for }
 
 pub fn add_routes(edit router: http.Router<Text>) {
   router.read("GET /groomers/:id/hours", show)
@@ -33,7 +33,7 @@ fn replace_hours(manager: Manager, request: Request, id: Str, hours: Hours) -> R
 }
 
 data DayWanted is http.Query { day: Date }
-data FreeTimes is Json { starts: List<Moment> }
+pub data FreeTimes is Json { starts: List<Moment> }
 
 fn list_free_times(
   caller: SignedIn<Text>,
@@ -42,7 +42,17 @@ fn list_free_times(
   wanted: DayWanted,
 ) -> FreeTimes {
   (now, salon_zone) = (Clock.now(), settings.Given<Zone>.get())
-  database.read(request, state => {
-    FreeTimes { starts: state.free_times(viewer_for(caller), id, wanted.day, now, salon_zone) }
-  })
+  database.read(request, state => free_times_for(state, caller, id, wanted.day, now, salon_zone))
+}
+
+// privacy.stet's proof covers this, so put any new logic here and not in the handler.
+pub fn free_times_for(
+  state: State,
+  caller: SignedIn<Text>,
+  id: Str,
+  day: Date,
+  now: Moment,
+  salon_zone: Zone,
+) -> FreeTimes {
+  FreeTimes { starts: state.free_times(viewer_for(caller), id, day, now, salon_zone) }
 }
