@@ -61,6 +61,8 @@ abilities. *Staff* are the groomers and the manager.
 | `GET /members`, `GET /groomers` | staff | |
 | `POST /members/:id/close` | manager | closes any account but their own, for good |
 | `PUT`, `DELETE /groomers/:id` | manager | `coats`, `sizes`, `handling`, for that member |
+| `PUT /groomers/:id/hours` | manager | `week`, `dates`, which replace that groomer's hours |
+| `GET /groomers/:id/hours` | staff | |
 | `GET /required-vaccinations` | any member | |
 | `PUT /required-vaccinations/:kind` | manager | `vaccines` |
 | `GET /cages`, `GET /incompatible-kinds` | staff | |
@@ -69,11 +71,12 @@ abilities. *Staff* are the groomers and the manager.
 | `POST /pets` | any member | `name`, `kind`, `coat`, `size`, `handling` |
 | `GET /pets`, `GET`, `PUT /pets/:id` | its owner, staff | the same |
 | `PUT`, `DELETE /pets/:id/vaccinations/:vaccine` | staff | `valid_through`, a date |
+| `GET /pets/:id/free-times` | its owner, staff | `?day=2027-03-08`. The `starts` at which someone is available |
 | `POST /bookings` | the pet's owner | `pet`, and `starts` in RFC 3339 |
-| `GET /bookings`, `GET /bookings/:id` | its owner, staff | `?day=2027-03-01` lists one day |
+| `GET /bookings`, `GET /bookings/:id` | its owner, staff | `?day=2027-03-01` lists one day, and `uncovered=true` just those |
 | `POST /bookings/:id/cancel` | its owner, staff | any time before check-in |
 | `POST /bookings/:id/accept` | a qualified groomer | for a booking whose `groomer` is null |
-| `POST /bookings/:id/withdraw` | its groomer, manager | leaves it for another groomer |
+| `POST /bookings/:id/withdraw` | its groomer or the one it's held for, manager | leaves it for another groomer |
 | `POST /bookings/:id/check-in`, `…/bath` | its groomer | in that order |
 | `PUT /bookings/:id/cage` | its groomer | `cage`: after the bath, or from another cage |
 | `DELETE /bookings/:id/cage` | staff | takes the pet out |
@@ -92,6 +95,22 @@ abilities. *Staff* are the groomers and the manager.
   (60 minutes, 1 unit), medium (75, 2), large (90, 3) and giant (120, 4).
 - **Stages:** booked, checked_in, bathed, drying, finished, canceled.
 
+Hours look like `{"week":{"mon":[["09:00","12:00"],["13:00","17:00"]]},"dates":{"2027-03-08":[]}}`.
+A missing weekday is off, and a date replaces its weekday. Times are quarter hours from 00:00 to
+24:00 that strictly increase, with at most 4 shifts a day and 400 dates. Each means the first moment
+that the salon's clocks show it or later. Letting a groomer go removes their hours.
+
+A groomer is *available* if they're qualified, the appointment lies within one shift, and it
+overlaps none of their held or accepted open bookings. Once any hours have been entered, a booking
+is `held_for` the available groomer with the fewest abilities, and then the smallest id, or gets 409
+`no_groomer_free`. Another groomer may still accept it. One who has hours gets 409 `off_shift`
+outside them, unless the pet is in the salon. Free times ignore the pet's own bookings.
+
+A hold is lost as an acceptance is, and new hours take away both outside their shifts, except during
+a visit. The booking is held afresh if it's `booked` and hasn't started, the earliest first, but not
+for a groomer it's being withdrawn from. An open booking with neither is *uncovered*, and is only
+tried again when anyone's hours are entered.
+
 A closed member's tokens and logins are refused, their name stays taken, and `GET /members` shows
 them as `closed`. A groomer is let go, and giving them abilities gets 409 `account_closed`. The
 member's own pets and bookings stay, for staff to finish or cancel. To shut out a former manager,
@@ -104,8 +123,9 @@ header is done only once.
 ## What's proved
 ### Of every change, by any route
 Changes take effect one at a time. Those marked * are also checked as each change is saved.
-- The groomer of an open booking is qualified for its pet's coat, size and handling needs, and has
-  no other open booking that overlaps it.
+- The groomer who has accepted an open booking, or whom it's held for, is qualified for its pet's
+  coat, size and handling needs, and has no other held or accepted open booking that overlaps it.
+- Once hours have been entered, every new booking is held. No hold begins after a booking's start. *
 - Whoever checks a pet in, bathes it or puts it in a cage is qualified for it.
 - Those three steps are taken only by the booking's groomer, so never while it has none. Only staff
   take a pet out of its cage or send it home. The steps come in order, and a booking that's finished
@@ -116,7 +136,8 @@ Changes take effect one at a time. Those marked * are also checked as each chang
 - An appointment isn't booked in the past, and its day and start never change. *
 - An open booking is as long as its pet's size calls for.
 - Once an owner has made a booking, all that they can do to it is cancel it before check-in, or
-  change its pet's description. That can change its length and leave it without a groomer.
+  change its pet's description. That can change its length and leave it without a groomer,
+  or change whom it's held for.
 - A pet is checked in only during its booking's day, and only if every vaccination then required
   for its kind is valid on that day.
 - Only the manager takes a handling need off a pet. *
@@ -127,11 +148,11 @@ Changes take effect one at a time. Those marked * are also checked as each chang
   only if every vaccination then required for the new kind is valid on the booking's day. *
 - No cage is over its capacity or holds a pair that can't share. A cage lists exactly the pets that
   are drying in it, with their present kinds and sizes, and a pet is on one visit at a time.
-- Only the manager changes abilities, required vaccinations, cages or incompatible pairs. Only staff
-  record or remove a vaccination. Pets are registered and booked by their owners, and no other owner
+- Only the manager changes abilities, hours, required vaccinations, cages or incompatible pairs.
+  Only staff record or remove a vaccination. Pets are registered and booked by their owners, and no other owner
   changes a pet or a booking. Neither is ever deleted. *
 - Only a manager closes an account, and never their own. Closing takes that member off every open
-  booking that they'd accepted.
+  booking that they'd accepted, or that was held for them.
 
 ### Of today's date
 - A pet is checked in, or becomes another kind during its visit, only if its required vaccinations
@@ -142,9 +163,12 @@ Changes take effect one at a time. Those marked * are also checked as each chang
 - Each item in `GET /pets` and `GET /bookings` is the owner's own, whatever the query or the cursor.
 - The reply to `GET /pets/:id` or `GET /bookings/:id`, or its refusal, doesn't depend on anyone
   else's pets or bookings, or even on whether they exist.
+- Whoever is refused a pet gets the same refusal for its free times.
 
 ### Of what isn't refused
-- A groomer who is qualified and free can accept a booking that's waiting.
+- Once hours are in use, a booking that passes the older checks is taken just when a groomer is
+  available. It's held for one who is, and nobody available has fewer abilities.
+- A groomer can accept a waiting booking just when they're qualified, free and not off shift.
 - Its groomer can check a pet in on its day, if it has its vaccinations and isn't here already.
 - Its groomer can put a bathed pet in a cage that has room, and nothing that it can't share with.
 - Staff can always take a pet out of its cage.
@@ -157,6 +181,8 @@ Changes take effect one at a time. Those marked * are also checked as each chang
   setup is saved as it was entered is only tested, and nothing checks a record against the animal.
 - They take a booking's day as it was saved. Working it out from the time zone is only tested, and
   so are the minutes and the units that each size takes.
+- They take the code's word for what lies within a shift, and for the count of a groomer's abilities.
+  Both are only tested.
 - They follow the data from an empty salon. Nothing checks rows that were written in some other way.
 - The last three sections are proved of the functions that today's handlers call. That leaves out
   the handlers themselves, routes that are added later, panics, disk faults and how long a reply
@@ -174,11 +200,15 @@ Changes take effect one at a time. Those marked * are also checked as each chang
 - That `vaccinations_due` names every vaccination that's missing or expired, and no others.
 - That a list leaves none of an owner's rows out, and its order, its pages and its `day`.
 - That no reply on any route, including a list's cursor and a write's refusal, tells another owner
-  that a pet was registered, booked, vaccinated, groomed or sent home. Each is played in two worlds.
+  that a pet was registered, booked, vaccinated, groomed or sent home. Each is played in two worlds,
+  in a salon without hours.
 - That a member is a groomer just while they have abilities, and who may call each route.
 - That a closed account's tokens and logins are refused, and that its name stays taken.
 - That `corrected` and `closed` in a reply show what's saved.
 - That a new password needs the old one, and stops it and every earlier token.
+- Free times, ties between groomers, the uncovered list, which bookings new hours take away, and
+  which are held afresh and for whom, by examples and against a plain model.
+- That another owner can tell that a groomer's time is taken, but not by which pet.
 - One open booking a day for a pet, the 730 days, and the quotas.
 - Races for a booking, a groomer's time or a cage, and between a change to a pet and a check-in, an
   acceptance, a move to a cage or another change.

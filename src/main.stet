@@ -1,8 +1,10 @@
 // The front desk of a pet grooming salon. routes/ has the HTTP API, and state.stet has the data.
 //
 // What must never happen, and what stops it:
-// - A groomer has a pet that they aren't qualified for, or two bookings that overlap.
-//   `State.is_safe` rules that out, and is proved for every route.
+// - A groomer has a pet that they aren't qualified for, or two bookings that overlap, whether held
+//   or accepted. `State.is_safe` rules that out, and is proved for every route.
+// - With hours in use, a booking is taken that nobody is available for. `State.rules` requires a
+//   hold, and `State.take_booking` claims that it's for a groomer who is available.
 // - A pet's handling need is dropped by anyone but the manager. `State.rules` refuses that.
 // - An owner changes a pet's kind, or a coat or size that staff have corrected. `State.rules`
 //   refuses those too.
