@@ -58,6 +58,8 @@ pub fn State.edit_pet(
     }
   }
 
+  claim if succeeds and (old self).is_safe() { @is_safe() }
+
   writer = writer_for(tx)
   was = @pet(writer, id)
   changes_kind = profile.kind != was.profile.kind
