@@ -1,7 +1,10 @@
 # Notes
 
 ## Open questions about the spec
-None.
+- May a pet that's in the salon be moved to another day? The ticket on moves lets staff move any
+  open booking, but rule 2 says that such a pet's day never changes, since its vaccinations were
+  checked for that day. The rule is kept. A move that would break it, and that nothing else refuses,
+  gets 409 `pet_in_salon`. So a pet that has stayed overnight can't be moved at all.
 
 ## Rules that must always hold
 1. No groomer has a pet whose coat, size or handling needs they aren't qualified for. Only a
@@ -24,6 +27,8 @@ None.
     refuses it.
 11. Time is held only for a qualified groomer, and a groomer's held and accepted open bookings never
     overlap, even when two owners book at once.
+12. Only staff move a booking.
+13. A move changes no other booking, and a refused move changes nothing.
 
 ## Other rules
 - Only staff record a pet's vaccinations, from the certificate.
@@ -41,8 +46,9 @@ None.
   wouldn't be valid on its day. A pet that's already in is checked again only if its kind changes,
   for both its booking's day and the date of the change.
 - An appointment starts between now and 730 days ahead, and needn't be on a quarter hour. Its day is
-  the one on which it starts, in the time zone that the salon had when it was booked. It can't be
-  moved, only canceled and booked again.
+  the one on which it starts, in the time zone that the salon had when it was booked or last moved.
+- Staff may move a booking whose start has passed, another groomer's, or their own pet's. Neither
+  its owner nor its groomer is asked or told, and the old time isn't recorded.
 - Hours need both `week` and `dates`, though either may be empty. Even empty hours put hours in use,
   and they stay in use if every groomer is let go.
 - A shift that ends at 24:00 and one that starts at 00:00 the next day are two shifts, so no time is
