@@ -97,6 +97,10 @@ pub fn book(owner: TestClient, pet: Str, starts: Str = "03-01T10:00") -> Text {
   "/bookings/{try_to_book(owner, pet, starts).text_at("id")}"
 }
 
+pub fn try_to_move(client: TestClient, booking: Str, starts: Moment) -> Reply {
+  client.post("{booking}/move", json.object().put("starts", starts).finish())
+}
+
 // The paths of the bookings in a list.
 pub fn listed(client: TestClient, path: Str) -> List<Text> {
   reply = client.get(path)

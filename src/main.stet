@@ -9,8 +9,10 @@
 // - An owner changes a pet's kind, or a coat or size that staff have corrected. `State.rules`
 //   refuses those too.
 // - A cage holds too much, or a pair that can't share. `State.is_safe` rules that out too.
-// - A pet is handled by someone who isn't its groomer, or a booking skips a step, is moved or is
-//   given away. The rules in state/changes.stet are proved for every route.
+// - A pet is handled by someone who isn't its groomer, or a booking skips a step or is given away.
+//   The rules in state/changes.stet are proved for every route.
+// - An owner moves a booking, or a move changes another booking or the day of a pet in the salon.
+//   `is_allowed_move` is one of those rules.
 // - A pet is let in without a vaccination that it needs that day, or once it's in becomes a kind
 //   whose vaccinations it lacks. `admits_only_the_vaccinated` and `keeps_what_was_checked` are
 //   proved for every route. They go by the booking's saved day, so `State.check_in` and

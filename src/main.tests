@@ -53,7 +53,9 @@ fn set_up_customer(name: Str, uses_hours: Bool) -> Customer {
   _ = groomer.move_to("left", booking)
   _ = groomer.client.delete("{booking}/cage")
   _ = groomer.try_to("finish", booking)
-  _ = book(owner, pet, "03-02T{clock}")
+  next_visit = book(owner, pet, "03-02T{clock}")
+  new_start = json.object().put("starts", "2027-03-03T{clock}:00-05:00")
+  _ = groomer.client.post("{next_visit}/move", new_start.finish())
   _ = owner.get("/pets/{pet}/free-times?day=2027-03-03")
   (closed, robbed) = (hire(manager, "{name}_closed"), hire(manager, "{name}_robbed").client)
   passwords =
@@ -65,7 +67,7 @@ fn set_up_customer(name: Str, uses_hours: Bool) -> Customer {
       "/members/*", "/cages/*", "/incompatible-kinds", "/groomers/*",
       "/required-vaccinations/:kind", "/pets/:id/vaccinations/*", "/bookings/:id/accept",
       "/bookings/:id/withdraw", "/bookings/:id/check-in", "/bookings/:id/bath",
-      "/bookings/:id/cage", "/bookings/:id/finish",
+      "/bookings/:id/cage", "/bookings/:id/finish", "/bookings/:id/move",
     ],
     refused: [
       (

@@ -8,6 +8,7 @@ part state/changes
 part state/groomers
 part state/holds
 part state/hours
+part state/moves
 part state/pets
 part state/safety
 part state/service
@@ -206,8 +207,9 @@ pub State is saved_state.Stored {
     )
     proved require kept_groomers
 
-    holds_allowed = bookings.all_changes(before.bookings, (_, was, now) => {
-      now is some(booking) and is_allowed_hold(was, booking, after, tx)
+    holds_allowed = bookings.all_changes(before.bookings, (id, was, now) => {
+      now is some(booking)
+        and (is_allowed_hold(was, booking, after, tx) or is_allowed_move(id, before, after, tx))
     })
 
     kept_holds = tx.keeps_rule(
@@ -216,13 +218,25 @@ pub State is saved_state.Stored {
     )
     proved require kept_holds
 
-    times_allowed = bookings.all_changes(before.bookings, (_, was, now) => {
-      now is some(booking) and is_allowed_time(was, booking, after, tx.now)
+    times_allowed = bookings.all_changes(before.bookings, (id, was, now) => {
+      now is some(booking)
+        and (is_allowed_time(was, booking, after, tx.now) or is_allowed_move(id, before, after, tx))
     })
 
-    kept_times =
-      tx.keeps_rule("an appointment isn't moved, and is as long as its pet needs", times_allowed)
+    kept_times = tx.keeps_rule(
+      "only staff move an appointment, and it's as long as its pet needs",
+      times_allowed,
+    )
     proved require kept_times
+
+    // A proof doesn't know that a moment lies within the day that a time zone gives it.
+    days_follow = bookings.all_changes(before.bookings, (_, old_booking, new_booking) => {
+      was = old_booking else return true
+      slot = new_booking?.slot else return false
+      slot.day == was.slot.day or slot.day.starts <= slot.starts < slot.day.ends
+    })
+
+    tx.guard_rule("a booking's day changes only to the one on which it starts", days_follow)
 
     if not tx.skips_proof {
       proved require if before.is_safe() { after.is_safe() }

@@ -343,14 +343,34 @@ test "a hold is gained or lost only for a reason" {
   (gils, hals) = (Booking { ..waiting, held_for: "gil" }, Booking { ..waiting, held_for: "hal" })
   accepted = Booking { ..waiting, groomer: "hal" }
   for (was, now, expected) in [
-    (waiting, gils, "manager"),
+    (waiting, gils, "gil hal manager"),  // by a move to the start that it has
     (gils, waiting, "gil manager"),
-    (gils, hals, "gil manager"),
+    (gils, hals, "gil hal manager"),  // the same
     (gils, accepted, "hal"),
     (accepted, gils, "hal manager"),
     (gils, Booking { ..waiting, stage: :canceled }, "ann gil hal manager"),
   ] {
-    expect who_may_change(was, now) == expected
+    salon = State { ..salon_with(was), uses_hours: true }
+    expect salon.who_may(state => state.bookings.put("visit", now)) == expected
+  }
+}
+
+test "a change to two bookings isn't a move" {
+  waiting = booking_of("ann")
+  (gils, hals) = (Booking { ..waiting, held_for: "gil" }, Booking { ..waiting, held_for: "hal" })
+  for (was, now, expected) in [
+    (waiting, gils, "manager"),
+    (gils, hals, "gil manager"),
+    (waiting, waiting.moved_by(1h), ""),
+  ] {
+    var salon = salon_with(was)
+    salon.bookings.put("other", waiting)
+    allowed = salon.who_may(state => {
+      state.bookings.put("visit", now)
+      state.bookings.put("other", Booking { ..waiting, stage: :canceled })
+    })
+
+    expect allowed == expected
   }
 }
 
@@ -360,12 +380,44 @@ test "no time is held for a booking whose start has passed" {
   expect who_may_change(missed, Booking { ..missed, held_for: "gil" }) == ""
 }
 
-test "nobody moves an appointment, or changes its length while its pet stays the same size" {
+fn Booking.moved_by(self, delay: Duration) -> Booking {
+  starts = @slot.starts + delay
+  slot = schedule.slot_at(Zone.new_utc(), starts, :small, starts) else panic("it's now")
+  Booking { ..self, slot }
+}
+
+test "only staff move a booking, while it's open, and a pet in the salon keeps its day" {
+  was = Booking { ..booking_of("ann"), stage: each(stages) }
+  allowed = [-1m, 1h, 24h].map(delay => who_may_change(was, was.moved_by(delay)))
+  staff = "gil hal manager"
+  match was.stage {
+    :booked => expect allowed == ["", staff, staff]
+    :checked_in | :bathed | :drying(_) => expect allowed == ["", staff, ""]
+    :finished | :canceled => expect allowed == ["", "", ""]
+  }
+}
+
+test "a move keeps a booking's stage and its groomer, and with hours in use leaves it covered" {
+  waiting = booking_of("ann")
+  (held, accepted) = (Booking { ..waiting, held_for: "gil" }, Booking { ..waiting, groomer: "gil" })
+  for (was, now) in [
+    (accepted, Booking { ..accepted, stage: :checked_in }),
+    (accepted, held),
+    (held, accepted),
+    (held, waiting),
+    (waiting, waiting),
+  ] {
+    salon = State { ..salon_with(was), uses_hours: true }
+    expect salon.who_may(state => state.bookings.put("visit", now.moved_by(1h))) == ""
+  }
+}
+
+test "nobody gives an appointment the wrong day, or the wrong length for its pet" {
   was = booking_of("ann")
   Slot { day, starts, ends } = was.slot
   tomorrow = schedule.slot_at(Zone.new_utc(), starts + 24h, :small, starts) else panic("it's soon")
   slot = each(
-    Slot { day, starts: starts + 1h, ends: ends + 1h },
+    Slot { day, starts: starts + 1h, ends: ends + 2h },
     Slot { day: tomorrow.day, starts, ends },
     Slot { day, starts, ends: ends + 1m },
     Slot { day, starts, ends: ends - 1m },

@@ -15,6 +15,7 @@ pub fn add_routes(edit router: http.Router<Text>) {
   router.read("GET /bookings", list)
   router.read("GET /bookings/:id", show)
   router.write("POST /bookings/:id/cancel", cancel)
+  router.write("POST /bookings/:id/move", move)
   router.write("POST /bookings/:id/accept", accept)
   router.write("POST /bookings/:id/withdraw", withdraw)
 }
@@ -107,6 +108,16 @@ pub fn view_for(state: State, caller: SignedIn<Text>, id: Str) -> BookingView {
 fn cancel(caller: SignedIn<Text>, request: Request, id: Str) -> Response {
   database.write(request, caller, (state, tx) => {
     state.cancel(tx, id)
+    changed(state, tx, id)
+  })
+}
+
+data MoveForm is Json { starts: Moment }
+
+fn move(caller: Staff, request: Request, id: Str, form: MoveForm) -> Response {
+  salon_zone = settings.Given<Zone>.get()
+  database.write(request, caller, (state, tx) => {
+    state.move_booking(tx, id, form.starts, salon_zone)
     changed(state, tx, id)
   })
 }

@@ -82,16 +82,7 @@ pub fn State.book(edit self, edit tx: Tx, pet_id: Str, starts: Moment, salon_zon
     fail error.forbidden("only its owner can book for a pet", code: "not_your_pet")
   }
 
-  slot = schedule.slot_at(salon_zone, starts, pet.profile.size, tx.now) else fail error.bad_request(
-    "an appointment has to start within the next two years",
-    code: "bad_time",
-  )
-  if @bookings
-      .all_with_key(it => it.open_for_pet, pet_id)
-      .any(row => row.value().slot.day.date == slot.day.date) {
-    fail error.conflict("the pet already has a booking that day", code: "already_booked")
-  }
-
+  slot = @slot_for(pet_id, pet.profile.size, starts, tx.now, salon_zone)
   if @bookings.all_by(it => it.owner).under(pet.owner).count() >= max_bookings_per_owner {
     fail error.conflict(
       "an owner can make at most {max_bookings_per_owner} bookings",
@@ -104,25 +95,44 @@ pub fn State.book(edit self, edit tx: Tx, pet_id: Str, starts: Moment, salon_zon
   id
 }
 
+// The slot for a new booking of the pet's, or for the one that's `moving`.
+fn State.slot_for(
+  self,
+  pet_id: Str,
+  size: BodySize,
+  starts: Moment,
+  now: Moment,
+  salon_zone: Zone,
+  moving: Str? = none,
+) -> Slot {
+  slot = schedule.slot_at(salon_zone, starts, size, now) else fail error.bad_request(
+    "an appointment has to start within the next two years",
+    code: "bad_time",
+  )
+  if @bookings
+      .all_with_key(it => it.open_for_pet, pet_id)
+      .any(row => row.value().slot.day.date == slot.day.date and moving != row.key()) {
+    fail error.conflict("the pet already has a booking that day", code: "already_booked")
+  }
+
+  slot
+}
+
 // The booking has passed every check but the one for a groomer.
 fn State.take_booking(edit self, id: Str, booking: Booking, animal: Profile, salon_zone: Zone) {
   claim if (old self).is_safe() {
     succeeds
       == (not old @uses_hours or any groomer: Text {
-        (old self).is_available(groomer, animal, booking.slot, salon_zone)
+        (old self).is_available(groomer, animal, booking.slot, salon_zone, moving: none)
       })
   }
 
   claim if (old self).is_safe() and @uses_hours and succeeds {
     @bookings.row(id)?.held_for is some(chosen)
-      and (old self).is_first_choice(chosen, animal, booking.slot, salon_zone)
+      and (old self).is_first_choice(chosen, animal, booking.slot, salon_zone, moving: none)
   }
 
-  held_for = @first_available(@roster(), animal, booking.slot, salon_zone)
-  if @uses_hours and held_for is none {
-    fail error.conflict("no groomer is available at that time", code: "no_groomer_free")
-  }
-
+  held_for = @choose_groomer(animal, booking.slot, salon_zone)
   @bookings.insert(id, Booking { ..booking, held_for })
 }
 

@@ -49,7 +49,8 @@ fn may_lose(groomer: Str, earlier: Booking, booking: Booking, after: State, tx: 
     or not after.is_qualified_for(groomer, booking)
 }
 
-// Only the manager's change holds a booking that was uncovered, since only new hours retry one.
+// Apart from a move, only the manager's change holds a booking that was uncovered, since only new
+// hours retry one.
 fn is_allowed_hold(was: Booking?, booking: Booking, after: State, tx: Tx) -> Bool {
   earlier = was else return booking.held_for is not none or not after.uses_hours
   if earlier.held_for == booking.held_for { return true }
@@ -60,16 +61,37 @@ fn is_allowed_hold(was: Booking?, booking: Booking, after: State, tx: Tx) -> Boo
     or may_lose(groomer, earlier, booking, after, tx)
 }
 
-// An appointment is never moved. The vaccinations are checked for its day, and its groomer agreed
-// to its time. Only its length changes, to follow its pet's size.
+// Apart from a move, only an appointment's length changes, to follow its pet's size.
 fn is_allowed_time(was: Booking?, booking: Booking, after: State, now: Moment) -> Bool {
   slot = booking.slot
   if was?.slot == slot { return true }
-  fits_pet = after.pets.get(booking.pet) is some(pet)
-    and slot.ends == slot.starts + schedule.length(pet.profile.size)
-  earlier = was else return now <= slot.starts and fits_pet
+  earlier = was else return now <= slot.starts and fits_pet(booking, after)
   earlier.is_open()
     and slot.day == earlier.slot.day
     and slot.starts == earlier.slot.starts
-    and fits_pet
+    and fits_pet(booking, after)
+}
+
+fn fits_pet(booking: Booking, after: State) -> Bool {
+  after.pets.get(booking.pet) is some(pet)
+    and booking.slot.ends == booking.slot.starts + schedule.length(pet.profile.size)
+}
+
+// A move is by staff, and changes only the time and the hold of one open booking. It may leave the
+// time as it was. A pet in the salon keeps the day that its vaccinations were checked for.
+fn is_allowed_move(id: Str, before: State, after: State, tx: Tx) -> Bool {
+  was = before.bookings.get(id) else return false
+  booking = after.bookings.get(id) else return false
+  tx.role >= groomer_role
+    and was.is_open()
+    and booking.stage == was.stage
+    and booking.groomer == was.groomer
+    and tx.now <= booking.slot.starts
+    and fits_pet(booking, after)
+    and (if was.is_in_salon() {
+      booking.slot.day == was.slot.day
+    } else {
+      booking.cover() is not none or not after.uses_hours
+    })
+    and after.bookings.all_changes(before.bookings, (changed, _, _) => changed == id)
 }

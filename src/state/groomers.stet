@@ -52,7 +52,7 @@ pub fn State.accept(edit self, tx: Tx, id: Str, salon_zone: Zone) {
 
   if abilities.shortfall(@pet_of(booking).profile) is some(lack) { fail not_qualified(lack) }
 
-  if @clashes(tx.user_id, booking.slot).any(other => other != id) {
+  if @is_busy(tx.user_id, booking.slot, except: id) {
     fail error.conflict("you have another booking at that time", code: "groomer_busy")
   }
 

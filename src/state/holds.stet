@@ -63,6 +63,10 @@ spec fn State.is_clash(self, id: Str, groomer_id: Str, slot: Slot) -> Bool {
     and schedule.overlap(slot, other.slot)
 }
 
+fn State.is_busy(self, groomer_id: Str, slot: Slot, except: Str?) -> Bool {
+  @clashes(groomer_id, slot).any(id => except != id)
+}
+
 // Whether the groomer is qualified for the animal, and works then. They may still be busy.
 fn State.suits(self, groomer_id: Str, animal: Profile, slot: Slot, salon_zone: Zone) -> Bool {
   @groomers.read(groomer_id, listed => listed.shortfall(animal) is none) == true
@@ -87,33 +91,54 @@ fn State.rank(self, groomer_id: Str) -> (Int, Text) {
   (listed.breadth(), groomer_id)
 }
 
+// A booking that's `moving` doesn't stand in its own way.
 fn State.first_available(
   self,
   roster: [Text],
   animal: Profile,
   slot: Slot,
   salon_zone: Zone,
+  moving: Str? = none,
 ) -> Text? {
   claim if result is some(chosen) {
     @groomers.row(chosen) is some(has) and abilities.is_qualified(has, animal)
   }
 
   claim if @bookings_match_pets() and result is some(chosen) {
-    roster.has(chosen) and @is_available(chosen, animal, slot, salon_zone)
+    roster.has(chosen) and @is_available(chosen, animal, slot, salon_zone, moving)
   }
 
   claim if result is some(chosen) {
     any at in 0..roster.size {
-      roster[at] == chosen
-        and every i in 0..at { not @is_available(roster[i], animal, slot, salon_zone) }
+      roster[at] == chosen and every i in 0..at {
+        not @is_available(roster[i], animal, slot, salon_zone, moving)
+      }
     }
   }
 
   claim if result is none {
-    every id in roster { not @is_available(id, animal, slot, salon_zone) }
+    every id in roster { not @is_available(id, animal, slot, salon_zone, moving) }
   }
 
-  roster.first_where(id => @suits(id, animal, slot, salon_zone) and @clashes(id, slot).is_empty())
+  roster.first_where(
+    id => @suits(id, animal, slot, salon_zone) and not @is_busy(id, slot, except: moving)
+  )
+}
+
+// Whom to hold a new booking for, or one that's `moving`. It's nobody until hours are in use.
+fn State.choose_groomer(
+  self,
+  animal: Profile,
+  slot: Slot,
+  salon_zone: Zone,
+  moving: Str? = none,
+) -> Text? {
+  chosen = @first_available(@roster(), animal, slot, salon_zone, moving)
+  if @uses_hours and chosen is none {
+    fail error.conflict("no groomer is available at that time", code: "no_groomer_free")
+  }
+
+  chosen
 }
 
 // The pet's own bookings are ignored, so that its owner can look before canceling one.

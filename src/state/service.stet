@@ -28,13 +28,14 @@ spec fn State.is_available(
   animal: Profile,
   slot: Slot,
   salon_zone: Zone,
+  moving: Str?,
 ) -> Bool {
   @groomers.row(groomer) is some(has)
     and abilities.is_qualified(has, animal)
     and @hours.row(groomer) is some(hours)
     and hours.covers(slot, salon_zone)
     and every key: Text {
-      if @bookings.row(key) is some(other) and other.is_with(groomer) {
+      if moving != key and @bookings.row(key) is some(other) and other.is_with(groomer) {
         not schedule.overlap(slot, other.slot)
       }
     }
@@ -47,9 +48,10 @@ spec fn State.is_first_choice(
   animal: Profile,
   slot: Slot,
   salon_zone: Zone,
+  moving: Str?,
 ) -> Bool {
-  @is_available(groomer, animal, slot, salon_zone) and every other: Text {
-    if @is_available(other, animal, slot, salon_zone) { @is_no_broader(groomer, other) }
+  @is_available(groomer, animal, slot, salon_zone, moving) and every other: Text {
+    if @is_available(other, animal, slot, salon_zone, moving) { @is_no_broader(groomer, other) }
   }
 }
 

@@ -1,0 +1,35 @@
+// Moving a booking to another time.
+part of state
+
+pub fn State.move_booking(edit self, tx: Tx, id: Str, starts: Moment, salon_zone: Zone) {
+  require_role(tx, groomer_role)
+  was = @booking(writer_for(tx), id)
+  if not was.is_open() { fail wrong_stage(was.stage) }
+
+  animal = @pet_of(was).profile
+  slot = @slot_for(was.pet, animal.size, starts, tx.now, salon_zone, moving: id)
+  var moved = Booking { ..was, slot }
+  if was.groomer is some(groomer) {
+    if @is_busy(groomer, slot, except: id) {
+      fail error.conflict("its groomer has another booking at that time", code: "groomer_busy")
+    }
+
+    if @is_off_shift(groomer, moved, salon_zone) {
+      fail error.conflict("that time isn't within one of its groomer's shifts", code: "off_shift")
+    }
+  } else if was.stage is :booked {
+    moved.held_for = @choose_groomer(animal, slot, salon_zone, moving: id)
+  }
+
+  // Its vaccinations were checked for the day that it came in on.
+  if was.is_in_salon() {
+    if slot.day.date != was.slot.day.date {
+      fail error.conflict("a pet in the salon can't be moved to another day", code: "pet_in_salon")
+    }
+
+    // That date begins and ends at other moments if the time zone has been changed.
+    moved.slot = Slot { ..slot, day: was.slot.day }
+  }
+
+  @bookings.put(id, moved)
+}
