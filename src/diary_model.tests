@@ -16,7 +16,8 @@ type Pattern = full | split | early | late | first_week_off
 
 type Action =
   | book([(PetNumber, Week, Start); 3])
-  | close(u8)  // cancels or finishes one of the open bookings
+  | close(u8)                        // cancels or finishes one of the open bookings
+  | move(u8, (Week, Start)?, Which)  // to that time, or else to its own
   | accept(u8, Which)
   | withdraw(u8, Which?)  // by that groomer, or else by the manager
   | check_in(u8)
@@ -31,6 +32,7 @@ type Actions = [Action; 150]
 // The model's times are minutes after the first Monday's midnight.
 const minutes_in_week = 7 * 24 * 60
 
+fn minutes_at(week: Int, start_at: Int) -> Int { week * minutes_in_week + 9 * 60 + start_at * 10 }
 fn moment(minutes: Int) -> Moment { monday.at("00:00") + 1m * minutes }
 
 // In whole hours.
@@ -128,7 +130,7 @@ fn Diary.places_of(self, is_wanted: fn(ModelBooking) -> Bool) -> List<Int> {
 
 fn Diary.book(edit self, pet: Int, week: Int, start_at: Int) {
   @expect_free_times(pet, week)
-  var booking = ModelBooking { pet, starts: week * minutes_in_week + 9 * 60 + start_at * 10 }
+  var booking = ModelBooking { pet, starts: minutes_at(week, start_at) }
   booking.held_for = @choice_for(booking)
   form = json.object().put("pet", @pets[pet].id).put("starts", moment(booking.starts))
   reply = @salon.ann.post("/bookings", form.finish())
@@ -175,6 +177,35 @@ fn Diary.accept(edit self, at: Int, which: Int) {
     expect answer == "200"
     @open[at] = ModelBooking { ..booking, groomer: which, held_for: none }
   }
+}
+
+fn Diary.answer_to_move(self, was: ModelBooking, moved: ModelBooking) -> Text {
+  if moved.starts < @now { return "400 bad_time" }
+  others = @open.filter(other => other.path != was.path)
+  if others.any(other => other.pet == was.pet and other.week() == moved.week()) {
+    return "409 already_booked"
+  }
+
+  if was.groomer is some(which) {
+    if @is_busy(which, moved) { return "409 groomer_busy" }
+    keeps_to_shifts = @groomers[which].hours is not none and not was.is_here
+    if keeps_to_shifts and not @is_on_shift(which, moved) { return "409 off_shift" }
+  } else if @uses_hours and not was.is_here and @choice_for(moved) is none {
+    return "409 no_groomer_free"
+  }
+
+  if was.is_here and moved.week() != was.week() { "409 pet_in_salon" } else { "200" }
+}
+
+fn Diary.move(edit self, at: Int, to: (Week, Start)?, mover: Int) {
+  starts = if to is some((week, start_at)) { minutes_at(week, start_at) } else { @open[at].starts }
+  var moved = ModelBooking { ..@open[at], starts }
+  answer = outcome(desk.try_to_move(@groomers[mover].member.client, moved.path, moment(starts)))
+  expect answer == @answer_to_move(@open[at], moved)
+  if answer != "200" { return }
+  if moved.groomer is none and not moved.is_here { moved.held_for = @choice_for(moved) }
+  @open[at] = moved
+  @open.sort_by(other => (other.starts, copy other.path))
 }
 
 fn Diary.withdraw(edit self, at: Int, asker: Which?) {
@@ -250,6 +281,7 @@ fn Diary.perform(edit self, action: Action) {
   match action {
     :book(wishes) => for (pet, week, start_at) in wishes { @book(pet, week, start_at) }
     :close(number) => @close(@pick(number) else return)
+    :move(number, to, mover) => @move(@pick(number) else return, to, mover)
     :accept(number, which) => @accept(@pick(number) else return, which)
     :withdraw(number, asker) => @withdraw(@pick(number) else return, asker)
     :check_in(number) => @check_in(@pick(number) else return)
@@ -271,6 +303,8 @@ fn Diary.id_json(self, which: Int?) -> Text {
 fn Diary.expect_same_as_server(self) {
   for booking in @open {
     reply = @salon.ann.get(booking.path)
+    expect reply.json_at("starts") == json.encode(moment(booking.starts))
+    expect reply.json_at("ends") == json.encode(moment(@end_of(booking)))
     expect reply.json_at("groomer") == @id_json(booking.groomer)
     expect reply.json_at("held_for") == @id_json(booking.held_for)
   }
