@@ -49,6 +49,7 @@
   the one on which it starts, in the time zone that the salon had when it was booked or last moved.
 - Staff may move a booking whose start has passed, another groomer's, or their own pet's. Neither
   its owner nor its groomer is asked or told, and the old time isn't recorded.
+- A booking that's moved while someone pages through a list may be on two of their pages, or on none.
 - Hours need both `week` and `dates`, though either may be empty. Even empty hours put hours in use,
   and they stay in use if every groomer is let go.
 - A shift that ends at 24:00 and one that starts at 00:00 the next day are two shifts, so no time is

@@ -1,5 +1,6 @@
 // Moving a booking to another time.
 import json
+import tasks
 import server/scenarios { TestClient, kill, start }
 import ./desk { add_pet, listed, outcome }
 import ./monday { at, before_hours, day_off, gils_shifts, wait_until, with_hours, Salon }
@@ -195,5 +196,58 @@ test "a move goes by the time zone that the salon has now" {
     expect desk.try_to_move(salon.manager, waiting, at("12:00")).text_at("day") == "2027-03-09"
     expect move(salon.manager, here, at("11:00")) == "409 pet_in_salon"
     expect desk.try_to_move(salon.manager, here, at("10:59")).text_at("day") == "2027-03-08"
+  })
+}
+
+test "a groomer's last place goes to just one of two moves and a booking that come at once" {
+  with_hours(salon => {
+    (a, b, pet) = (salon.book("09:00"), salon.book("09:00"), desk.add_pet(salon.ann))
+    expect salon.gil.try_to("accept", a) == "200"
+    outcomes = simulate(only: [], () => tasks.map_index(3, i => match i {
+      0 => move(salon.gil.client, a, at("12:00"))
+      1 => move(salon.hal.client, b, at("12:00"))
+      else => outcome(monday.try_to_book(salon.ann, pet, "12:00"))
+    }))
+
+    expect outcomes == ["200", "409 no_groomer_free", "409 no_groomer_free"]
+      or outcomes == ["409 groomer_busy", "200", "409 no_groomer_free"]
+      or outcomes == ["409 groomer_busy", "409 no_groomer_free", "201"]
+  })
+}
+
+test "a pet isn't both checked in and moved to another day" {
+  with_hours(salon => {
+    wait_until("08:00")
+    a = salon.book("09:00")
+    expect salon.gil.try_to("accept", a) == "200"
+    outcomes = simulate(only: [], () => tasks.map_index(2, i => if i == 0 {
+      salon.gil.try_to("check-in", a)
+    } else {
+      move(salon.manager, a, at("09:00") + week)
+    }))
+
+    expect outcomes == ["200", "409 pet_in_salon"] or outcomes == ["409 wrong_day", "200"]
+  })
+}
+
+// This runs many times, each with a crash, a power loss or a disk fault at a different point.
+test "whatever fails, a confirmed move stands, and a booking takes just one of its two times" {
+  with_hours(salon => {
+    a = salon.book("10:00")
+    reply = simulate(() => desk.try_to_move(salon.manager, a, at("12:00")))
+
+    // A move that failed may have been saved without its reply.
+    is_moved = salon.starts_of(a) == at("12:00")
+    expect is_moved or reply.end is not :status(200)
+    expect salon.is_full_at("12:00") == is_moved and salon.is_full_at("10:00") == not is_moved
+  })
+}
+
+test "a list goes on from its cursor when the last booking on a page has been moved" {
+  before_hours(salon => {
+    (a, b, c) = (salon.book("09:00"), salon.book("10:00"), salon.book("11:00"))
+    next = salon.ann.get("/bookings?limit=1").text_at("next")
+    expect move(salon.manager, a, at("12:00")) == "200"
+    expect listed(salon.ann, "/bookings?from={next}") == [b, c, a]
   })
 }

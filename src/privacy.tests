@@ -9,7 +9,7 @@ import ./monday
 with scenarios
 
 // What can happen to Ann's dog, in order.
-type Secret = registered | booked | vaccinated | groomed | finished
+type Secret = registered | booked | moved | vaccinated | groomed | finished
 
 data Scene { ann: TestClient, gil: Groomer, pet: Text = "", booking: Text = "" }
 
@@ -18,6 +18,7 @@ fn Scene.play(self, event: Secret) -> Reply {
   reply = match event {
     :registered => @ann.post("/pets", json.encode(desk.PetForm { name: "Secret" }))
     :booked => try_to_book(@ann, @pet, "03-01T10:00")
+    :moved => @gil.client.post("{@booking}/move", `{"starts":"2027-03-01T09:30:00-05:00"}`)
     :vaccinated =>
       @gil.client.put("/pets/{@pet}/vaccinations/rabies", `{"valid_through":"2028-01-01"}`)
     :groomed => {
