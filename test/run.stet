@@ -11,6 +11,7 @@ import web { Client }
 data Joined is Json { id: Text, token: Text }
 data Row is Json { id: Text }
 data Rows is Json { bookings: List<Row> }
+data Moved is Json { id: Text, day: Text }
 data Groomers is Json { groomers: List<Row> }
 data FreeTimes is Json { starts: List<Moment> }
 data CageUse is Json { used: Int }
@@ -158,8 +159,7 @@ fn give_longest_hours(manager: Client, groomer_id: Str) {
 
 // Holds about as many bookings as an owner may make, and closes the second groomer, who has most of
 // them. They're after 12:00 UTC, which is in the last shift in either of the salon's zones.
-fn close_a_fully_booked_groomer(manager: Client) {
-  (_, owner) = enter("/join", "bob")
+fn close_a_fully_booked_groomer(manager: Client, owner: Client) {
   pets = List.filled_by(
     15,
     _ => owner.post_json<Row>("/pets", json.encode(LargestPet { kind: "dog" })).id,
@@ -187,6 +187,13 @@ fn close_a_fully_booked_groomer(manager: Client) {
   }
 }
 
+// Moves the owner's first booking past all of their others. Returns its id and its new day.
+fn move_first_to_last(manager: Client, owner: Client) -> Moved {
+  first = owner.get_json<Rows>("/bookings").bookings[0].id
+  starts = time.date(Clock.now() + 24h * 729).start_of_day() + 12h
+  manager.post_json<Moved>("/bookings/{first}/move", json.object().put("starts", starts).finish())
+}
+
 fn main() {
   var server = start()
   (_, manager) = enter("/login", "manager")
@@ -211,7 +218,9 @@ fn main() {
 
   longest = json.object().put("password", password).put("new_password", "xy".repeat(2048))
   _ = groomers[0].post_json<Joined>("/password", longest.finish())
-  close_a_fully_booked_groomer(manager)
+  (_, bob) = enter("/join", "bob")
+  close_a_fully_booked_groomer(manager, bob)
+  moved = move_first_to_last(manager, bob)
 
   // It's all really on the disk.
   _ = exec.stop(server, :kill, 0s)
@@ -219,6 +228,10 @@ fn main() {
   if manager.get_json<Cages>("/cages").cages[0].used != largest_cage { panic("a move is lost") }
   if owner.get_json<Rows>("/bookings?limit=200").bookings.size != largest_cage - 1 + wet.size {
     panic("a booking is lost")
+  }
+
+  if bob.get_json<Rows>("/bookings?day={moved.day}").bookings != [Row { id: moved.id }] {
+    panic("a booking isn't on the day that it was moved to")
   }
 
   if groomers.map(is_signed_in) != [false, false, true, true, true, true] {
