@@ -109,13 +109,24 @@ fn State.slot_for(
     "an appointment has to start within the next two years",
     code: "bad_time",
   )
-  if @bookings
-      .all_with_key(it => it.open_for_pet, pet_id)
-      .any(row => row.value().slot.day.date == slot.day.date and moving != row.key()) {
+  if @is_booked_on(pet_id, slot.day.date, except: moving) {
     fail error.conflict("the pet already has a booking that day", code: "already_booked")
   }
 
   slot
+}
+
+fn State.is_booked_on(self, pet_id: Str, date: Date, except: Str?) -> Bool {
+  claim result == any id: Text {
+    except != id
+      and @bookings.row(id) is some(booking)
+      and booking.pet == pet_id
+      and booking.is_open()
+      and booking.slot.day.date == date
+  }
+
+  ids = @bookings.all_with_key(it => it.open_for_pet, pet_id).keys()
+  ids.any(id => except != id and @bookings.read(id, booking => booking.slot.day.date) == date)
 }
 
 // The booking has passed every check but the one for a groomer.

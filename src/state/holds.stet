@@ -133,6 +133,16 @@ fn State.choose_groomer(
   salon_zone: Zone,
   moving: Str? = none,
 ) -> Text? {
+  claim if @is_safe() {
+    succeeds
+      == (not @uses_hours
+        or any groomer: Text { @is_available(groomer, animal, slot, salon_zone, moving) })
+  }
+
+  claim if @is_safe() and succeeds and result is some(groomer) {
+    @is_first_choice(groomer, animal, slot, salon_zone, moving)
+  }
+
   chosen = @first_available(@roster(), animal, slot, salon_zone, moving)
   if @uses_hours and chosen is none {
     fail error.conflict("no groomer is available at that time", code: "no_groomer_free")

@@ -2,6 +2,24 @@
 part of state
 
 pub fn State.move_booking(edit self, tx: Tx, id: Str, starts: Moment, salon_zone: Zone) {
+  claim if fails { identical(self, old self) }
+  claim if succeeds { @bookings.differs_only_at(old @bookings, id) }
+  claim if (old self).is_safe() {
+    succeeds == (tx.role >= groomer_role and (old self).is_movable(id, starts, tx.now, salon_zone))
+  }
+
+  claim if (old self).is_safe() and succeeds {
+    is_moved_to(starts, (old @bookings).row(id), @bookings.row(id))
+  }
+
+  claim if (old self).is_safe()
+      and succeeds
+      and @bookings.row(id) is some(booking)
+      and booking.held_for is some(chosen) {
+    @pets.row(booking.pet) is some(pet)
+      and (old self).is_first_choice(chosen, pet.profile, booking.slot, salon_zone, moving: id)
+  }
+
   require_role(tx, groomer_role)
   was = @booking(writer_for(tx), id)
   if not was.is_open() { fail wrong_stage(was.stage) }

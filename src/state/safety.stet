@@ -209,3 +209,15 @@ spec fn is_at_most_replanned(before: Booking?, after: Booking?, time: Moment) ->
     and (now.groomer == was.groomer or (now.groomer is none and was.is_open()))
     and (now.held_for == was.held_for or now.held_for is none or time <= was.slot.starts)
 }
+
+// What a move does to a booking: it starts then, and only its day and its hold may change besides.
+spec fn is_moved_to(starts: Moment, before: Booking?, after: Booking?) -> Bool {
+  before is some(was)
+    and after is some(now)
+    and now.pet == was.pet
+    and now.owner == was.owner
+    and now.stage == was.stage
+    and now.groomer == was.groomer
+    and now.slot.starts == starts
+    and any size: BodySize { was.is_timed_for(size) and now.is_timed_for(size) }
+}

@@ -1,10 +1,9 @@
 // What the desk has to say yes to. One that refused everything would keep every rule in
-// safety.stet, so `take_booking`, `accept`, `check_in`, `put_in_cage` and `edit_pet` claim to
-// succeed in these cases.
+// safety.stet, so `take_booking`, `move_booking`, `accept`, `check_in`, `put_in_cage` and
+// `edit_pet` claim to succeed in these cases.
 part of state
 
-// The booking is waiting, and the groomer is qualified for it and free at that time. If they have
-// hours, it's within a shift or its pet is here.
+// The booking is waiting, and the groomer is qualified for it and free at that time.
 spec fn State.is_on_offer_to(self, groomer: Str, id: Str, salon_zone: Zone) -> Bool {
   @bookings.row(id) is some(booking)
     and booking.is_open()
@@ -12,9 +11,15 @@ spec fn State.is_on_offer_to(self, groomer: Str, id: Str, salon_zone: Zone) -> B
     and @groomers.row(groomer) is some(has)
     and @pets.row(booking.pet) is some(pet)
     and abilities.is_qualified(has, pet.profile)
-    and (if @hours.row(groomer) is some(hours) {
-      booking.is_in_salon() or hours.covers(booking.slot, salon_zone)
-    })
+    and @is_free_for(groomer, id, booking, salon_zone)
+}
+
+// The groomer has no other booking then. If they have hours, it's within a shift or its pet is
+// here.
+spec fn State.is_free_for(self, groomer: Str, id: Str, booking: Booking, salon_zone: Zone) -> Bool {
+  (if @hours.row(groomer) is some(hours) {
+    booking.is_in_salon() or hours.covers(booking.slot, salon_zone)
+  })
     and every key: Text {
       if key != id and @bookings.row(key) is some(other) and other.is_with(groomer) {
         not schedule.overlap(booking.slot, other.slot)
@@ -59,6 +64,28 @@ spec fn State.is_no_broader(self, groomer: Str, other: Str) -> Bool {
   @groomers.row(groomer) is some(has)
     and @groomers.row(other) is some(other_has)
     and has.breadth() <= other_has.breadth()
+}
+
+// The booking is open, its pet could be booked at that time, and someone is free if it needs them.
+// A pet in the salon stays on its day.
+spec fn State.is_movable(self, id: Str, starts: Moment, now: Moment, salon_zone: Zone) -> Bool {
+  @bookings.row(id) is some(booking)
+    and booking.is_open()
+    and @pets.row(booking.pet) is some(pet)
+    and schedule.slot_at(salon_zone, starts, pet.profile.size, now) is some(slot)
+    and (if booking.is_in_salon() { slot.day.date == booking.slot.day.date })
+    and (every key: Text {
+      if key != id and @bookings.row(key) is some(other) and other.pet == booking.pet {
+        not other.is_open() or other.slot.day.date != slot.day.date
+      }
+    })
+    and if booking.groomer is some(groomer) {
+      @is_free_for(groomer, id, Booking { ..booking, slot }, salon_zone)
+    } else {
+      booking.is_in_salon() or not @uses_hours or any groomer: Text {
+        @is_available(groomer, pet.profile, slot, salon_zone, moving: id)
+      }
+    }
 }
 
 spec fn State.is_asked_by_its_groomer(self, id: Str, tx: Tx) -> Bool {
