@@ -75,6 +75,7 @@ abilities. *Staff* are the groomers and the manager.
 | `POST /bookings` | the pet's owner | `pet`, and `starts` in RFC 3339 |
 | `GET /bookings`, `GET /bookings/:id` | its owner, staff | `?day=2027-03-01` lists one day, and `uncovered=true` just those |
 | `POST /bookings/:id/cancel` | its owner, staff | any time before check-in |
+| `POST /bookings/:id/move` | staff | `starts`, for a booking that's open |
 | `POST /bookings/:id/accept` | a qualified groomer | for a booking whose `groomer` is null |
 | `POST /bookings/:id/withdraw` | its groomer or the one it's held for, manager | leaves it for another groomer |
 | `POST /bookings/:id/check-in`, `…/bath` | its groomer | in that order |
@@ -109,7 +110,15 @@ outside them, unless the pet is in the salon. Free times ignore the pet's own bo
 A hold is lost as an acceptance is, and new hours take away both outside their shifts, except during
 a visit. The booking is held afresh if it's `booked` and hasn't started, the earliest first, but not
 for a groomer it's being withdrawn from. An open booking with neither is *uncovered*, and is only
-tried again when anyone's hours are entered.
+tried again when it's moved, or anyone's hours are entered.
+
+A moved booking keeps its id, pet, owner, stage, length and groomer, and never stands in its own
+way. With hours in use, one that's `booked` and has no groomer is held as a new one would be, even
+at the start that it had. A move's refusals come in this order:
+1. 404, and 409 `wrong_stage` if the booking is finished or canceled.
+2. 400 `bad_time` and 409 `already_booked`, as for a new booking.
+3. 409 `groomer_busy` and `off_shift`, as if its groomer were accepting it, or `no_groomer_free`.
+4. 409 `pet_in_salon`, if the pet is in the salon on that booking and the time is on another day.
 
 A closed member's tokens and logins are refused, their name stays taken, and `GET /members` shows
 them as `closed`. A groomer is let go, and giving them abilities gets 409 `account_closed`. The
@@ -133,7 +142,9 @@ Changes take effect one at a time. Those marked * are also checked as each chang
 - A booking starts with no groomer, and gets one only when that groomer accepts it while it waits.
   They lose it only by their own choice or the manager's, or because it got longer or they're no
   longer qualified for it. *
-- An appointment isn't booked in the past, and its day and start never change. *
+- An appointment isn't booked in the past, or moved there. Only staff change its day or its start,
+  and only while it's open. That changes no other booking, nor its own stage or groomer, and never
+  the day of a visit that has begun. *
 - An open booking is as long as its pet's size calls for.
 - Once an owner has made a booking, all that they can do to it is cancel it before check-in, or
   change its pet's description. That can change its length and leave it without a groomer,
@@ -168,6 +179,9 @@ Changes take effect one at a time. Those marked * are also checked as each chang
 ### Of what isn't refused
 - Once hours are in use, a booking that passes the older checks is taken just when a groomer is
   available. It's held for one who is, and nobody available has fewer abilities.
+- Staff can move a booking just when none of the refusals above applies. It then has the start that
+  they asked for and the length that it had, and any hold is chosen as for a new booking. A refused
+  move changes nothing.
 - A groomer can accept a waiting booking just when they're qualified, free and not off shift.
 - Its groomer can check a pet in on its day, if it has its vaccinations and isn't here already.
 - Its groomer can put a bathed pet in a cage that has room, and nothing that it can't share with.
@@ -181,8 +195,8 @@ Changes take effect one at a time. Those marked * are also checked as each chang
   setup is saved as it was entered is only tested, and nothing checks a record against the animal.
 - They take a booking's day as it was saved. Working it out from the time zone is only tested, and
   so are the minutes and the units that each size takes.
-- They take the code's word for what lies within a shift, and for the count of a groomer's abilities.
-  Both are only tested.
+- They take the code's word for what lies within a shift, what's too far ahead to book, and the
+  count of a groomer's abilities. Those are only tested.
 - They follow the data from an empty salon. Nothing checks rows that were written in some other way.
 - The last three sections are proved of the functions that today's handlers call. That leaves out
   the handlers themselves, routes that are added later, panics, disk faults and how long a reply
@@ -194,14 +208,15 @@ Changes take effect one at a time. Those marked * are also checked as each chang
 - No change is saved if its author's account is closed by the end of it. So one manager's always
   stays open.
 - No change is saved that leaves a closed account with abilities, which a booking's groomer needs.
+- A booking's day changes only to one that its start lies within.
 
 ## What's only tested
 - That other safe requests succeed, by examples and against a plain model of the salon.
 - That `vaccinations_due` names every vaccination that's missing or expired, and no others.
 - That a list leaves none of an owner's rows out, and its order, its pages and its `day`.
 - That no reply on any route, including a list's cursor and a write's refusal, tells another owner
-  that a pet was registered, booked, vaccinated, groomed or sent home. Each is played in two worlds,
-  in a salon without hours.
+  that a pet was registered, booked, moved, vaccinated, groomed or sent home. Each is played in two
+  worlds, in a salon without hours.
 - That a member is a groomer just while they have abilities, and who may call each route.
 - That a closed account's tokens and logins are refused, and that its name stays taken.
 - That `corrected` and `closed` in a reply show what's saved.
@@ -212,7 +227,8 @@ Changes take effect one at a time. Those marked * are also checked as each chang
 - One open booking a day for a pet, the 730 days, and the quotas.
 - Races for a booking, a groomer's time or a cage, and between a change to a pet and a check-in, an
   acceptance, a move to a cage or another change.
+- Races between a booking's move and another, a new booking or a check-in.
 - Races between two managers who close each other, a closing and what that member is doing, and a
   new password and a login.
-- That a visit's confirmed steps, moves to a cage, closings and new passwords outlast crashes, power
-  losses and disk faults. Other changes are only tested against a kill.
+- That a visit's confirmed steps, moves to a cage or a new time, closings and new passwords outlast
+  crashes, power losses and disk faults. Other changes are only tested against a kill.
