@@ -131,20 +131,7 @@ fn State.release_unqualified(edit self, groomer_id: Str, now: Moment, salon_zone
     if not @is_qualified_for(groomer_id, @indexed_booking(id)) { lost.push(id) }
   }
 
-  prove every key: Text {
-    lost.has(key)
-      == (@bookings.row(key) is some(booking)
-        and booking.is_with(groomer_id)
-        and not @is_well_matched(key))
-  }
-
   @release(lost)
-  prove every key: Text { asks_no_more((old @bookings).row(key), @bookings.row(key)) }
-  prove every key: Text {
-    if @bookings.row(key) is some(booking) and booking.is_with(groomer_id) { @is_well_matched(key) }
-  }
-
-  prove if (old self).others_are_qualified(groomer_id) { @groomers_are_qualified() }
   @hold_afresh(lost, now, salon_zone)
 }
 

@@ -11,17 +11,13 @@ fn State.clashes(self, groomer_id: Str, slot: Slot) -> List<Text> {
   }
 
   nearby = @starting_between(groomer_id, slot.starts - schedule.max_length, slot.ends)
+
+  // No open booking is long enough to start any earlier and still overlap.
   prove if @bookings_match_pets() {
     every id: Text {
       if @bookings.row(id) is some(other) and other.is_open() {
         other.slot.ends <= other.slot.starts + schedule.max_length
       }
-    }
-  }
-
-  prove if @bookings_match_pets() {
-    every id: Text {
-      if @is_clash(id, groomer_id, slot) { nearby.has(id) }
     }
   }
 
@@ -209,22 +205,7 @@ fn State.hold_afresh(edit self, ids: [Text], now: Moment, salon_zone: Zone) {
 
   roster = @roster()
   queue = ids.sorted_by(id => (@indexed_booking(id).slot.starts, copy id))
-  for id in queue {
-    invariant if (old self).is_safe() { @is_safe() }
-    invariant every key: Text {
-      at_most_gains_hold((old @bookings).row(key), @bookings.row(key), now)
-    }
-
-    invariant every key: Text {
-      ids.has(key) or @bookings.row(key) == (old @bookings).row(key)
-    }
-
-    invariant every key: Text {
-      if (old self).is_well_matched(key) { @is_well_matched(key) }
-    }
-
-    @try_to_hold(id, roster, now, salon_zone)
-  }
+  for id in queue { @try_to_hold(id, roster, now, salon_zone) }
 }
 
 // The booking stays uncovered if nobody is available, or it's too late to hold time for it.

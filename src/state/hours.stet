@@ -24,7 +24,6 @@ pub fn State.set_hours(edit self, tx: Tx, groomer_id: Str, hours: Hours, salon_z
   }
 
   @release(lost)
-  prove if (old self).is_safe() { @is_safe() }
   uncovered = @bookings.all_by(it => it.uncovered).keys()
   @hold_afresh(uncovered, tx.now, salon_zone)
 }

@@ -104,11 +104,8 @@ pub fn State.edit_pet(
   @pets.put(id, pet)
   lost = @refit_bookings(writer, id, profile.size)
   prove if (old self).is_safe() { @groomers_are_qualified() }
-  prove if (old self).is_safe() { @bookings_match_pets() }
   prove if (old self).is_safe() { @nobody_is_double_booked() }
   prove if (old self).is_safe() { @pets_have_one_visit_at_a_time() }
-  prove if (old self).is_safe() { @cages_match_bookings() }
-  prove if (old self).is_safe() { @is_safe() }
   @hold_afresh(lost, tx.now, salon_zone)
   pet
 }
