@@ -139,12 +139,12 @@ Changes take effect one at a time. Those marked * are also checked as each chang
 - Those three steps are taken only by the booking's groomer, so never while it has none. Only staff
   take a pet out of its cage or send it home. The steps come in order, and a booking that's finished
   or canceled never changes again. *
-- A booking starts with no groomer, and gets one only when that groomer accepts it while it waits.
+- A booking starts with no groomer, and gets one only when that groomer accepts it while it has none.
   They lose it only by their own choice or the manager's, or because it got longer or they're no
   longer qualified for it. *
-- An appointment isn't booked in the past, or moved there. Only staff change its day or its start,
-  and only while it's open. That changes no other booking, nor its own stage or groomer, and never
-  the day of a visit that has begun. *
+- An appointment isn't booked in the past, or moved there. *
+- Only staff move a booking, and only an open one. It keeps its stage and its groomer, and no other
+  booking changes. A pet that's in the salon keeps its day. *
 - An open booking is as long as its pet's size calls for.
 - Once an owner has made a booking, all that they can do to it is cancel it before check-in, or
   change its pet's description. That can change its length and leave it without a groomer,
@@ -159,9 +159,10 @@ Changes take effect one at a time. Those marked * are also checked as each chang
   only if every vaccination then required for the new kind is valid on the booking's day. *
 - No cage is over its capacity or holds a pair that can't share. A cage lists exactly the pets that
   are drying in it, with their present kinds and sizes, and a pet is on one visit at a time.
-- Only the manager changes abilities, hours, required vaccinations, cages or incompatible pairs.
-  Only staff record or remove a vaccination. Pets are registered and booked by their owners, and no other owner
-  changes a pet or a booking. Neither is ever deleted. *
+- Only the manager changes abilities, hours, required vaccinations, cages or incompatible pairs. *
+- Only staff record or remove a vaccination. *
+- A pet is registered and booked only by its owner. Only they or staff change the pet or its
+  bookings, and neither is ever deleted. *
 - Only a manager closes an account, and never their own. Closing takes that member off every open
   booking that they'd accepted, or that was held for them.
 
@@ -172,17 +173,22 @@ Changes take effect one at a time. Those marked * are also checked as each chang
 
 ### Of what an owner sees
 - Each item in `GET /pets` and `GET /bookings` is the owner's own, whatever the query or the cursor.
-- The reply to `GET /pets/:id` or `GET /bookings/:id`, or its refusal, doesn't depend on anyone
-  else's pets or bookings, or even on whether they exist.
-- Whoever is refused a pet gets the same refusal for its free times.
+- `GET /pets/:id` and `GET /bookings/:id` answer an owner from their own records and the required
+  vaccinations alone. Someone else's pet or booking is refused as if it didn't exist.
+- An owner who asks for the free times of someone else's pet gets that same refusal.
+
+An owner can still tell that a groomer's time is taken, from their own pet's free times or their own
+booking's `held_for`. That they can't tell by which pet is only tested.
 
 ### Of what isn't refused
-- Once hours are in use, a booking that passes the older checks is taken just when a groomer is
-  available. It's held for one who is, and nobody available has fewer abilities.
-- Staff can move a booking just when none of the refusals above applies. It then has the start that
-  they asked for and the length that it had, and any hold is chosen as for a new booking. A refused
-  move changes nothing.
-- A groomer can accept a waiting booking just when they're qualified, free and not off shift.
+- Once hours are in use, the search for a new booking's groomer succeeds just when one is available.
+  It's held for one who is, and nobody available has fewer abilities. The rest of making a booking
+  is only tested: that nothing else wrongly refuses it, and that it gets the start that was asked for.
+- Staff can move a booking just when none of the refusals listed for a move applies. It then has the
+  start that they asked for and the length that it had, and any hold is chosen as for a new booking.
+  A refused move changes nothing.
+- A groomer can accept an open booking that has no groomer just when they're qualified, free and not
+  off shift.
 - Its groomer can check a pet in on its day, if it has its vaccinations and isn't here already.
 - Its groomer can put a bathed pet in a cage that has room, and nothing that it can't share with.
 - Staff can always take a pet out of its cage.
@@ -195,12 +201,15 @@ Changes take effect one at a time. Those marked * are also checked as each chang
   setup is saved as it was entered is only tested, and nothing checks a record against the animal.
 - They take a booking's day as it was saved. Working it out from the time zone is only tested, and
   so are the minutes and the units that each size takes.
-- They take the code's word for what lies within a shift, what's too far ahead to book, and the
-  count of a groomer's abilities. Those are only tested.
+- They take the code's word for what lies within a shift, which starts are refused as `bad_time`, and
+  the count of a groomer's abilities. Those are only tested.
 - They follow the data from an empty salon. Nothing checks rows that were written in some other way.
-- The last three sections are proved of the functions that today's handlers call. That leaves out
-  the handlers themselves, routes that are added later, panics, disk faults and how long a reply
-  takes.
+- Only the first section, "Of every change", covers every route. The other three are proved of the
+  code that today's routes call. That leaves out how a route reads its request and writes its reply,
+  routes that are added later, panics and disk faults.
+- They say nothing of how long a request takes. A change that needs more than about a second of work
+  gets 422 `over_cpu`, and isn't saved. That happens to entering hours, if very many bookings are
+  uncovered (see REVIEWS.md).
 
 ## What's checked at run time
 - Only the manager changes a member's role, and to no more than groomer. Any other such change is
@@ -212,6 +221,7 @@ Changes take effect one at a time. Those marked * are also checked as each chang
 
 ## What's only tested
 - That other safe requests succeed, by examples and against a plain model of the salon.
+- Which code a refusal has, and which one is given when several apply.
 - That `vaccinations_due` names every vaccination that's missing or expired, and no others.
 - That a list leaves none of an owner's rows out, and its order, its pages and its `day`.
 - That no reply on any route, including a list's cursor and a write's refusal, tells another owner
