@@ -58,6 +58,7 @@ pub data PetForm is json.Json {
   coat: Text = "short",
   size: Text = "small",
   handling: List<Text> = [],
+  version: Int? = none,
 }
 
 // Returns the pet's id.

@@ -1,0 +1,60 @@
+// Edits of a pet that are made from a form which was loaded before another edit.
+import tasks
+import server/scenarios { kill, start }
+import ./desk { edit_pet, PetForm }
+import ./today { with_salon }
+
+with scenarios
+
+const stale: Str = "409 stale_version"
+
+test "an older form doesn't get a dog caged with a cat" {
+  with_salon(salon => {
+    (gil, hal) = (salon.gil.client, salon.hal.client)
+    rex = salon.book("10:00", PetForm { kind: "other" })
+    cat = salon.book("12:00", PetForm { kind: "cat" })
+    for visit in [rex, cat] { salon.bathe(visit) }
+    expect salon.put_in("left", cat) == "200"
+
+    expect edit_pet(gil, rex.pet, PetForm { kind: "dog" }) == stale
+    expect salon.version_of(rex.pet) == 1
+    expect edit_pet(gil, rex.pet, PetForm { kind: "dog", version: 1 }) == "200"
+    expect salon.version_of(rex.pet) == 2
+
+    renamed = PetForm { name: "Rexy", kind: "other" }
+    expect edit_pet(hal, rex.pet, PetForm { ..renamed, version: 1 }) == stale
+    expect edit_pet(hal, rex.pet, renamed) == stale
+    saved = hal.get("/pets/{rex.pet}")
+    expect saved.text_at("name") == "Rex" and saved.text_at("kind") == "dog"
+    expect salon.put_in("left", rex) == "409 incompatible"
+
+    expect edit_pet(hal, rex.pet, PetForm { name: "Rexy", kind: "dog", version: 1 }) == "200"
+    expect salon.version_of(rex.pet) == 2
+  })
+}
+
+test "an older form doesn't erase a need, and just one of two edits of a version is saved" {
+  with_salon(salon => {
+    rex = salon.book("10:00")
+    expect edit_pet(salon.ann, rex.pet, PetForm { handling: ["biting"] }) == "200"
+    expect edit_pet(salon.manager, rex.pet, PetForm {}) == stale
+    expect salon.version_of(rex.pet) == 2
+    expect edit_pet(salon.manager, rex.pet, PetForm { version: 1 }) == stale
+    expect edit_pet(salon.gil.client, rex.pet, PetForm { version: 1 }) == "403 need_left_out"
+    expect salon.gil.try_to("accept", rex.booking) == "409 not_qualified"
+
+    kill()
+    start([])
+    expect edit_pet(salon.manager, rex.pet, PetForm { version: 2 }) == "200"
+    expect salon.version_of(rex.pet) == 3
+
+    (clients, sizes) = ([salon.gil.client, salon.hal.client], ["medium", "large"])
+    outcomes = simulate(only: [], () => tasks.map_index(2, i => {
+      edit_pet(clients[i], rex.pet, PetForm { size: sizes[i], version: 3 })
+    }))
+
+    expect outcomes.sorted() == ["200", stale] and salon.version_of(rex.pet) == 4
+    expect salon.ann.get("/pets/{rex.pet}").text_at("size")
+      == sizes[if outcomes[0] == "200" { 0 } else { 1 }]
+  })
+}
