@@ -9,6 +9,7 @@ type Which = Int where 0 <= it < 2  // of the two groomers, or the two cages
 type Room = Int where 1 <= it <= 5
 type Kind = dog | cat | other  // `other` needs no vaccinations, and can share with anything.
 type Editor = owner | manager
+type Sent = present | older | newer | nothing  // which version an edit sends
 
 // What a pet calls for, or what a groomer can't do.
 data Traits { is_wiry: Bool = false, is_large: Bool = false, bites: Bool = false }
@@ -17,8 +18,8 @@ type Action =
   | groom(PetNumber, Which)  // tries to accept, check in and bathe
   | dry(PetNumber, Which)    // the same with its present groomer, and then tries that cage
   | take_out(PetNumber)
-  | describe(PetNumber, Traits, Editor)
-  | change_kind(PetNumber, Kind, Editor)
+  | describe(PetNumber, Traits, Editor, Sent)
+  | change_kind(PetNumber, Kind, Editor, Sent)
   | restrict(Which, Traits)
   | replace(Which)  // closes that groomer's account, and hires another
   | resize(Which, Room)
@@ -37,6 +38,7 @@ data ModelPet {
   kind: Text,
   traits: Traits = Traits {},
   is_corrected: Bool = false,
+  version: Int = 1,
   is_vaccinated: Bool = false,
   groomer: Int? = none,
   stage: Text = "booked",
@@ -150,7 +152,7 @@ fn changes_coat_or_size(was: Traits, now: Traits) -> Bool {
   was.is_wiry != now.is_wiry or was.is_large != now.is_large
 }
 
-fn Salon.answer_to_edit(self, was: ModelPet, pet: ModelPet, editor: Editor) -> Text {
+fn Salon.answer_to_edit(self, was: ModelPet, pet: ModelPet, editor: Editor, sent: Sent) -> Text {
   (is_here, changes_kind) = (was.stage != "booked", pet.kind != was.kind)
   if editor is :owner {
     if is_here { return "409 pet_in_salon" }
@@ -163,10 +165,22 @@ fn Salon.answer_to_edit(self, was: ModelPet, pet: ModelPet, editor: Editor) -> T
     return "409 pet_in_cage"
   }
 
-  if is_here and changes_kind and not @passes_check(pet) { "409 vaccinations_due" } else { "200" }
+  if is_here and changes_kind and not @passes_check(pet) { return "409 vaccinations_due" }
+
+  undoes = changes_kind
+    or changes_coat_or_size(was.traits, pet.traits)
+    or (was.traits.bites and not pet.traits.bites)
+  if editor is :manager and undoes and sent is not :present { "409 stale_version" } else { "200" }
 }
 
-fn Salon.edit_pet(edit self, number: Int, take kind: Text, take traits: Traits, editor: Editor) {
+fn Salon.edit_pet(
+  edit self,
+  number: Int,
+  take kind: Text,
+  take traits: Traits,
+  editor: Editor,
+  sent: Sent,
+) {
   was = copy @pets[number]
   var pet = ModelPet { ..was, kind, traits }
   form = desk.PetForm {
@@ -174,11 +188,21 @@ fn Salon.edit_pet(edit self, number: Int, take kind: Text, take traits: Traits, 
     coat: if traits.is_wiry { "wire" } else { "short" },
     size: if traits.is_large { "large" } else { "small" },
     handling: if traits.bites { ["biting"] } else { [] },
+    version: match sent {
+      :present => was.version
+      :older => was.version - 1
+      :newer => was.version + 1
+      :nothing => none
+    },
   }
 
   answer = desk.edit_pet(if editor is :owner { @owner } else { @manager }, pet.id, form)
-  expect answer == @answer_to_edit(was, pet, editor)
+  expect answer == @answer_to_edit(was, pet, editor, sent)
+
+  // They load the form again, and send the same edit.
+  if answer == "409 stale_version" { @edit_pet(number, kind, traits, editor, :present) }
   if answer != "200" { return }
+  if kind != was.kind or traits != was.traits { pet.version += 1 }
   if editor is :manager and changes_coat_or_size(was.traits, traits) { pet.is_corrected = true }
   if traits.is_large and not was.traits.is_large { pet.groomer = none }
   @pets[number] = pet
@@ -228,8 +252,10 @@ fn Salon.perform(edit self, action: Action) {
     :groom(number, which) => @groom(number, which)
     :dry(number, cage) => @dry(number, cage)
     :take_out(number) => @take_out(number)
-    :describe(number, traits, editor) => @edit_pet(number, @pets[number].kind, traits, editor)
-    :change_kind(number, kind, editor) => @edit_pet(number, kind.name, @pets[number].traits, editor)
+    :describe(number, traits, editor, sent) =>
+      @edit_pet(number, @pets[number].kind, traits, editor, sent)
+    :change_kind(number, kind, editor, sent) =>
+      @edit_pet(number, kind.name, @pets[number].traits, editor, sent)
     :restrict(which, limits) => @restrict(which, limits)
     :replace(which) => @replace(which)
     :resize(cage, room) => @resize(cage, room)
@@ -258,6 +284,7 @@ fn Salon.expect_same_as_server(self) {
   for at, pet in @pets {
     expect records.text_at("pets.{at}.kind") == pet.kind
     expect records.json_at("pets.{at}.corrected") == "{pet.is_corrected}"
+    expect records.int_at("pets.{at}.version") == pet.version
     expect listed.text_at("bookings.{at}.stage") == pet.stage
     expect listed.json_at("bookings.{at}.groomer")
       == (pet.groomer.map(which => json.quote(@groomers[which].id)) else "null")

@@ -157,6 +157,19 @@ pub State is saved_state.Stored {
     )
     proved require kept_corrections
 
+    // If a change left the version alone, a form from before it would pass as up to date.
+    versions_follow = pets.all_changes(before.pets, (_, old_pet, new_pet) => {
+      pet = new_pet else return false
+      was = old_pet else return pet.version == 1
+      pet.version == if pet.profile.is_same_as(was.profile) { was.version } else { was.version + 1 }
+    })
+
+    kept_versions = tx.keeps_rule(
+      "a pet's version counts the changes of its kind, coat, size or needs",
+      versions_follow,
+    )
+    proved require kept_versions
+
     visits_undisturbed = pets.all_changes(before.pets, (id, old_pet, new_pet) => {
       was = old_pet else return true
       pet = new_pet else return false

@@ -160,22 +160,24 @@ test "only the manager takes a handling need off a pet" {
   others = Handling.all.filter(other => other != need)
   var salon = salon_with(booking_of("ann"))
   salon.pets.put("rex", rex_needing([need, others[0]]))
-  cases: List<(Choices<Handling>, Text)> = [
-    (copy Handling.all, "ann gil hal manager"),
-    ([others[0], need], "ann gil hal manager"),
-    ([others[0], others[0]], "manager"),
-    (others, "manager"),
-    ([], "manager"),
+  cases: List<(Choices<Handling>, Int, Text)> = [
+    (copy Handling.all, 2, "ann gil hal manager"),
+    ([others[0], need], 1, "ann gil hal manager"),
+    ([others[0], others[0]], 2, "manager"),
+    (others, 2, "manager"),
+    ([], 2, "manager"),
   ]
 
-  for (handling, expected) in cases {
-    expect salon.who_may(state => state.pets.put("rex", rex_needing(handling))) == expected
+  for (handling, version, expected) in cases {
+    rex = Pet { ..rex_needing(handling), version }
+    expect salon.who_may(state => state.pets.put("rex", rex)) == expected
   }
 }
 
 test "only staff change a pet's kind" {
   kind = each(Kind.all)
-  rex = Pet { owner: "ann", name: "Max", profile: Profile { ..dog, kind } }
+  version = if kind is :dog { 1 } else { 2 }
+  rex = Pet { owner: "ann", name: "Max", profile: Profile { ..dog, kind }, version }
   expect salon_with(booking_of("ann")).who_may(state => state.pets.put("rex", rex))
     == if kind is :dog { "ann gil hal manager" } else { "gil hal manager" }
 }
@@ -195,7 +197,8 @@ test "a change of coat or size by staff marks a pet as corrected, and then only 
     var salon = State {}
     rex = Pet { owner: "ann", name: "Rex", profile: dog, is_corrected: was_corrected }
     salon.pets.put("rex", rex)
-    edited = Pet { ..rex, name: "Max", profile, is_corrected }
+    version = if profile == dog { 1 } else { 2 }
+    edited = Pet { ..rex, name: "Max", profile, is_corrected, version }
     expect salon.who_may(state => state.pets.put("rex", edited)) == expected
   }
 }
@@ -206,14 +209,38 @@ test "a new pet isn't marked as corrected" {
     == not fido.is_corrected
 }
 
+test "a pet's version counts the changes of its kind, coat, size or needs" {
+  rex = Pet { ..rex_needing([:biting, :young]), is_corrected: true, version: 5 }
+  var salon = State {}
+  salon.pets.put("rex", rex)
+  version = each(1, 4, 5, 6, 7)
+  for (profile, expected) in [
+    (rex.profile, 5),
+    (Profile { ..dog, handling: [:young, :biting, :young] }, 5),
+    (Profile { ..dog, handling: [:biting] }, 6),
+    (Profile { ..dog, handling: [:biting, :anxious] }, 6),
+    (Profile { ..dog, handling: [:biting, :young, :anxious] }, 6),
+    (Profile { ..rex.profile, kind: :cat }, 6),
+    (Profile { ..rex.profile, coat: :wire }, 6),
+    (Profile { ..rex.profile, size: :giant }, 6),
+  ] {
+    edited = Pet { ..rex, name: "Max", profile, version }
+    expect salon.allows("manager", manager_role, state => state.pets.put("rex", edited))
+      == (version == expected)
+  }
+
+  fido = Pet { owner: "ann", name: "Fido", profile: dog, version }
+  expect is_allowed("ann", owner_role, state => state.pets.put("fido", fido)) == (version == 1)
+}
+
 test "during a visit only staff change a pet, and its kind only if it's vaccinated and uncaged" {
   stage = each(stages)
   var salon = salon_with(Booking { ..booking_of("ann"), stage })
   salon.required_vaccines.put("ferret", ["distemper"])
   rex = Pet { owner: "ann", name: "Rex", profile: dog }
   renamed = Pet { ..rex, name: "Rexy" }
-  as_cat = Pet { ..rex, profile: Profile { ..dog, kind: :cat } }
-  as_ferret = Pet { ..rex, profile: Profile { ..dog, kind: :ferret } }
+  as_cat = Pet { ..rex, profile: Profile { ..dog, kind: :cat }, version: 2 }
+  as_ferret = Pet { ..rex, profile: Profile { ..dog, kind: :ferret }, version: 2 }
   allowed =
     [renamed, as_cat, as_ferret].map(pet => salon.who_may(state => state.pets.put("rex", pet)))
   staff = "gil hal manager"
@@ -303,7 +330,7 @@ test "whoever may change a pet may take it from a groomer who no longer suits it
     (Profile { ..dog, kind: :cat }, false, "gil manager"),
   ] {
     allowed = salon.who_may(state => {
-      state.pets.put("rex", Pet { owner: "ann", name: "Rex", profile, is_corrected })
+      state.pets.put("rex", Pet { owner: "ann", name: "Rex", profile, is_corrected, version: 2 })
       state.bookings.put("visit", Booking {
         ..waiting,
         slot: waiting.slot.resized_for(profile.size),
@@ -434,6 +461,7 @@ test "a booking that's over keeps its length when its pet grows" {
       name: "Rex",
       profile: Profile { ..dog, size: :giant },
       is_corrected,
+      version: 2,
     })
 
     state.bookings.put("visit", Booking { ..over, slot: over.slot.resized_for(:giant) })

@@ -29,6 +29,20 @@ fn PetForm.profile(self) -> Profile {
   Profile { kind: @kind, coat: @coat, size: @size, handling: @handling }
 }
 
+// A new pet has no version to send.
+data EditForm is Json {
+  name: PetName,
+  kind: Kind,
+  coat: Coat,
+  size: BodySize,
+  handling: Choices<Handling>,
+  version: Int?,
+}
+
+fn EditForm.profile(self) -> Profile {
+  Profile { kind: @kind, coat: @coat, size: @size, handling: @handling }
+}
+
 pub data PetView is Json {
   id: Text,
   owner: Text,
@@ -39,6 +53,7 @@ pub data PetView is Json {
   handling: List<Handling>,
   vaccinations: Records,
   corrected: Bool,
+  version: Int,
 }
 
 pub fn view_of(id: Str, pet: Pet) -> PetView {
@@ -53,6 +68,7 @@ pub fn view_of(id: Str, pet: Pet) -> PetView {
     handling,
     vaccinations: pet.vaccinations,
     corrected: pet.is_corrected,
+    version: pet.version,
   }
 }
 
@@ -86,10 +102,17 @@ pub fn view_for(state: State, caller: SignedIn<Text>, id: Str) -> PetView {
   view_of(id, state.pet(viewer_for(caller), id))
 }
 
-fn replace_details(caller: SignedIn<Text>, request: Request, id: Str, form: PetForm) -> Response {
+fn replace_details(caller: SignedIn<Text>, request: Request, id: Str, form: EditForm) -> Response {
   salon_zone = settings.Given<Zone>.get()
   database.write(request, caller, (state, tx) => {
-    pet = state.edit_pet(tx, id, form.name, form.profile(), salon_zone) catch VaccinationsDue(due) {
+    pet = state.edit_pet(
+      tx,
+      id,
+      form.name,
+      form.profile(),
+      form.version,
+      salon_zone,
+    ) catch VaccinationsDue(due) {
       return turned_away(due)
     }
 

@@ -12,6 +12,7 @@ pub data Pet {
   profile: Profile,
   vaccinations: Records = Map(),
   is_corrected: Bool = false,  // Staff have changed its coat or its size at some time.
+  version: Int = 1,            // It goes up with each change of kind, coat, size or set of needs.
 }
 
 pub data PetIndexes { owner: store.Index<Text> }
@@ -36,18 +37,30 @@ pub fn State.add_pet(edit self, edit tx: Tx, name: PetName, profile: Profile) ->
 }
 
 // Returns the pet as it now is. News that a dog bites isn't refused because its groomer can't calm
-// it. The booking goes back to waiting instead.
+// it. The booking goes back to waiting instead. `seen_version` is the one that the editor sent.
 pub fn State.edit_pet(
   edit self,
   tx: Tx,
   id: Str,
   name: PetName,
   profile: Profile,
+  seen_version: Int?,
   salon_zone: Zone,
 ) -> Pet {
   claim if tx.role >= groomer_role
       and (old self).is_safe_correction(id, profile, tx.now, salon_zone) {
     succeeds and @pets.row(id)?.profile == profile
+  }
+
+  // Staff undo nothing that they haven't seen.
+  claim if tx.role >= groomer_role
+      and (old @pets).row(id) is some(was)
+      and seen_version != was.version {
+    @pets.row(id) is some(now)
+      and now.profile.kind == was.profile.kind
+      and now.profile.coat == was.profile.coat
+      and now.profile.size == was.profile.size
+      and every need in was.profile.handling { now.profile.handling.has(need) }
   }
 
   claim if succeeds and (old @pets).row(id)?.profile.kind != profile.kind {
@@ -100,7 +113,8 @@ pub fn State.edit_pet(
   }
 
   is_corrected = was.is_corrected or (writer.is_staff and changes_coat_or_size)
-  pet = Pet { ..was, name, profile, is_corrected }
+  version = if profile.is_same_as(was.profile) { was.version } else { was.version + 1 }
+  pet = Pet { ..was, name, profile, is_corrected, version }
   @pets.put(id, pet)
   lost = @refit_bookings(writer, id, profile.size)
   prove if (old self).is_safe() { @groomers_are_qualified() }
