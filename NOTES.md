@@ -29,6 +29,7 @@
     overlap, even when two owners book at once.
 12. Only staff move a booking.
 13. A move changes no other booking, and a refused move changes nothing.
+14. Staff change a pet's kind, coat or size, or take off a need, only from its present version.
 
 ## Other rules
 - Only staff record a pet's vaccinations, from the certificate.
@@ -76,6 +77,8 @@
   no longer suit are taken from them, even in the middle of a visit.
 - A pet stays `corrected` for good, even if staff put back what its owner entered. A groomer's change
   to their own pet counts too.
+- Staff need the present `version` for their own pets too. An older form can still put back an old
+  name, or a need that the manager has taken off.
 - A change of a pet's size changes the length of its open bookings. One that gets longer has to be
   accepted again, and meanwhile may be held for the groomer who had it.
 - During a visit only staff can change a pet, and not its kind or its size while it's in a cage.

@@ -69,7 +69,7 @@ abilities. *Staff* are the groomers and the manager.
 | `PUT`, `DELETE /cages/:name` | manager | `capacity` |
 | `PUT /incompatible-kinds` | manager | `pairs`, which replaces the whole list |
 | `POST /pets` | any member | `name`, `kind`, `coat`, `size`, `handling` |
-| `GET /pets`, `GET`, `PUT /pets/:id` | its owner, staff | the same |
+| `GET /pets`, `GET`, `PUT /pets/:id` | its owner, staff | the same, and perhaps `version` |
 | `PUT`, `DELETE /pets/:id/vaccinations/:vaccine` | staff | `valid_through`, a date |
 | `GET /pets/:id/free-times` | its owner, staff | `?day=2027-03-08`. The `starts` at which someone is available |
 | `POST /bookings` | the pet's owner | `pet`, and `starts` in RFC 3339 |
@@ -90,6 +90,10 @@ abilities. *Staff* are the groomers and the manager.
 - **Coats:** short, long, double, curly, wire, hairless, feathered.
 - **`corrected`** is in every reply with a pet, and no request sets it. It's true once staff have
   changed the pet's coat or size. An owner who then changes either gets 403 `ask_staff`.
+- **`version`** is in every reply with a pet too. It starts at 1, and goes up by one with each edit
+  that changes the kind, coat, size or set of needs. A `PUT` by staff that changes the kind, coat or
+  size, or takes off a need, has to send the present one. Otherwise, after the other refusals, it
+  gets 409 `stale_version`. Other edits, and all of an owner's, ignore it.
 - **Handling** is a list, which may be empty: biting, anxious, elderly, young, medical. Unless the
   manager sends it, a `PUT` of a pet has to list every need that the pet already has.
 - **Sizes** set an appointment's length, and the units of a cage's capacity that a pet takes: small
@@ -155,6 +159,8 @@ Changes take effect one at a time. Those marked * are also checked as each chang
 - An owner never changes a pet's kind. *
 - A pet becomes `corrected` just when staff change its coat or size, and stays so. From then on only
   staff change either. *
+- A pet's version starts at 1, and goes up by one just when its kind, coat, size or set of needs
+  changes. *
 - During a visit only staff change a pet. Its kind then changes only while it's out of its cage, and
   only if every vaccination then required for the new kind is valid on the booking's day. *
 - No cage is over its capacity or holds a pair that can't share. A cage lists exactly the pets that
@@ -170,6 +176,10 @@ Changes take effect one at a time. Those marked * are also checked as each chang
 - A pet is checked in, or becomes another kind during its visit, only if its required vaccinations
   are valid on today's date by the salon's clocks. That holds even if it has stayed overnight, or
   `TIME_ZONE` has changed since the booking was made.
+
+### Of older forms
+- An edit by staff that doesn't send a pet's present version leaves its kind, coat and size as they
+  were, and takes off no need.
 
 ### Of what an owner sees
 - Each item in `GET /pets` and `GET /bookings` is the owner's own, whatever the query or the cursor.
@@ -192,8 +202,9 @@ booking's `held_for`. That they can't tell by which pet is only tested.
 - Its groomer can check a pet in on its day, if it has its vaccinations and isn't here already.
 - Its groomer can put a bathed pet in a cage that has room, and nothing that it can't share with.
 - Staff can always take a pet out of its cage.
-- Staff can correct the kind, coat or size of a pet that isn't in a cage, if they keep its needs. For
-  a new kind during a visit, it has to have that kind's vaccinations.
+- Staff can correct the kind, coat or size of a pet that isn't in a cage, if they keep its needs and
+  send its present version. For a new kind during a visit, it has to have that kind's vaccinations.
+  They can add a need to such a pet without the version.
 
 ### Where the proofs stop
 - They trust the server library's store and sign-in, and take each member's role as given.
@@ -204,7 +215,7 @@ booking's `held_for`. That they can't tell by which pet is only tested.
 - They take the code's word for what lies within a shift, which starts are refused as `bad_time`, and
   the count of a groomer's abilities. Those are only tested.
 - They follow the data from an empty salon. Nothing checks rows that were written in some other way.
-- Only the first section, "Of every change", covers every route. The other three are proved of the
+- Only the first section, "Of every change", covers every route. The other four are proved of the
   code that today's routes call. That leaves out how a route reads its request and writes its reply,
   routes that are added later, panics and disk faults.
 - They say nothing of how long a request takes. A change that needs more than about a second of work
@@ -229,7 +240,8 @@ booking's `held_for`. That they can't tell by which pet is only tested.
   worlds, in a salon without hours.
 - That a member is a groomer just while they have abilities, and who may call each route.
 - That a closed account's tokens and logins are refused, and that its name stays taken.
-- That `corrected` and `closed` in a reply show what's saved.
+- That `corrected`, `version` and `closed` in a reply show what's saved, and that an owner's edit
+  ignores the version.
 - That a new password needs the old one, and stops it and every earlier token.
 - Free times, ties between groomers, the uncovered list, which bookings new hours take away, and
   which are held afresh and for whom, by examples and against a plain model.

@@ -117,6 +117,11 @@ pub fn edit_pet(client: TestClient, id: Str, pet: PetForm) -> Text {
   outcome(client.put("/pets/{id}", json.encode(pet)))
 }
 
+// Edits the pet from a form that has just been loaded.
+pub fn correct_pet(client: TestClient, id: Str, pet: PetForm) -> Text {
+  edit_pet(client, id, PetForm { ..pet, version: client.get("/pets/{id}").int_at("version") })
+}
+
 pub fn require_vaccines(manager: TestClient, kind: Str, vaccines: List<Text>) -> Text {
   outcome(
     manager.put("/required-vaccinations/{kind}", json.object().put("vaccines", vaccines).finish())

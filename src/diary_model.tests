@@ -235,7 +235,7 @@ fn Diary.describe(edit self, pet: Int, traits: Traits) {
     handling: if traits.bites { ["biting"] } else { [] },
   }
 
-  expect desk.edit_pet(@salon.manager, @pets[pet].id, form) == "200"
+  expect desk.correct_pet(@salon.manager, @pets[pet].id, form) == "200"
   grows = traits.is_large and not @pets[pet].traits.is_large
   @pets[pet].traits = traits
   @replan(@places_of(booking => {

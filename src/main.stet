@@ -8,6 +8,9 @@
 // - A pet's handling need is dropped by anyone but the manager. `State.rules` refuses that.
 // - An owner changes a pet's kind, or a coat or size that staff have corrected. `State.rules`
 //   refuses those too.
+// - Staff undo a change to a pet by sending an older form. `State.rules` has each change raise the
+//   pet's version, and `State.edit_pet` claims that they can only add needs without the present
+//   one.
 // - A cage holds too much, or a pair that can't share. `State.is_safe` rules that out too.
 // - A pet is handled by someone who isn't its groomer, or a booking skips a step or is given away.
 //   The rules in state/changes.stet are proved for every route.

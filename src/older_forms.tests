@@ -1,4 +1,5 @@
 // Edits of a pet that are made from a form which was loaded before another edit.
+import json
 import tasks
 import server/scenarios { kill, start }
 import ./desk { edit_pet, PetForm }
@@ -56,5 +57,35 @@ test "an older form doesn't erase a need, and just one of two edits of a version
     expect outcomes.sorted() == ["200", stale] and salon.version_of(rex.pet) == 4
     expect salon.ann.get("/pets/{rex.pet}").text_at("size")
       == sizes[if outcomes[0] == "200" { 0 } else { 1 }]
+  })
+}
+
+test "a version isn't changed by a name, a vaccination or the order of the needs" {
+  with_salon(salon => {
+    (ann, gil) = (salon.ann, salon.gil.client)
+    registered = ann.post("/pets", json.encode(PetForm { handling: ["young", "biting"] }))
+    rex = registered.text_at("id")
+    reordered = PetForm { name: "Max", handling: ["biting", "young", "biting"] }
+    replies = [
+      registered,
+      gil.put("/pets/{rex}", json.encode(reordered)),
+      gil.put("/pets/{rex}/vaccinations/rabies", `{"valid_through":"2028-01-01"}`),
+    ]
+
+    expect replies.all(reply => reply.int_at("version") == 1)
+    expect ann.get("/pets").int_at("pets.0.version") == 1
+    expect ann.post("/pets", json.encode(PetForm { version: 1 })).status() == 400
+  })
+}
+
+test "an owner's edit and an added need ignore the version, but staff's own pets don't" {
+  version: Int? = each(none, -1, 0, 99)
+  with_salon(salon => {
+    (ann, gil) = (salon.ann, salon.gil.client)
+    (anns, gils) = (desk.add_pet(ann), desk.add_pet(gil))
+    grown = PetForm { coat: "wire", size: "large", version }
+    expect edit_pet(ann, anns, grown) == "200" and edit_pet(gil, gils, grown) == stale
+    expect edit_pet(gil, anns, PetForm { ..grown, handling: ["biting"] }) == "200"
+    expect salon.version_of(anns) == 3
   })
 }

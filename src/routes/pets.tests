@@ -108,7 +108,7 @@ test "whoever may change a pet adds a handling need, and only the manager takes 
     expect edit_pet(gil, rex, desk.PetForm { handling: ["biting", "young"] }) == "200"
     expect edit_pet(ann, rex, desk.PetForm { handling: ["young", "anxious", "biting"] }) == "200"
 
-    grown = desk.PetForm { handling: ["anxious", "biting"] }
+    grown = desk.PetForm { handling: ["anxious", "biting"], version: 3 }
     expect [ann, gil, manager].map(client => edit_pet(client, rex, grown))
       == ["403 need_left_out", "403 need_left_out", "200"]
     expect ann.get("/pets/{rex}").json_at("handling") == `["anxious","biting"]`
@@ -152,7 +152,7 @@ test "a groomer corrects a pet's kind" {
   with_server(() => {
     (ann, gil) = (sign_up("ann"), hire(log_in("manager"), "gil").client)
     pip = add_pet(ann, desk.PetForm { kind: "rabbit" })
-    expect edit_pet(gil, pip, desk.PetForm { kind: "guinea_pig" }) == "200"
+    expect edit_pet(gil, pip, desk.PetForm { kind: "guinea_pig", version: 1 }) == "200"
     saved = ann.get("/pets/{pip}")
     expect saved.text_at("kind") == "guinea_pig" and saved.json_at("corrected") == "false"
   })
@@ -164,7 +164,7 @@ test "an owner's old form doesn't undo a groomer's correction" {
     gil = hire(log_in("manager"), "gil", desk.AbilitiesForm { sizes: ["small", "large"] })
     bo = add_pet(ann, desk.PetForm { name: "Bo" })
     booking = book(ann, bo)
-    as_found = desk.PetForm { name: "Bo", coat: "double", size: "giant" }
+    as_found = desk.PetForm { name: "Bo", coat: "double", size: "giant", version: 1 }
     expect edit_pet(gil.client, bo, as_found) == "200"
 
     corrected = ann.get("/pets/{bo}").body
@@ -174,9 +174,10 @@ test "an owner's old form doesn't undo a groomer's correction" {
   })
 }
 
-// Edits the pet, and returns the reply's `corrected`.
+// Edits the pet from a form that has just been loaded, and returns the reply's `corrected`.
 fn corrected_after(client: TestClient, id: Str, pet: desk.PetForm) -> Text {
-  client.put("/pets/{id}", json.encode(pet)).json_at("corrected")
+  form = desk.PetForm { ..pet, version: client.get("/pets/{id}").int_at("version") }
+  client.put("/pets/{id}", json.encode(form)).json_at("corrected")
 }
 
 test "once staff have changed a pet's coat or size, its owner can change neither" {
@@ -226,10 +227,17 @@ test "a correction stands if the owner changes the pet at the same moment" {
   with_server(() => {
     (ann, gil) = (sign_up("ann"), hire(log_in("manager"), "gil").client)
     rex = add_pet(ann)
-    edits = [(gil, desk.PetForm { coat: "double" }), (ann, desk.PetForm { coat: "long" })]
+    double = desk.PetForm { coat: "double", version: 1 }
+    edits = [(gil, double), (ann, desk.PetForm { coat: "long" })]
     outcomes =
       simulate(only: [], () => tasks.map_index(2, i => edit_pet(edits[i].0, rex, edits[i].1)))
-    expect outcomes == ["200", "200"] or outcomes == ["200", "403 ask_staff"]
+
+    // If Ann's change came first, Gil has to look at it before he corrects it.
+    if outcomes != ["200", "403 ask_staff"] {
+      expect outcomes == ["409 stale_version", "200"]
+      expect edit_pet(gil, rex, desk.PetForm { ..double, version: 2 }) == "200"
+    }
+
     expect ann.get("/pets/{rex}").text_at("coat") == "double"
   })
 }

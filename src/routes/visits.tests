@@ -112,12 +112,12 @@ test "during a visit only staff change a pet" {
     Scene { ann, gil, rex, booking, .. } = booked_for("03-01T10:00")
     expect gil.try_to("check-in", booking) == "200"
     expect edit_pet(ann, rex, desk.PetForm { coat: "long" }) == "409 pet_in_salon"
-    expect edit_pet(gil.client, rex, desk.PetForm { coat: "long" }) == "200"
+    expect desk.correct_pet(gil.client, rex, desk.PetForm { coat: "long" }) == "200"
     expect edit_pet(ann, rex, desk.PetForm { coat: "short" }) == "409 pet_in_salon"
 
     // Gil finds out that it bites, and can't go on with it. Its vaccinations aren't checked again.
     expect vaccinate(gil.client, rex, "rabies", "2027-02-28") == "200"
-    expect edit_pet(gil.client, rex, desk.PetForm { handling: ["biting"] }) == "200"
+    expect desk.correct_pet(gil.client, rex, desk.PetForm { handling: ["biting"] }) == "200"
     expect gil.try_to("bath", booking) == "403 not_your_booking"
   })
 }
@@ -143,7 +143,7 @@ fn Scene.dry_a_cat(self) -> Text {
   booking
 }
 
-const as_dog = desk.PetForm { kind: "dog" }
+const as_dog = desk.PetForm { kind: "dog", version: 1 }
 
 test "staff correct a pet's kind during its visit, once it has that kind's vaccinations" {
   with_server(() => {
@@ -222,7 +222,7 @@ test "a pet isn't checked in as staff make it a kind whose vaccinations it lacks
     outcomes = simulate(only: [], () => tasks.map_index(2, i => if i == 0 {
       gil.try_to("check-in", booking)
     } else {
-      edit_pet(manager, rex, desk.PetForm { kind: "cat" })
+      edit_pet(manager, rex, desk.PetForm { kind: "cat", version: 1 })
     }))
 
     now = "{ann.get("/pets/{rex}").text_at("kind")} {ann.get(booking).text_at("stage")}"

@@ -48,7 +48,7 @@ pub fn State.edit_pet(
   salon_zone: Zone,
 ) -> Pet {
   claim if tx.role >= groomer_role
-      and (old self).is_safe_correction(id, profile, tx.now, salon_zone) {
+      and (old self).is_safe_correction(id, profile, seen_version, tx.now, salon_zone) {
     succeeds and @pets.row(id)?.profile == profile
   }
 
@@ -109,6 +109,13 @@ pub fn State.edit_pet(
     fail error.forbidden(
       "only the manager can take a handling need off a pet",
       code: "need_left_out",
+    )
+  }
+
+  if writer.is_staff and not profile.includes(was.profile) and seen_version != was.version {
+    fail error.conflict(
+      "that change has to send the pet's present version, so load the pet again",
+      code: "stale_version",
     )
   }
 

@@ -119,18 +119,23 @@ spec fn State.has_place_for(self, id: Str, name: Str) -> Bool {
     }
 }
 
-// The new description keeps the pet's needs. If the pet is here, it's out of its cage, and has the
-// vaccinations that its new kind needs.
+// The new description keeps the pet's needs, and is of its present version if it does more than add
+// some. If the pet is here, it's out of its cage, and has the vaccinations that its new kind needs.
 spec fn State.is_safe_correction(
   self,
   id: Str,
   profile: Profile,
+  seen_version: Int?,
   now: Moment,
   salon_zone: Zone,
 ) -> Bool {
   required = @required_vaccines.row(profile.kind.name) else []
   @pets.row(id) is some(pet)
     and (every need in pet.profile.handling { profile.handling.has(need) })
+    and (seen_version == pet.version
+      or (profile.kind == pet.profile.kind
+        and profile.coat == pet.profile.coat
+        and profile.size == pet.profile.size))
     and every key: Text {
       if @bookings.row(key) is some(visit) and visit.pet == id and visit.is_in_salon() {
         visit.stage is not :drying(_)
