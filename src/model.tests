@@ -136,7 +136,14 @@ fn Salon.dry(edit self, number: Int, cage: Int) {
   var moved = copy self
   moved.pets[number] = ModelPet { ..pet, stage: "drying", cage }
   may_move = pet.groomer == which and pet.stage != "booked" and moved.are_cages_safe()
-  expect_allowed(outcome(@groomers[which].move_to("{cage}", pet.booking)), may_move)
+  answer = outcome(@groomers[which].move_to("{cage}", pet.booking))
+  inside = moved.pets.filter(other => other.cage == cage)
+  if may_move and inside.size > 1 and not inside.all(other => @passes_check(other)) {
+    expect answer == "409 must_dry_alone"
+    return
+  }
+
+  expect_allowed(answer, may_move)
   if may_move { self = moved }
 }
 
@@ -286,6 +293,8 @@ fn Salon.expect_same_as_server(self) {
     expect records.json_at("pets.{at}.corrected") == "{pet.is_corrected}"
     expect records.int_at("pets.{at}.version") == pet.version
     expect listed.text_at("bookings.{at}.stage") == pet.stage
+    expect listed.json_at("bookings.{at}.vaccinations_due")
+      == if @passes_check(pet) { "[]" } else { `["rabies"]` }
     expect listed.json_at("bookings.{at}.groomer")
       == (pet.groomer.map(which => json.quote(@groomers[which].id)) else "null")
     expect listed.json_at("bookings.{at}.cage")

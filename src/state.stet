@@ -260,6 +260,7 @@ pub State is saved_state.Stored {
 
       proved require admits_only_the_vaccinated(before, after, tx.now)
       proved require if before.is_safe() { keeps_what_was_checked(before, after) }
+      proved require if before.is_safe() { cages_together_only_the_vaccinated(before, after) }
     }
   }
 }

@@ -176,6 +176,21 @@ spec fn keeps_what_was_checked(before: State, after: State) -> Bool {
   }
 }
 
+// Whenever a change puts a pet in a cage with another, both are covered on their bookings' days.
+spec fn cages_together_only_the_vaccinated(before: State, after: State) -> Bool {
+  every a: Text, b: Text {
+    if a != b
+        and after.bookings.row(a) is some(first)
+        and after.bookings.row(b) is some(second)
+        and first.stage is :drying(_)
+        and first.stage == second.stage
+        and before.bookings.row(a)?.stage != first.stage {
+      after.is_vaccinated_on(a, first.slot.day.date)
+        and after.is_vaccinated_on(b, second.slot.day.date)
+    }
+  }
+}
+
 // What refitting does to a booking: it may become uncovered, and can only get longer if so.
 spec fn asks_no_more(before: Booking?, after: Booking?) -> Bool {
   was = before else return after is none
