@@ -30,6 +30,7 @@
 12. Only staff move a booking.
 13. A move changes no other booking, and a refused move changes nothing.
 14. Staff change a pet's kind, coat or size, or take off a need, only from its present version.
+15. No pet is put in a cage with another while either has a vaccination due.
 
 ## Other rules
 - Only staff record a pet's vaccinations, from the certificate.
@@ -43,9 +44,11 @@
 - A vaccination is valid through its `valid_through` date. A new record replaces the old one, even
   if its date is earlier, so that a slip can be corrected.
 - A kind of animal needs no vaccinations until the manager lists some.
-- Vaccinations never block a booking. Until check-in, its `vaccinations_due` warns of those that
-  wouldn't be valid on its day. A pet that's already in is checked again only if its kind changes,
-  for both its booking's day and the date of the change.
+- Vaccinations never block a booking. If a pet's kind changes during its visit, they're checked for
+  both its booking's day and the date of the change.
+- A pet that stays overnight may share a cage if its vaccinations were valid on its booking's day.
+- If pets are sharing a cage when one's vaccination falls due, putting either in that same cage again
+  gets `must_dry_alone`, and it stays there.
 - An appointment starts between now and 730 days ahead, and needn't be on a quarter hour. Its day is
   the one on which it starts, in the time zone that the salon had when it was booked or last moved.
 - Staff may move a booking whose start has passed, another groomer's, or their own pet's. Neither

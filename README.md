@@ -99,6 +99,10 @@ abilities. *Staff* are the groomers and the manager.
 - **Sizes** set an appointment's length, and the units of a cage's capacity that a pet takes: small
   (60 minutes, 1 unit), medium (75, 2), large (90, 3) and giant (120, 4).
 - **Stages:** booked, checked_in, bathed, drying, finished, canceled.
+- **`vaccinations_due`** lists the required vaccinations that a booking's pet lacks on the booking's
+  day, until it's finished or canceled. A pet with any dries alone: putting it in with another
+  animal, or another in with it, gets 409 `must_dry_alone`, after the other refusals. Recording,
+  removing or requiring a vaccination is never refused for this, and moves no animal.
 
 Hours look like `{"week":{"mon":[["09:00","12:00"],["13:00","17:00"]]},"dates":{"2027-03-08":[]}}`.
 A missing weekday is off, and a date replaces its weekday. Times are quarter hours from 00:00 to
@@ -165,6 +169,8 @@ Changes take effect one at a time. Those marked * are also checked as each chang
   only if every vaccination then required for the new kind is valid on the booking's day. *
 - No cage is over its capacity or holds a pair that can't share. A cage lists exactly the pets that
   are drying in it, with their present kinds and sizes, and a pet is on one visit at a time.
+- A pet is put in a cage with another only if both have every vaccination then required for their
+  kinds, valid on their bookings' days.
 - Only the manager changes abilities, hours, required vaccinations, cages or incompatible pairs. *
 - Only staff record or remove a vaccination. *
 - A pet is registered and booked only by its owner. Only they or staff change the pet or its
@@ -200,7 +206,8 @@ booking's `held_for`. That they can't tell by which pet is only tested.
 - A groomer can accept an open booking that has no groomer just when they're qualified, free and not
   off shift.
 - Its groomer can check a pet in on its day, if it has its vaccinations and isn't here already.
-- Its groomer can put a bathed pet in a cage that has room, and nothing that it can't share with.
+- Its groomer can put a bathed pet in a cage that has room, and nothing that it can't share with,
+  if the cage is empty or none of them has a vaccination due.
 - Staff can always take a pet out of its cage.
 - Staff can correct the kind, coat or size of a pet that isn't in a cage, if they keep its needs and
   send its present version. For a new kind during a visit, it has to have that kind's vaccinations.

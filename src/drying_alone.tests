@@ -1,5 +1,6 @@
 // Pets that are found to have a vaccination due once they're in the salon.
-import server/scenarios
+import tasks
+import server/scenarios { move_clock }
 import ./desk { PetForm, require_vaccines, vaccinate }
 import ./today { with_salon }
 
@@ -48,5 +49,60 @@ test "a newly required vaccination moves no animal, but one that's taken out can
     expect salon.gil.client.delete("{a.booking}/cage").status() == 200
     expect salon.put_in("left", a) == alone
     expect salon.gil.client.post("{a.booking}/finish", "").json_at("vaccinations_due") == "[]"
+  })
+}
+
+// Dogs need rabies, and two that have it through today have been bathed.
+fn two_bathed_dogs(salon: today.Salon) -> List<today.Visit> {
+  expect require_vaccines(salon.manager, "dog", ["rabies"]) == "200"
+  ["10:00", "12:00"].map(starts => {
+    visit = salon.book(starts)
+    expect vaccinate(salon.manager, visit.pet, "rabies", "2027-03-01") == "200"
+    salon.bathe(visit)
+    visit
+  })
+}
+
+test "removing a vaccination moves no animal, and a full cage is refused as that" {
+  with_salon(salon => {
+    dogs = two_bathed_dogs(salon)
+    for dog in dogs { expect salon.put_in("left", dog) == "200" }
+    expect salon.manager.delete("/pets/{dogs[0].pet}/vaccinations/rabies").status() == 204
+    for dog in dogs {
+      expect salon.put_in("left", dog) == alone
+      expect salon.ann.get(dog.booking).text_at("cage") == "left"
+    }
+
+    expect desk.set_cage(salon.manager, "right", 1) == "200"
+    for _ in 0..2 { expect salon.put_in("right", dogs[0]) == "200" }
+    expect salon.put_in("right", dogs[1]) == "409 cage_full"
+  })
+}
+
+test "what's due is judged for the booking's day, even if the pet has stayed overnight" {
+  with_salon(salon => {
+    dogs = two_bathed_dogs(salon)
+    move_clock(24h)
+    for dog in dogs {
+      expect salon.gil.move_to("left", dog.booking).json_at("vaccinations_due") == "[]"
+    }
+  })
+}
+
+test "a canceled booking has no vaccinations due" {
+  with_salon(salon => {
+    expect require_vaccines(salon.manager, "dog", ["rabies"]) == "200"
+    booking = salon.book("10:00").booking
+    expect salon.ann.get(booking).json_at("vaccinations_due") == rabies
+    expect salon.ann.post("{booking}/cancel", "").json_at("vaccinations_due") == "[]"
+  })
+}
+
+test "of two dogs that are put in an empty cage at once, one gets it if either has to dry alone" {
+  with_salon(salon => {
+    dogs = two_bathed_dogs(salon)
+    expect vaccinate(salon.manager, dogs[0].pet, "rabies", "2027-02-28") == "200"
+    outcomes = simulate(only: [], () => tasks.map_index(2, i => salon.put_in("left", dogs[i])))
+    expect outcomes.sorted() == ["200", alone]
   })
 }

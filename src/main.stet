@@ -12,6 +12,8 @@
 //   pet's version, and `State.edit_pet` claims that they can only add needs without the present
 //   one.
 // - A cage holds too much, or a pair that can't share. `State.is_safe` rules that out too.
+// - A pet is put in a cage with another while either has a vaccination due.
+//   `cages_together_only_the_vaccinated` is proved for every route.
 // - A pet is handled by someone who isn't its groomer, or a booking skips a step or is given away.
 //   The rules in state/changes.stet are proved for every route.
 // - An owner moves a booking, or a move changes another booking or the day of a pet in the salon.

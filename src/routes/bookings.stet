@@ -49,7 +49,7 @@ fn view_of(state: State, viewer: Viewer, id: Str) -> BookingView {
     held_for: booking.held_for,
     stage: "{booking.stage.word()}",
     cage: if booking.stage is :drying(name) { name } else { none },
-    vaccinations_due: if booking.stage is :booked {
+    vaccinations_due: if booking.is_open() {
       state.vaccinations_due(viewer, booking.pet, booking.slot.day.date)
     } else {
       []

@@ -29,7 +29,7 @@ pub data Booking {
 } where held_for is none or (groomer is none and stage is :booked)
 
 // The code and the safety rules both call these two, so only their claims would notice a slip.
-fn Booking.is_open(self) -> Bool {
+pub fn Booking.is_open(self) -> Bool {
   claim result == (@stage is :booked | :checked_in | :bathed | :drying(_))
 
   @stage is not :finished | :canceled

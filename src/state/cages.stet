@@ -44,6 +44,8 @@ pub fn State.put_in_cage(edit self, tx: Tx, id: Str, name: Label) {
     succeeds and @bookings.row(id)?.stage == :drying(name)
   }
 
+  claim if succeeds and (old self).is_safe() { cages_together_only_the_vaccinated(old self, self) }
+
   var booking = @booking(writer_for(tx), id)
   require_groomer_of(booking, tx)
   match booking.stage {
@@ -56,9 +58,25 @@ pub fn State.put_in_cage(edit self, tx: Tx, id: Str, name: Label) {
   animal = @pet_of(booking).profile
   target.occupants[id] = Occupant { kind: animal.kind, size: animal.size }
   require_safe(target, @incompatible)
+  for other, _ in target.occupants {
+    if other != id and (@must_dry_alone(id) or @must_dry_alone(other)) {
+      fail error.conflict("a pet with a vaccination due has to dry alone", code: "must_dry_alone")
+    }
+  }
+
   @cages.put(name, target)
   booking.stage = :drying(name)
   @bookings.put(id, booking)
+}
+
+// Its pet passed the check at the door, but its records or the requirements may have changed since.
+fn State.must_dry_alone(self, id: Str) -> Bool {
+  claim result == not @is_vaccinated_for(id)
+
+  booking = @indexed_booking(id)
+  pet = @pet_of(booking)
+  due = vaccination.due(@required_for(pet.profile.kind), pet.vaccinations, booking.slot.day.date)
+  not due.is_empty()
 }
 
 // Anyone on the staff can do this, so that a pet in distress needn't wait for its groomer.

@@ -160,6 +160,11 @@ spec fn State.is_vaccinated_on(self, id: Str, date: Date) -> Bool {
     )
 }
 
+// The same, on the booking's own day.
+spec fn State.is_vaccinated_for(self, id: Str) -> Bool {
+  @bookings.row(id) is some(booking) and @is_vaccinated_on(id, booking.slot.day.date)
+}
+
 // For as long as a pet stays in the salon, it's still the animal and the day that were checked. If
 // it becomes another kind, it passes that kind's check too.
 spec fn keeps_what_was_checked(before: State, after: State) -> Bool {
@@ -185,8 +190,7 @@ spec fn cages_together_only_the_vaccinated(before: State, after: State) -> Bool 
         and first.stage is :drying(_)
         and first.stage == second.stage
         and before.bookings.row(a)?.stage != first.stage {
-      after.is_vaccinated_on(a, first.slot.day.date)
-        and after.is_vaccinated_on(b, second.slot.day.date)
+      after.is_vaccinated_for(a) and after.is_vaccinated_for(b)
     }
   }
 }

@@ -105,6 +105,7 @@ spec fn State.is_fit_to_enter(self, id: Str, now: Moment, salon_zone: Zone) -> B
 }
 
 // The pet has had its bath, and the cage has room for it and nothing that it can't share with.
+// If the cage isn't empty, none of them has a vaccination due.
 spec fn State.has_place_for(self, id: Str, name: Str) -> Bool {
   @bookings.row(id) is some(booking)
     and booking.stage is :bathed
@@ -113,9 +114,11 @@ spec fn State.has_place_for(self, id: Str, name: Str) -> Bool {
     and cage.is_safe(found, @incompatible)
     and not found.occupants.has(id)
     and found.used() + cage.units(pet.profile.size) <= found.capacity
-    and every _, other in found.occupants {
+    and every key, other in found.occupants {
       not @incompatible.has((pet.profile.kind, other.kind))
         and not @incompatible.has((other.kind, pet.profile.kind))
+        and @is_vaccinated_for(id)
+        and @is_vaccinated_for(key)
     }
 }
 
