@@ -1,15 +1,13 @@
 // Runs the built server with real sockets and files: the largest inputs, a race for a cage, and a
-// kill. It starts in an empty folder, with the program's path in PROGRAM and its address in URL.
+// kill.
 import exec
 import json { Json }
-import settings
 import tasks
 import time
 import unix
 import web { Client }
+import ./built { enter, Hours, is_signed_in, Joined, password, put, Row, Shifts }
 
-data Joined is Json { id: Text, token: Text }
-data Row is Json { id: Text }
 data Rows is Json { bookings: List<Row> }
 data Moved is Json { id: Text, day: Text }
 data Groomers is Json { groomers: List<Row> }
@@ -17,53 +15,18 @@ data FreeTimes is Json { starts: List<Moment> }
 data CageUse is Json { used: Int }
 data Cages is Json { cages: List<CageUse> }
 
-const password: Str = "a long password"
 const largest_cage = 100
 const most_cages = 200
 const most_vaccines = 100
 const most_bookings = 10_000
 const most_dates = 400
 
-// Starts the server, and waits until it says that it's ready.
 fn start() -> exec.Child {
-  program = settings.program("PROGRAM") else panic("PROGRAM isn't set")
-  options = exec.Start {
-    output: :pipe,
-    error: :inherit,
-    overrides: exec.any_environment(),
-    settings: [
-      exec.EnvVar {
-        name: "TIME_ZONE",
-        value: if is_late_in_utc() { "Pacific/Honolulu" } else { "UTC" },
-      },
-      exec.EnvVar { name: "MANAGER_NAME", value: "manager" },
-      exec.EnvVar { name: "MANAGER_PASSWORD", value: "a long password" },
-    ],
-  }
-
-  :started(server) = exec.start(program, options) else panic("the server didn't start")
-  if Exec.stream(server, :output)?.next() is none { panic("the server didn't start") }
-  server
+  built.start(if is_late_in_utc() { "Pacific/Honolulu" } else { "UTC" })
 }
 
 // The visits have to be booked and checked in on one day, so the salon is put far from midnight.
 fn is_late_in_utc() -> Bool { Clock.now() - time.date(Clock.now()).start_of_day() > 20h }
-
-// Signs up or logs in, and returns the member's id and a client that has their token.
-fn enter(path: Url, name: Str) -> (Text, Client) {
-  url = settings.url("URL") else panic("URL isn't set")
-  var client = Client { site: web.site(url) }
-  joined = client.post_json<Joined>(
-    path,
-    json.object().put("name", name).put("password", password).finish(),
-  )
-  client.auth = web.bearer_from_secret(copy joined.token, url)
-  (joined.id, client)
-}
-
-fn put(client: Client, path: Url, body: json.Whole) {
-  _ = client.request(path, web.Request { method: "PUT", body: :json(body) })
-}
 
 fn longest_label(number: Int) -> Text { number.zero_pad(64) }
 
@@ -137,22 +100,11 @@ fn hire(manager: Client, name: Str) -> Client {
   groomer
 }
 
-fn is_signed_in(client: Client) -> Bool {
-  match client.send("/groomers", web.Request {}) {
-    :response(reply) if reply.status is 200 | 401 => reply.status == 200
-    else => panic("a list got some other answer")
-  }
-}
-
-type Shifts = List<(Text, Text)>
-data Hours is Json { week: Map<Text, Shifts>, dates: Map<Text, Shifts> }
-
 fn give_longest_hours(manager: Client, groomer_id: Str) {
   shifts: Shifts = [("00:00", "00:15"), ("00:30", "00:45"), ("01:00", "01:15"), ("01:30", "24:00")]
-  weekdays: List<Text> = ["mon", "tue", "wed", "thu", "fri", "sat", "sun"]
   dates = List.filled_by(most_dates, days => time.date(Clock.now() + 24h * days))
   put(manager, "/groomers/{groomer_id}/hours", json.encode(Hours {
-    week: Map.of(weekdays, weekday => (copy weekday, copy shifts)),
+    week: built.every_day(shifts).week,
     dates: Map.of(dates, date => ("{date}", copy shifts)),
   }))
 }

@@ -1,0 +1,109 @@
+// A salon on the built server, and ways to fill its diary.
+import exec
+import json { Json }
+import tasks
+import time { Date, TimeOfDay }
+import tzdata
+import web { Client }
+import zone { LocalTime }
+import ./built { enter, Hours, put, Row }
+
+pub data Member { id: Text, client: Client }
+
+pub data Salon {
+  zone_name: Setting,
+  folder: Setting,
+  server: exec.Child,
+  manager: Client,
+  groomers: List<Member> = [],
+  today: Date,
+}
+
+pub data Abilities is Json {
+  coats: List<Text> = ["short", "long", "double", "curly", "wire", "hairless", "feathered"],
+  sizes: List<Text> = ["small", "medium", "large", "giant"],
+  handling: List<Text> = ["biting", "anxious", "elderly", "young", "medical"],
+}
+
+pub data Dog is Json {
+  name: Text = "Rex",
+  kind: Text = "dog",
+  coat: Text = "short",
+  size: Text = "small",
+  handling: List<Text> = [],
+}
+
+pub data Booking is Json { id: Text, stage: Text, groomer: Text?, held_for: Text? }
+data Page is Json { bookings: List<Booking>, next: Text? }
+
+pub fn join(name: Str) -> Member {
+  (id, client) = enter("/join", name)
+  Member { id, client }
+}
+
+// Its groomers are qualified for everything, and have no hours yet.
+pub fn open(zone_name: Setting, folder: Setting, groomers: Int) -> Salon {
+  server = built.start(zone_name, folder)
+  (_, manager) = enter("/login", "manager")
+  var salon = Salon { zone_name, folder, server, manager, today: time.date(Clock.now()) }
+  for number in 0..groomers {
+    groomer = join("groomer{number}")
+    salon.set_abilities(groomer, Abilities {})
+    salon.groomers.push(groomer)
+  }
+
+  salon
+}
+
+pub fn Salon.kill(self) { _ = exec.stop(@server, :kill, 0s) }
+
+pub fn Salon.restart(edit self) {
+  @kill()
+  @server = built.start(@zone_name, @folder)
+}
+
+pub fn nine_to_five() -> Hours { built.every_day([("09:00", "17:00")]) }
+
+pub fn Salon.set_hours(self, groomer: Member, hours: Hours) {
+  put(@manager, "/groomers/{groomer.id}/hours", json.encode(hours))
+}
+
+pub fn Salon.set_abilities(self, groomer: Member, abilities: Abilities) {
+  put(@manager, "/groomers/{groomer.id}", json.encode(abilities))
+}
+
+pub fn Salon.close(self, member: Member) { _ = @manager.post("/members/{member.id}/close", :empty) }
+
+pub fn Salon.date_in(self, days: Int) -> Date { @today.plus_days(days) else panic("it's soon") }
+
+pub fn Member.add_dog(self, dog: Dog = Dog {}) -> Text {
+  @client.post_json<Row>("/pets", json.encode(dog)).id
+}
+
+// Books a new dog at that hour on each of the next days, and returns the dog's id.
+pub fn Salon.book_daily(self, owner: Member, hour: Int, days: Int, dog: Dog = Dog {}) -> Text {
+  salon_zone = tzdata.load(@zone_name) else panic("that's a time zone")
+  time_of_day = TimeOfDay.from_ms_since_midnight((1h * hour).ms())
+  (client, pet) = (owner.client, owner.add_dog(dog))
+  starts = List.filled_by(days, day => {
+    shown = LocalTime { date: @date_in(day + 1), time: time_of_day }
+    :unique(moment) = salon_zone.to_moment(shown) else panic("the clocks don't change then")
+    moment
+  })
+
+  _ = tasks.map_index(days, max_tasks: 64, day => {
+    wish = json.object().put("pet", pet).put("starts", starts[day])
+    _ = client.post("/bookings", :json(wish.finish()))
+  })
+
+  pet
+}
+
+pub fn Salon.bookings(self, only_uncovered: Bool = false) -> List<Booking> {
+  var all = List<Booking>(), from = ""
+  loop {
+    page = @manager.get_json<Page>("/bookings?uncovered={only_uncovered}&limit=200&from={from}")
+    all.append(page.bookings)
+    from = page.next else return all
+  }
+}
