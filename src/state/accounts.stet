@@ -17,6 +17,20 @@ pub fn State.close_account(edit self, edit tx: Tx, member_id: Str, salon_zone: Z
     }
   }
 
+  // They keep no time but that of a pet in the salon, and nobody else's booking is canceled.
+  claim if succeeds {
+    every id: Text {
+      if (old @bookings).row(id) is some(was) {
+        @bookings.row(id) is some(now)
+          and if was.owner == member_id and was.stage is :booked {
+            now.stage is :canceled
+          } else {
+            now.stage == was.stage and (now == was or was.is_with(member_id))
+          }
+      }
+    }
+  }
+
   require_role(tx, manager_role)
   if member_id == tx.user_id {
     fail error.conflict("only another manager can close your account", code: "own_account")
