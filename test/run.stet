@@ -58,6 +58,7 @@ data LargestPet is Json {
   coat: Text = "short",
   size: Text = "small",
   handling: List<Text> = List.filled(20, "biting"),
+  version: Int? = none,
 }
 
 // Takes a small dog with every vaccination as far as its bath, and returns its booking's id. Its
@@ -80,7 +81,7 @@ fn bathe_a_dog(owner: Client, groomer: Client) -> Text {
     _ = groomer.post("/bookings/{booking}/{step}", :empty)
   }
 
-  put(groomer, "/pets/{pet}", json.encode(LargestPet { kind: "dog" }))
+  put(groomer, "/pets/{pet}", json.encode(LargestPet { kind: "dog", version: 1 }))
   booking
 }
 
