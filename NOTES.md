@@ -64,8 +64,9 @@
   `off_shift`.
 - Only the booking on which a pet is in the salon is let off its groomer's shifts, and not the pet's
   other bookings. New hours also take away an open booking that's in the past and outside them.
-- A hold never expires, and is never moved to make room for another booking. A closed owner's
-  bookings keep their time until staff cancel them.
+- A hold never expires, and is never moved to make room for another booking.
+- Closing an account also cancels its `booked` bookings whose start has passed. As with any
+  cancellation, one that was accepted still names its groomer, unless that's the closed member.
 - A withdrawal isn't remembered, so a later request may hold the booking for that groomer again. The
   manager's withdrawal of an uncovered booking changes nothing.
 - If the salon's time zone is changed, earlier bookings are still listed and checked in on the days

@@ -130,8 +130,10 @@ at the start that it had. A move's refusals come in this order:
 
 A closed member's tokens and logins are refused, their name stays taken, and `GET /members` shows
 them as `closed`. A groomer is let go, and giving them abilities gets 409 `account_closed`. The
-member's own pets and bookings stay, for staff to finish or cancel. To shut out a former manager,
-restart with a `MANAGER_NAME` that no member has, and close the old account as the new manager.
+member's own bookings that are still `booked` are canceled, before any booking is held afresh. Their
+pets stay, and staff finish a visit that has begun. If an earlier release closed the account, close
+it again to cancel its bookings. To shut out a former manager, restart with a `MANAGER_NAME` that no
+member has, and close the old account as the new manager.
 
 Members, pets and bookings are listed in pages: pass `limit`, and a page's `next` as `from`. A
 refusal looks like `{"error":"cage_full","message":"…"}`. A write that repeats an `Idempotency-Key`
@@ -176,7 +178,8 @@ Changes take effect one at a time. Those marked * are also checked as each chang
 - A pet is registered and booked only by its owner. Only they or staff change the pet or its
   bookings, and neither is ever deleted. *
 - Only a manager closes an account, and never their own. Closing takes that member off every open
-  booking that they'd accepted, or that was held for them.
+  booking that they'd accepted, or that was held for them. It cancels each of their own that's still
+  `booked`, and changes no other booking.
 
 ### Of today's date
 - A pet is checked in, or becomes another kind during its visit, only if its required vaccinations

@@ -1,4 +1,5 @@
 // What closing an account does to that member's own bookings.
+import tasks
 import server/scenarios { kill, start }
 import ./desk { add_pet, close_account, id_of }
 import ./monday { with_hours }
@@ -24,12 +25,51 @@ test "closing an account cancels its bookings and frees their time, but a pet in
       expect bookings.map(booking => manager.get(booking).text_at("stage"))
         == ["checked_in", "canceled", "canceled"]
       expect manager.get(accepted).text_at("stage") == "canceled"
-      expect salon.cover(bookings[0]) == "accepted by gil"
+      expect salon.covers([bookings[0], accepted]) == ["accepted by gil", "accepted by gil"]
       kill()
       start([])
     }
 
     expect salon.cover(salon.book("12:00")) == "held for gil"
     expect gil.try_to("finish", bookings[0]) == "200"
+  })
+}
+
+test "a closed groomer's own bookings are canceled before any is held afresh" {
+  with_hours(salon => {
+    (manager, gil) = (salon.manager, salon.gil)
+    anns = salon.book("09:00")
+    gils = "/bookings/{monday.try_to_book(gil.client, add_pet(gil.client), "09:00").text_at("id")}"
+    expect salon.covers([anns, gils]) == ["held for gil", "held for hal"]
+
+    expect close_account(manager, gil.id) == "200"
+    expect salon.cover(anns) == "held for hal" and manager.get(gils).text_at("stage") == "canceled"
+  })
+}
+
+test "the time that a closing frees isn't given to a booking that was already uncovered" {
+  with_hours(salon => {
+    (waiting, bob) = (salon.book("12:00"), desk.sign_up("bob"))
+    expect salon.gil.try_to("withdraw", waiting) == "200"
+    expect monday.try_to_book(bob, add_pet(bob), "12:00").status() == 201
+    expect close_account(salon.manager, id_of("bob")) == "200"
+    expect desk.listed(salon.manager, "/bookings?uncovered=true") == [waiting]
+  })
+}
+
+test "an owner keeps no booking that they make as their account is closed" {
+  with_hours(salon => {
+    (pet, ann_id) = (add_pet(salon.ann), id_of("ann"))
+    replies = simulate(only: [], () => tasks.map_index(2, i => if i == 0 {
+      salon.manager.post("/members/{ann_id}/close", "")
+    } else {
+      monday.try_to_book(salon.ann, pet, "12:00")
+    }))
+
+    stages =
+      desk.listed(salon.manager, "/bookings").map(path => salon.manager.get(path).text_at("stage"))
+    statuses = replies.map(reply => reply.status())
+    expect (statuses == [200, 201] and stages == ["canceled"])
+      or (statuses == [200, 401] and stages.is_empty())
   })
 }

@@ -29,6 +29,8 @@
 // - A closed account acts or keeps a booking, or the last manager's is closed. server/members shuts
 //   it out, and `State.rules` checks each change. Only `State.close_account` closes one, and it
 //   claims that the caller is a manager who stays open.
+// - A closed account's bookings go on taking groomers' time. `State.close_account` claims to cancel
+//   all that are still `booked`.
 // - An owner sees another's pet or booking. The tables are private, and state/access.stet gives out
 //   their rows. privacy.stet has a proof that refusals reveal nothing, and a test of every route.
 // - A request that's safe is refused. state/service.stet says when the main ones have to succeed.

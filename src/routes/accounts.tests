@@ -52,7 +52,7 @@ test "only a manager closes an account, and not their own" {
   })
 }
 
-test "a closed groomer is let go, and a closed owner's bookings are left for staff" {
+test "a closed groomer is let go, and a closed owner's pet in the salon is left for staff" {
   with_server(() => {
     (manager, ann) = (desk.log_in("manager"), sign_up("ann"))
     gil = hire(manager, "gil")
@@ -75,7 +75,7 @@ test "a closed groomer is let go, and a closed owner's bookings are left for sta
     expect manager.get("/pets").int_at("pets.size") == 2
     expect manager.delete("{drying}/cage").text_at("stage") == "bathed"
     expect manager.post("{drying}/finish", "").text_at("stage") == "finished"
-    expect manager.post("{accepted}/cancel", "").text_at("stage") == "canceled"
+    expect manager.get(accepted).text_at("stage") == "canceled"
   })
 }
 
@@ -107,6 +107,7 @@ test "a manager who grooms is let go too when they're closed" {
     mia = desk.log_in("mia")
     expect close_account(mia, former_id) == "200"
     expect mia.get(booking).json_at("groomer") == "null"
+    expect mia.get(booking).text_at("stage") == "canceled"
     expect outcome(mia.put("/groomers/{former_id}", abilities)) == "409 account_closed"
   })
 }

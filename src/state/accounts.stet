@@ -5,7 +5,7 @@ part of state
 fn is_closed(tx: Tx, member_id: Str) -> Bool { tx.members.get(member_id)?.disabled == true }
 
 // server/members also refuses a write that's under way when its caller is closed. So of two
-// managers who close each other, one stays. The member's own pets and bookings are left for staff.
+// managers who close each other, one stays. A pet of theirs that's in the salon is left for staff.
 pub fn State.close_account(edit self, edit tx: Tx, member_id: Str, salon_zone: Zone) {
   claim before members.disable(_, closed, _, _) {
     closed == member_id and closed != (old tx).user_id and (old tx).role >= manager_role
@@ -36,6 +36,8 @@ pub fn State.close_account(edit self, edit tx: Tx, member_id: Str, salon_zone: Z
     fail error.conflict("only another manager can close your account", code: "own_account")
   }
 
+  // This comes first, so that the bookings that they lose as a groomer can have the time it frees.
+  @cancel_bookings_of(member_id)
   @let_go(member_id, tx.now, salon_zone)
 
   // `members.as_staff` wouldn't let one manager close another.

@@ -153,6 +153,42 @@ pub fn State.cancel(edit self, tx: Tx, id: Str) {
   @bookings.put(id, Booking { ..booking, stage: :canceled, held_for: none })
 }
 
+// The booking once its owner's account is closed. If they'd accepted it themselves, they lose it.
+fn Booking.abandoned(self) -> Booking {
+  groomer = if @groomer == @owner { none } else { @groomer }
+  Booking { ..self, stage: :canceled, groomer, held_for: none }
+}
+
+// Cancels each of the owner's bookings that's still `booked`.
+fn State.cancel_bookings_of(edit self, owner: Str) {
+  claim if (old self).is_safe() { @is_safe() }
+  claim every key: Text {
+    was = (old @bookings).row(key)
+    @bookings.row(key)
+      == if was is some(row) and row.owner == owner and row.stage is :booked {
+        row.abandoned()
+      } else {
+        was
+      }
+  }
+
+  ids = @bookings.all_by(it => it.owner).under(owner).keys()
+  for done, id in ids {
+    invariant every key: Text {
+      was = (old @bookings).row(key)
+      @bookings.row(key)
+        == if ids[..done].has(key) and was is some(row) and row.stage is :booked {
+          row.abandoned()
+        } else {
+          was
+        }
+    }
+
+    booking = @indexed_booking(id)
+    if booking.stage is :booked { @bookings.put(id, booking.abandoned()) }
+  }
+}
+
 fn State.indexed_booking(self, id: Str) -> Booking {
   @bookings.get(id) else panic("bookings are never removed")
 }

@@ -121,6 +121,12 @@ fn State.release_unqualified(edit self, groomer_id: Str, now: Moment, salon_zone
     if @bookings.row(key) is some(booking) and booking.is_with(groomer_id) { @is_well_matched(key) }
   }
 
+  claim every key: Text {
+    if (old @bookings).row(key) is some(was) and not was.is_with(groomer_id) {
+      @bookings.row(key) == was
+    }
+  }
+
   ids = @bookings_with(groomer_id)
   var lost = List<Text>()
   for done, id in ids {
