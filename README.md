@@ -13,6 +13,12 @@ brief, and NOTES.md has the rules that must always hold, and the smaller ones.
 account, the first time that name is used. `HOST` (127.0.0.1), `PORT` (8080) and `DATA` (the folder
 `data`) are optional.
 
+`stet test --scripts` runs the tests, apart from the largest floods of bookings, which take several
+minutes. To run those, build the server, and then:
+
+    top=$PWD; cd "$(mktemp -d)"
+    PROGRAM=$top/tmp/main URL=http://127.0.0.1:8080 stet run $top/slow/flooded_diary.stet 2> log
+
 Here is one visit, in another shell:
 
 ```sh

@@ -72,6 +72,10 @@ pub fn Salon.set_abilities(self, groomer: Member, abilities: Abilities) {
   put(@manager, "/groomers/{groomer.id}", json.encode(abilities))
 }
 
+pub fn Salon.let_go(self, groomer: Member) {
+  _ = @manager.request("/groomers/{groomer.id}", web.Request { method: "DELETE" })
+}
+
 pub fn Salon.close(self, member: Member) { _ = @manager.post("/members/{member.id}/close", :empty) }
 
 pub fn Salon.date_in(self, days: Int) -> Date { @today.plus_days(days) else panic("it's soon") }
@@ -105,5 +109,16 @@ pub fn Salon.bookings(self, only_uncovered: Bool = false) -> List<Booking> {
     page = @manager.get_json<Page>("/bookings?uncovered={only_uncovered}&limit=200&from={from}")
     all.append(page.bookings)
     from = page.next else return all
+  }
+}
+
+// Sends the groomer's hours again and again, which has to hold more each time, until all are held.
+pub fn Salon.hold_the_rest(self, groomer: Member, hours: Hours) {
+  var left = @bookings(only_uncovered: true).size
+  while left > 0 {
+    @set_hours(groomer, hours)
+    still_left = @bookings(only_uncovered: true).size
+    if still_left >= left { panic("sending hours again held no more bookings") }
+    left = still_left
   }
 }

@@ -30,4 +30,19 @@ fn close_a_stranger_who_took_the_whole_diary() {
   salon.kill()
 }
 
-fn main() { close_a_stranger_who_took_the_whole_diary() }
+fn enter_the_first_hours_with_30_000_bookings_waiting() {
+  salon = flood.open("Europe/Paris", "waiting", groomers: 50)
+  for number in 0..50 {
+    owner = join("owner{number}")
+    for hour in 9..17 { _ = salon.book_daily(owner, hour, days: 75) }
+  }
+
+  for groomer in salon.groomers { salon.set_hours(groomer, nine_to_five()) }
+  salon.hold_the_rest(salon.groomers[0], nine_to_five())
+  salon.kill()
+}
+
+fn main() {
+  close_a_stranger_who_took_the_whole_diary()
+  enter_the_first_hours_with_30_000_bookings_waiting()
+}
