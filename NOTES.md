@@ -1,10 +1,7 @@
 # Notes
 
 ## Open questions about the spec
-- May a pet that's in the salon be moved to another day? The ticket on moves lets staff move any
-  open booking, but rule 2 says that such a pet's day never changes, since its vaccinations were
-  checked for that day. The rule is kept. A move that would break it, and that nothing else refuses,
-  gets 409 `pet_in_salon`. So a pet that has stayed overnight can't be moved at all.
+None.
 
 ## Rules that must always hold
 1. No groomer has a pet whose coat, size or handling needs they aren't qualified for. Only a
@@ -31,6 +28,8 @@
 13. A move changes no other booking, and a refused move changes nothing.
 14. Staff change a pet's kind, coat or size, or take off a need, only from its present version.
 15. No pet is put in a cage with another while either has a vaccination due.
+16. Owners' bookings never stop the manager from closing an account, letting a groomer go, or
+    changing abilities or hours.
 
 ## Other rules
 - Only staff record a pet's vaccinations, from the certificate.
@@ -53,6 +52,9 @@
   the one on which it starts, in the time zone that the salon had when it was booked or last moved.
 - Staff may move a booking whose start has passed, another groomer's, or their own pet's. Neither
   its owner nor its groomer is asked or told, and the old time isn't recorded.
+- A pet that has stayed in the salon overnight can't be moved at all.
+- New hours try the earliest uncovered bookings, even those that nobody can take. If they fill the
+  limit, later ones aren't reached until staff cancel or move some, or close their owner's account.
 - A booking that's moved while someone pages through a list may be on two of their pages, or on none.
 - Hours need both `week` and `dates`, though either may be empty. Even empty hours put hours in use,
   and they stay in use if every groomer is let go.

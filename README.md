@@ -126,6 +126,11 @@ a visit. The booking is held afresh if it's `booked` and hasn't started, the ear
 for a groomer it's being withdrawn from. An open booking with neither is *uncovered*, and is only
 tried again when it's moved, or anyone's hours are entered.
 
+When the manager closes an account, lets a groomer go, or changes abilities or hours, every loss
+takes effect. But only the earliest 50,000 ÷ *n* bookings, rounded up, are tried afresh, where *n*
+groomers have hours after the change. That's 1,000 for 50 groomers. Bookings that have started don't
+count. The rest stay uncovered, and sending anyone's hours again tries the earliest of those left.
+
 A moved booking keeps its id, pet, owner, stage, length and groomer, and never stands in its own
 way. With hours in use, one that's `booked` and has no groomer is held as a new one would be, even
 at the start that it had. A move's refusals come in this order:
@@ -234,9 +239,9 @@ booking's `held_for`. That they can't tell by which pet is only tested.
 - Only the first section, "Of every change", covers every route. The other four are proved of the
   code that today's routes call. That leaves out how a route reads its request and writes its reply,
   routes that are added later, panics and disk faults.
-- They say nothing of how long a request takes. A change that needs more than about a second of work
-  gets 422 `over_cpu`, and isn't saved. That happens to entering hours, if very many bookings are
-  uncovered (see REVIEWS.md).
+- They say nothing of how long a request takes. Closing an account, letting a groomer go, and
+  changing abilities or hours may take a minute, though the largest in the tests take under a second.
+  Any other change that needs more than about a second of work gets 422 `over_cpu`, and isn't saved.
 
 ## What's checked at run time
 - Only the manager changes a member's role, and to no more than groomer. Any other such change is
@@ -261,6 +266,7 @@ booking's `held_for`. That they can't tell by which pet is only tested.
 - That a new password needs the old one, and stops it and every earlier token.
 - Free times, ties between groomers, the uncovered list, which bookings new hours take away, and
   which are held afresh and for whom, by examples and against a plain model.
+- That a flooded diary doesn't stop the manager's changes, and how many bookings those try afresh.
 - That another owner can tell that a groomer's time is taken, but not by which pet.
 - One open booking a day for a pet, the 730 days, and the quotas.
 - Races for a booking, a groomer's time or a cage, and between a change to a pet and a check-in, an

@@ -14,7 +14,7 @@ import ./paging { PageWanted }
 
 pub fn add_routes(edit router: http.Router<Text>) {
   router.read("GET /members", list)
-  router.write("POST /members/:id/close", close)
+  router.with(groomers.replanning, group => group.write("POST /members/:id/close", close))
   router.write("POST /logout", log_out)
 
   // These hash a password, so they get a longer time limit.

@@ -11,10 +11,17 @@ import ../abilities { Abilities }
 import ../animal { BodySize, Choices, Coat, Handling }
 import ../state { database, groomer_role, Manager, manager_role, owner_role, Staff }
 
+// For the manager's changes that take bookings away. Owners decide how many there are, and all have
+// to go at once. Without a time limit of its route's own, a change is stopped after a second's
+// work.
+pub const replanning = http.Options { time_limit: 60s }
+
 pub fn add_routes(edit router: http.Router<Text>) {
   router.read("GET /groomers", list)
-  router.write("PUT /groomers/:id", set_abilities)
-  router.write("DELETE /groomers/:id", remove)
+  router.with(replanning, group => {
+    group.write("PUT /groomers/:id", set_abilities)
+    group.write("DELETE /groomers/:id", remove)
+  })
 }
 
 data AbilitiesForm is Json {

@@ -8,13 +8,14 @@ import server/http { Request, Response, SignedIn }
 import server/verbs { Verbs }
 import ../hours { Hours }
 import ../state { database, Manager, Staff, State, viewer_for }
+import ./groomers { replanning }
 
 pub fn add_routes(edit router: http.Router<Text>) {
   router.read("GET /groomers/:id/hours", show)
   router.read("GET /pets/:id/free-times", list_free_times)
 
   // The longest hours don't fit in the usual body if they're indented.
-  router.with(http.Options { max_body: 262_144 }, group => {
+  router.with(http.Options { ..replanning, max_body: 262_144 }, group => {
     // allow(mass-assignment): the manager replaces all of a groomer's hours
     group.write("PUT /groomers/:id/hours", replace_hours)
   })

@@ -55,12 +55,15 @@ fn Booking.cover(self) -> Text? {
 
 fn Booking.is_uncovered(self) -> Bool { @is_open() and @cover() is none }
 
+fn Booking.has_started(self, now: Moment) -> Bool { @stage is not :booked or @slot.starts < now }
+
 pub data BookingIndexes {
   time: store.Index<(Date, Moment)>,
   owner: store.Index<(Text, Date, Moment)>,
   open_for_pet: store.Index<Text>,
   groomer_time: store.Index<(Text, Int)>,  // A proof can't follow a range of Moments here.
   uncovered: store.Index<(Date, Moment)>,
+  waiting: store.Index<Int>,  // the starts of those that are uncovered and still `booked`
 }
 
 pub BookingIndexes is store.Indexes<Text, Booking> {
@@ -69,6 +72,10 @@ pub BookingIndexes is store.Indexes<Text, Booking> {
     @owner.add((booking.owner, booking.slot.day.date, booking.slot.starts))
     if booking.is_open() { @open_for_pet.add(booking.pet) }
     if booking.is_uncovered() { @uncovered.add((booking.slot.day.date, booking.slot.starts)) }
+    if booking.is_uncovered() and booking.stage is :booked {
+      @waiting.add(booking.slot.starts.micros())
+    }
+
     if booking.is_open() and booking.cover() is some(groomer) {
       @groomer_time.add((groomer, booking.slot.starts.micros()))
     }

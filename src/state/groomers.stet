@@ -97,7 +97,8 @@ fn State.is_qualified_for(self, groomer_id: Str, booking: Booking) -> Bool {
   @groomers.get(groomer_id) is some(listed) and listed.shortfall(@pet_of(booking).profile) is none
 }
 
-// The open bookings that the groomer has accepted, or that are held for them.
+// The open bookings that the groomer has accepted, or that are held for them, by earliest start
+// and then smallest id.
 fn State.bookings_with(self, groomer_id: Str) -> List<Text> {
   claim every id: Text {
     result.has(id) == (@bookings.row(id) is some(booking) and booking.is_with(groomer_id))
@@ -138,7 +139,10 @@ fn State.release_unqualified(edit self, groomer_id: Str, now: Moment, salon_zone
   }
 
   @release(lost)
-  @hold_afresh(lost, now, salon_zone)
+  upcoming = lost.filter(id => not @indexed_booking(id).has_started(now))
+  earliest = upcoming.first_items(@max_tries())
+  prove every id in earliest { lost.has(id) }
+  @hold_afresh(earliest, now, salon_zone)
 }
 
 spec fn State.others_are_qualified(self, groomer_id: Str) -> Bool {

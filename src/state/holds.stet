@@ -1,6 +1,11 @@
 // Which groomers are available, and whose time is held for a booking.
 part of state
 
+// Trying to hold a booking may take a look at every groomer who has hours. This is the most such
+// looks that one of the manager's changes takes, which is enough for 50 groomers and 1,000
+// bookings.
+const max_looks = 50_000
+
 // The open bookings that the groomer has accepted or that are held for them, and overlap the slot.
 fn State.clashes(self, groomer_id: Str, slot: Slot) -> List<Text> {
   claim every id in result { @is_clash(id, groomer_id, slot) }
@@ -188,6 +193,9 @@ fn State.release(edit self, ids: [Text]) {
   }
 }
 
+// How many bookings one of the manager's changes may try to hold afresh.
+fn State.max_tries(self) -> Int { max_looks.ceil_div(max(@hours.size(), 1)) }
+
 // Tries to hold each of these uncovered bookings, by earliest start and then smallest id.
 fn State.hold_afresh(edit self, ids: [Text], now: Moment, salon_zone: Zone) {
   claim if (old self).is_safe() { @is_safe() }
@@ -217,7 +225,7 @@ fn State.try_to_hold(edit self, id: Str, roster: [Text], now: Moment, salon_zone
 
   booking = @indexed_booking(id)
   if not booking.is_uncovered() { panic("a booking is released before it's held afresh") }
-  if booking.stage is not :booked or booking.slot.starts < now { return }
+  if booking.has_started(now) { return }
   animal = @pet_of(booking).profile
   held_for = @first_available(roster, animal, booking.slot, salon_zone) else return
   @bookings.put(id, Booking { ..booking, held_for })

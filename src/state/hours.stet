@@ -3,8 +3,8 @@ part of state
 
 pub fn State.hours_of(self, _: Staff, groomer_id: Str) -> Hours? { @hours.get(groomer_id) }
 
-// The groomer loses the bookings that are outside their new hours. Then every uncovered booking is
-// tried again, which no other change does.
+// The groomer loses the bookings that are outside their new hours. Then the earliest uncovered
+// bookings are tried again, whoever had them, which no other change does.
 pub fn State.set_hours(edit self, tx: Tx, groomer_id: Str, hours: Hours, salon_zone: Zone) {
   claim if (old self).is_safe() { @is_safe() }
   claim every key: Text {
@@ -24,8 +24,8 @@ pub fn State.set_hours(edit self, tx: Tx, groomer_id: Str, hours: Hours, salon_z
   }
 
   @release(lost)
-  uncovered = @bookings.all_by(it => it.uncovered).keys()
-  @hold_afresh(uncovered, tx.now, salon_zone)
+  upcoming = @bookings.all_by(it => it.waiting).from(tx.now.micros())
+  @hold_afresh(upcoming.limit(@max_tries()).keys(), tx.now, salon_zone)
 }
 
 // A groomer with no hours is never off shift, and a pet that's here has to be seen to at any hour.

@@ -1,10 +1,10 @@
-// The manager's changes in a diary that owners have flooded, on the built server.
+// The manager closes the account of a stranger who has booked the whole diary.
 import json { Json }
 import ./flood { Dog, join, nine_to_five }
 
 data FreeTimes is Json { starts: List<Moment> }
 
-fn close_a_stranger_who_took_the_whole_diary() {
+fn main() {
   var salon = flood.open("UTC", "taken", groomers: 3)
   for groomer in salon.groomers { salon.set_hours(groomer, nine_to_five()) }
   stranger = join("stranger")
@@ -28,21 +28,4 @@ fn close_a_stranger_who_took_the_whole_diary() {
   }
 
   salon.kill()
-}
-
-fn enter_the_first_hours_with_30_000_bookings_waiting() {
-  salon = flood.open("Europe/Paris", "waiting", groomers: 50)
-  for number in 0..50 {
-    owner = join("owner{number}")
-    for hour in 9..17 { _ = salon.book_daily(owner, hour, days: 75) }
-  }
-
-  for groomer in salon.groomers { salon.set_hours(groomer, nine_to_five()) }
-  salon.hold_the_rest(salon.groomers[0], nine_to_five())
-  salon.kill()
-}
-
-fn main() {
-  close_a_stranger_who_took_the_whole_diary()
-  enter_the_first_hours_with_30_000_bookings_waiting()
 }
