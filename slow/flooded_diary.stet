@@ -1,8 +1,8 @@
 // The floods that take minutes to book, so the gate leaves them out. README.md says how to run
 // this.
 import json
-import ../test/built { Hours, is_signed_in, put }
-import ../test/flood { Abilities, Dog, join, nine_to_five }
+import ../test/built { every_day, Hours, is_signed_in, put }
+import ../test/flood { Abilities, Dog, join, Member, nine_to_five, Salon }
 
 fn part_with_groomers_who_are_booked_solid() {
   var salon = flood.open("UTC", "solid", groomers: 50)
@@ -51,7 +51,36 @@ fn enter_hours_after_a_stranger_leaves_bookings_uncovered() {
   salon.kill()
 }
 
+// Returns how many dogs were booked for every day.
+fn book_until_memory_is_full(salon: Salon, strangers: [Member]) -> Int {
+  for dogs in 0..strangers.size * 13 {
+    _ = salon.book_daily(strangers[dogs / 13], dogs % 24, days: 729) catch refusal {
+      if refusal.code == "507" { return dogs }
+      fail refusal
+    }
+  }
+
+  panic("the memory was never full")
+}
+
+fn run_the_salon_once_bookings_have_filled_its_memory() {
+  salon = flood.open("UTC", "memory", groomers: 4, memory: "128M")
+  strangers = List.filled_by(40, number => join("stranger{number}"))
+  if book_until_memory_is_full(salon, strangers) < 130 {
+    panic("bookings were refused with plenty of memory left")
+  }
+
+  for groomer in salon.groomers { salon.set_hours(groomer, every_day([("00:00", "24:00")])) }
+  salon.set_abilities(salon.groomers[0], Abilities { sizes: ["large"] })
+  salon.let_go(salon.groomers[1])
+  salon.close(salon.groomers[2])
+  salon.set_hours(salon.groomers[3], Hours { week: Map() })
+  for stranger in strangers { salon.close(stranger) }
+  salon.kill()
+}
+
 fn main() {
+  run_the_salon_once_bookings_have_filled_its_memory()
   part_with_groomers_who_are_booked_solid()
   enter_hours_after_a_stranger_leaves_bookings_uncovered()
 }

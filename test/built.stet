@@ -11,7 +11,7 @@ pub data Row is Json { id: Text }
 pub const password: Str = "a long password"
 
 // Starts the server on the data in that folder, and waits until it says that it's ready.
-pub fn start(zone_name: Setting, folder: Setting = "data") -> exec.Child {
+pub fn start(zone_name: Setting, folder: Setting = "data", memory: Setting = "2G") -> exec.Child {
   program = settings.program("PROGRAM") else panic("PROGRAM isn't set")
   options = exec.Start {
     output: :pipe,
@@ -19,6 +19,7 @@ pub fn start(zone_name: Setting, folder: Setting = "data") -> exec.Child {
     overrides: exec.any_environment(),
     settings: [
       exec.EnvVar { name: "DATA", value: folder },
+      exec.EnvVar { name: "STET_MEMORY", value: memory },
       exec.EnvVar { name: "TIME_ZONE", value: zone_name },
       exec.EnvVar { name: "MANAGER_NAME", value: "manager" },
       exec.EnvVar { name: "MANAGER_PASSWORD", value: "a long password" },

@@ -13,6 +13,7 @@ pub data Member { id: Text, client: Client }
 pub data Salon {
   zone_name: Setting,
   folder: Setting,
+  memory: Setting,
   server: exec.Child,
   manager: Client,
   groomers: List<Member> = [],
@@ -42,10 +43,10 @@ pub fn join(name: Str) -> Member {
 }
 
 // Its groomers are qualified for everything, and have no hours yet.
-pub fn open(zone_name: Setting, folder: Setting, groomers: Int) -> Salon {
-  server = built.start(zone_name, folder)
+pub fn open(zone_name: Setting, folder: Setting, groomers: Int, memory: Setting = "2G") -> Salon {
+  server = built.start(zone_name, folder, memory)
   (_, manager) = enter("/login", "manager")
-  var salon = Salon { zone_name, folder, server, manager, today: time.date(Clock.now()) }
+  var salon = Salon { zone_name, folder, memory, server, manager, today: time.date(Clock.now()) }
   for number in 0..groomers {
     groomer = join("groomer{number}")
     salon.set_abilities(groomer, Abilities {})
@@ -59,7 +60,7 @@ pub fn Salon.kill(self) { _ = exec.stop(@server, :kill, 0s) }
 
 pub fn Salon.restart(edit self) {
   @kill()
-  @server = built.start(@zone_name, @folder)
+  @server = built.start(@zone_name, @folder, @memory)
 }
 
 pub fn nine_to_five() -> Hours { built.every_day([("09:00", "17:00")]) }
