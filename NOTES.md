@@ -39,7 +39,8 @@ None.
 - Groomers are trusted with the records, their own pets' too. One can change a pet's coat or size to
   one that they're qualified for and then accept it, or record their own pet's vaccinations.
 - Anyone may sign up. Each account can make 10,000 bookings, which take about 3 MB, and closing it
-  doesn't free that. Enough of them fill the server's memory, and owners then can't book.
+  doesn't free that. New bookings get 507 `memory` from 32 MB short of 70% of the server's memory
+  limit, which leaves room for the manager's changes.
 - A vaccination is valid through its `valid_through` date. A new record replaces the old one, even
   if its date is earlier, so that a slip can be corrected.
 - A kind of animal needs no vaccinations until the manager lists some.

@@ -266,7 +266,8 @@ booking's `held_for`. That they can't tell by which pet is only tested.
 - That a new password needs the old one, and stops it and every earlier token.
 - Free times, ties between groomers, the uncovered list, which bookings new hours take away, and
   which are held afresh and for whom, by examples and against a plain model.
-- That a flooded diary doesn't stop the manager's changes, and how many bookings those try afresh.
+- That a flooded diary doesn't stop the manager's changes, even on a server with 128 MB of memory,
+  and how many bookings those changes try afresh.
 - That another owner can tell that a groomer's time is taken, but not by which pet.
 - One open booking a day for a pet, the 730 days, and the quotas.
 - Races for a booking, a groomer's time or a cage, and between a change to a pet and a check-in, an

@@ -1,8 +1,10 @@
 // The routes for bookings.
+import error
 import json { Json }
 import settings
 import time { Date }
 import zone { Zone }
+import server/config
 import server/http { Created, Request, Response, SignedIn }
 import server/saved_state { Tx }
 import server/verbs { Verbs }
@@ -64,10 +66,19 @@ pub fn changed(state: State, tx: Tx, id: Str) -> Response {
 
 data BookingForm is Json { pet: Text, starts: Moment }
 
+// Bookings stop this many bytes before the memory is full. The manager's changes need the room, to
+// take away or cancel thousands of them at once.
+const memory_kept_for_manager = 32 << 20
+
 fn add(caller: SignedIn<Text>, request: Request, form: BookingForm) -> Response {
   salon_zone = settings.Given<Zone>.get()
+  has_room = config.has_memory_for_growth(memory_kept_for_manager)
   database.write(request, caller, (state, tx) => {
     id = state.book(edit tx, form.pet, form.starts, salon_zone)
+    if not has_room {
+      fail error.new(507, "there's no room to save it", code: "memory")
+    }
+
     Created(view_of(state, writer_for(tx), id)).respond()
   })
 }
