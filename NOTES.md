@@ -47,8 +47,8 @@ None.
 - Vaccinations never block a booking. If a pet's kind changes during its visit, they're checked for
   both its booking's day and the date of the change.
 - A pet that stays overnight may share a cage if its vaccinations were valid on its booking's day.
-- If pets are sharing a cage when one's vaccination falls due, putting either in that same cage again
-  gets `must_dry_alone`, and it stays there.
+- If pets are sharing a cage when one's vaccination falls due, putting either in that same cage
+  again gets `must_dry_alone`, and it stays there.
 - An appointment starts between now and 730 days ahead, and needn't be on a quarter hour. Its day is
   the one on which it starts, in the time zone that the salon had when it was booked or last moved.
 - Staff may move a booking whose start has passed, another groomer's, or their own pet's. Neither

@@ -240,8 +240,8 @@ booking's `held_for`. That they can't tell by which pet is only tested.
   code that today's routes call. That leaves out how a route reads its request and writes its reply,
   routes that are added later, panics and disk faults.
 - They say nothing of how long a request takes. Closing an account, letting a groomer go, and
-  changing abilities or hours may take a minute, though the largest in the tests take under a second.
-  Any other change that needs more than about a second of work gets 422 `over_cpu`, and isn't saved.
+  changing abilities or hours are allowed a minute, and took under a second in the tests. Any other
+  change that needs more than about a second of work gets 422 `over_cpu`, and isn't saved.
 
 ## What's checked at run time
 - Only the manager changes a member's role, and to no more than groomer. Any other such change is

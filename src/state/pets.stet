@@ -124,6 +124,8 @@ pub fn State.edit_pet(
   pet = Pet { ..was, name, profile, is_corrected, version }
   @pets.put(id, pet)
   lost = @refit_bookings(writer, id, profile.size)
+
+  // Refitting leaves the salon safe again, which holding afresh relies on.
   prove if (old self).is_safe() { @groomers_are_qualified() }
   prove if (old self).is_safe() { @nobody_is_double_booked() }
   prove if (old self).is_safe() { @pets_have_one_visit_at_a_time() }
