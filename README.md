@@ -13,6 +13,11 @@ brief, and NOTES.md has the rules that must always hold, and the smaller ones.
 account, the first time that name is used. `HOST` (127.0.0.1), `PORT` (8080) and `DATA` (the folder
 `data`) are optional.
 
+Give the server at least 128 MB of memory. Its limit is `STET_MEMORY`, as in `STET_MEMORY=256M`, or
+else that of its container or its machine. New bookings get 507 `memory` once the memory in use is
+within 32 MB of 70% of that limit, which leaves room for the manager's changes. So with
+`STET_MEMORY=48M` even the first booking is refused, and 128 MB has room for about 100,000.
+
 `stet test --scripts` runs the tests, apart from the largest floods of bookings, which take several
 minutes. To run those, build the server, and then:
 
