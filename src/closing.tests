@@ -2,7 +2,7 @@
 import tasks
 import server/scenarios { kill, start }
 import ./desk { add_pet, close_account, id_of }
-import ./monday { with_hours }
+import ./monday { at, with_hours }
 
 with scenarios
 
@@ -11,13 +11,13 @@ test "closing an account cancels its bookings and frees their time, but a pet in
     (manager, gil, bob) = (salon.manager, salon.gil, desk.sign_up("bob"))
     monday.wait_until("08:00")
     (here, missed, held) = (add_pet(bob), add_pet(bob), add_pet(bob))
-    bookings = [(here, "10:00"), (missed, "09:00"), (held, "12:00")].map(((pet, starts)) => {
-      "/bookings/{monday.try_to_book(bob, pet, starts).text_at("id")}"
-    })
+    bookings = [(here, "10:00"), (missed, "09:00"), (held, "12:00")].map(
+      ((pet, clock)) => desk.book(bob, pet, at(clock))
+    )
 
-    accepted = desk.book(bob, here, "03-15T04:00")
+    accepted = desk.book(bob, here, desk.utc("03-15T09:00"))
     for step in ["accept", "check-in"] { expect gil.try_to(step, bookings[0]) == "200" }
-    expect gil.try_to("accept", accepted) == "200" and salon.is_full_at("12:00")
+    expect gil.try_to("accept", accepted) == "200" and salon.is_full_at(at("12:00"))
     monday.wait_until("09:30")
 
     expect close_account(manager, id_of("bob")) == "200"
@@ -30,7 +30,7 @@ test "closing an account cancels its bookings and frees their time, but a pet in
       start([])
     }
 
-    expect salon.cover(salon.book("12:00")) == "held for gil"
+    expect salon.cover(salon.book(at("12:00"))) == "held for gil"
     expect gil.try_to("finish", bookings[0]) == "200"
   })
 }
@@ -38,8 +38,8 @@ test "closing an account cancels its bookings and frees their time, but a pet in
 test "a closed groomer's own bookings are canceled before any is held afresh" {
   with_hours(salon => {
     (manager, gil) = (salon.manager, salon.gil)
-    anns = salon.book("09:00")
-    gils = "/bookings/{monday.try_to_book(gil.client, add_pet(gil.client), "09:00").text_at("id")}"
+    anns = salon.book(at("09:00"))
+    gils = desk.book(gil.client, add_pet(gil.client), at("09:00"))
     expect salon.covers([anns, gils]) == ["held for gil", "held for hal"]
 
     expect close_account(manager, gil.id) == "200"
@@ -49,9 +49,9 @@ test "a closed groomer's own bookings are canceled before any is held afresh" {
 
 test "the time that a closing frees isn't given to a booking that was already uncovered" {
   with_hours(salon => {
-    (waiting, bob) = (salon.book("12:00"), desk.sign_up("bob"))
+    (waiting, bob) = (salon.book(at("12:00")), desk.sign_up("bob"))
     expect salon.gil.try_to("withdraw", waiting) == "200"
-    expect monday.try_to_book(bob, add_pet(bob), "12:00").status() == 201
+    expect desk.try_to_book(bob, add_pet(bob), at("12:00")).status() == 201
     expect close_account(salon.manager, id_of("bob")) == "200"
     expect desk.listed(salon.manager, "/bookings?uncovered=true") == [waiting]
   })
@@ -63,7 +63,7 @@ test "an owner keeps no booking that they make as their account is closed" {
     replies = simulate(only: [], () => tasks.map_index(2, i => if i == 0 {
       salon.manager.post("/members/{ann_id}/close", "")
     } else {
-      monday.try_to_book(salon.ann, pet, "12:00")
+      desk.try_to_book(salon.ann, pet, at("12:00"))
     }))
 
     stages =

@@ -1,9 +1,10 @@
 // What the scenario tests share. They run the real server on a simulated network, disk and clock.
 import json
+import time
 import server/scenarios { Reply, TestClient, anonymous, as_user, start }
 import ./main
 
-// A scene starts at 04:00 on 2027-03-01, by the salon's clocks.
+// A scene starts at 09:00 UTC on 2027-03-01, which is 04:00 in New York.
 pub fn with_server(scene: fn()) { with_server_in("America/New_York", scene) }
 
 pub fn with_server_in(zone_name: Str, scene: fn()) {
@@ -85,17 +86,36 @@ pub fn hire(
   Groomer { id, client: as_user(name).with_login(joined) }
 }
 
-// `starts` is a time in the first months of 2027 on the salon's clocks, as in "03-01T10:00".
-pub fn try_to_book(owner: TestClient, pet: Str, starts: Str) -> Reply {
-  owner.post(
-    "/bookings",
-    json.object().put("pet", pet).put("starts", "2027-{starts}:00-05:00").finish(),
-  )
+// A time in 2027, as in "03-01T10:00".
+pub fn utc(date_and_time: Str) -> Moment {
+  time.parse("2027-{date_and_time}:00Z") else panic("that's a time")
+}
+
+// The same on New York's clocks, until they go forward on March 14.
+pub fn new_york(date_and_time: Str) -> Moment { utc(date_and_time) + 5h }
+
+// This is on the day that a scene starts, both in UTC and in New York, where it's 10:00.
+const later_today = utc("03-01T15:00")
+
+pub fn try_to_book(owner: TestClient, pet: Str, starts: Moment) -> Reply {
+  owner.post("/bookings", json.object().put("pet", pet).put("starts", starts).finish())
 }
 
 // Returns the booking's path.
-pub fn book(owner: TestClient, pet: Str, starts: Str = "03-01T10:00") -> Text {
+pub fn book(owner: TestClient, pet: Str, starts: Moment = later_today) -> Text {
   "/bookings/{try_to_book(owner, pet, starts).text_at("id")}"
+}
+
+// A pet's id, and the path of its booking.
+pub data Visit { pet: Text, booking: Text }
+
+pub fn book_new_pet(
+  owner: TestClient,
+  starts: Moment = later_today,
+  form: PetForm = PetForm {},
+) -> Visit {
+  pet = add_pet(owner, form)
+  Visit { pet, booking: book(owner, pet, starts) }
 }
 
 pub fn try_to_move(client: TestClient, booking: Str, starts: Moment) -> Reply {

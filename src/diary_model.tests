@@ -132,8 +132,7 @@ fn Diary.book(edit self, pet: Int, week: Int, start_at: Int) {
   @expect_free_times(pet, week)
   var booking = ModelBooking { pet, starts: minutes_at(week, start_at) }
   booking.held_for = @choice_for(booking)
-  form = json.object().put("pet", @pets[pet].id).put("starts", moment(booking.starts))
-  reply = @salon.ann.post("/bookings", form.finish())
+  reply = desk.try_to_book(@salon.ann, @pets[pet].id, moment(booking.starts))
   if booking.starts < @now {
     expect outcome(reply) == "400 bad_time"
   } else if @open.any(other => other.pet == pet and other.week() == week) {

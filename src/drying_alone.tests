@@ -1,8 +1,8 @@
 // Pets that are found to have a vaccination due once they're in the salon.
 import tasks
 import server/scenarios { move_clock }
-import ./desk { PetForm, require_vaccines, vaccinate }
-import ./today { with_salon }
+import ./desk { book_new_pet, PetForm, require_vaccines, vaccinate }
+import ./today { at, with_salon }
 
 with scenarios
 
@@ -13,7 +13,7 @@ test "a dog whose vaccination is found to have lapsed dries alone" {
   with_salon(salon => {
     gil = salon.gil.client
     expect require_vaccines(salon.manager, "dog", ["rabies"]) == "200"
-    (a, b) = (salon.book("10:00"), salon.book("12:00"))
+    (a, b) = (book_new_pet(salon.ann, at("10:00")), book_new_pet(salon.ann, at("12:00")))
     for visit in [a, b] {
       expect vaccinate(gil, visit.pet, "rabies", "2027-03-01") == "200"
       salon.bathe(visit)
@@ -34,8 +34,8 @@ test "a dog whose vaccination is found to have lapsed dries alone" {
 
 test "a newly required vaccination moves no animal, but one that's taken out can't go back" {
   with_salon(salon => {
-    (a, b) = (salon.book("10:00"), salon.book("12:00"))
-    cat = salon.book("14:00", PetForm { kind: "cat" })
+    (a, b) = (book_new_pet(salon.ann, at("10:00")), book_new_pet(salon.ann, at("12:00")))
+    cat = book_new_pet(salon.ann, at("14:00"), PetForm { kind: "cat" })
     for visit in [a, b, cat] { salon.bathe(visit) }
     for visit in [a, b] { expect salon.put_in("left", visit) == "200" }
 
@@ -53,10 +53,10 @@ test "a newly required vaccination moves no animal, but one that's taken out can
 }
 
 // Dogs need rabies, and two that have it through today have been bathed.
-fn two_bathed_dogs(salon: today.Salon) -> List<today.Visit> {
+fn two_bathed_dogs(salon: today.Salon) -> List<desk.Visit> {
   expect require_vaccines(salon.manager, "dog", ["rabies"]) == "200"
   ["10:00", "12:00"].map(starts => {
-    visit = salon.book(starts)
+    visit = book_new_pet(salon.ann, at(starts))
     expect vaccinate(salon.manager, visit.pet, "rabies", "2027-03-01") == "200"
     salon.bathe(visit)
     visit
@@ -92,7 +92,7 @@ test "what's due is judged for the booking's day, even if the pet has stayed ove
 test "a canceled booking has no vaccinations due" {
   with_salon(salon => {
     expect require_vaccines(salon.manager, "dog", ["rabies"]) == "200"
-    booking = salon.book("10:00").booking
+    booking = book_new_pet(salon.ann, at("10:00")).booking
     expect salon.ann.get(booking).json_at("vaccinations_due") == rabies
     expect salon.ann.post("{booking}/cancel", "").json_at("vaccinations_due") == "[]"
   })

@@ -2,7 +2,7 @@
 import json
 import server/scenarios { TestClient, start }
 import ./desk { add_pet, PetForm }
-import ./monday { before_hours, day_off, gils_shifts, with_hours }
+import ./monday { at, before_hours, day_off, gils_shifts, with_hours }
 
 with scenarios
 
@@ -33,7 +33,7 @@ test "free times are the quarter hours at which a groomer is available for that 
 
 test "free times leave out time that's taken, except by the pet's own bookings" {
   with_hours(salon => {
-    (a, b) = (salon.book("09:00"), salon.book("09:00"))
+    (a, b) = (salon.book(at("09:00")), salon.book(at("09:00")))
     c = add_pet(salon.ann)
     expect free_times(salon.ann, c) == "10:00 12:00"
     expect free_times(salon.ann, salon.ann.get(a).text_at("pet")) == usual_six

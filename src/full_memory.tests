@@ -1,9 +1,8 @@
 // The manager's changes once owners' bookings have filled the server's memory.
-import json
 import runtime
 import server/scenarios
 import ./desk { AbilitiesForm, outcome }
-import ./monday { with_hours }
+import ./monday { at, with_hours }
 
 with scenarios
 
@@ -15,15 +14,14 @@ test "a full memory stops owners from booking, but doesn't stop the manager" {
     for hour in 0..20 {
       pet = desk.add_pet(salon.ann)
       for week in 0..100 {
-        wish =
-          json.object().put("pet", pet).put("starts", monday.at("00:00") + 168h * week + 1h * hour)
-        expect salon.ann.post("/bookings", wish.finish()).status() == 201
+        starts = at("00:00") + 168h * week + 1h * hour
+        expect desk.try_to_book(salon.ann, pet, starts).status() == 201
       }
     }
 
     (late, ann_id) = (desk.add_pet(salon.ann), desk.id_of("ann"))
     runtime.simulate_memory_shortage(true)
-    expect outcome(monday.try_to_book(salon.ann, late, "22:00")) == "507 memory"
+    expect outcome(desk.try_to_book(salon.ann, late, at("22:00"))) == "507 memory"
 
     // Each of these takes or holds all 2,000 bookings.
     salon.set_abilities(gil, AbilitiesForm { sizes: ["large"] })

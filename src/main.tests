@@ -5,7 +5,7 @@ import server/request_search
 import server/scenarios { anonymous, as_user }
 import server/two_worlds
 import ./animal { Handling, Kind }
-import ./desk { add_pet, book, hire, log_in, sign_up, with_server }
+import ./desk { new_york, add_pet, book, hire, log_in, sign_up, with_server }
 
 with scenarios
 
@@ -41,7 +41,7 @@ fn set_up_customer(name: Str, uses_hours: Bool) -> Customer {
 
   // The customers share a salon, so one's bookings would take the other's groomer at the same time.
   clock = if name == access_test.names[0] { "10:00" } else { "13:00" }
-  booking = book(owner, pet, "03-01T{clock}")
+  booking = book(owner, pet, new_york("03-01T{clock}"))
   _ = desk.require_vaccines(manager, "dog", ["rabies"])
   _ = desk.vaccinate(groomer.client, pet, "rabies", "2027-03-01")
   _ = desk.set_cage(manager, "left", 2)
@@ -53,9 +53,8 @@ fn set_up_customer(name: Str, uses_hours: Bool) -> Customer {
   _ = groomer.move_to("left", booking)
   _ = groomer.client.delete("{booking}/cage")
   _ = groomer.try_to("finish", booking)
-  next_visit = book(owner, pet, "03-02T{clock}")
-  new_start = json.object().put("starts", "2027-03-03T{clock}:00-05:00")
-  _ = groomer.client.post("{next_visit}/move", new_start.finish())
+  next_visit = book(owner, pet, new_york("03-02T{clock}"))
+  _ = desk.try_to_move(groomer.client, next_visit, new_york("03-03T{clock}"))
   _ = owner.get("/pets/{pet}/free-times?day=2027-03-03")
   (closed, robbed) = (hire(manager, "{name}_closed"), hire(manager, "{name}_robbed").client)
   passwords =

@@ -67,7 +67,11 @@ fn open_salon() -> Salon {
 
   for at, kind in ["dog", "dog", "cat"] {
     id = desk.add_pet(owner, desk.PetForm { kind })
-    salon.pets.push(ModelPet { id, booking: desk.book(owner, id, "03-01T1{at * 3}:00"), kind })
+    salon.pets.push(ModelPet {
+      id,
+      booking: desk.book(owner, id, desk.new_york("03-01T1{at * 3}:00")),
+      kind,
+    })
   }
 
   for which in 0..2 {

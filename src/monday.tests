@@ -1,8 +1,7 @@
 // The salon that the tests of hours, held time and free times share. It's in UTC, and its times are
 // on Monday 2027-03-08, a week after a scene starts.
 import json
-import time
-import server/scenarios { Reply, TestClient, wait }
+import server/scenarios { TestClient, wait }
 import ./desk { AbilitiesForm, Groomer, PetForm }
 
 pub data Salon { manager: TestClient, ann: TestClient, gil: Groomer, hal: Groomer }
@@ -45,23 +44,17 @@ pub fn Salon.set_abilities(self, groomer: Groomer, abilities: AbilitiesForm) {
   expect @manager.put("/groomers/{groomer.id}", json.encode(abilities)).status() == 200
 }
 
-pub fn at(clock: Str) -> Moment {
-  time.parse("2027-03-08T{clock}:00Z") else panic("that's a time")
-}
+pub fn at(clock: Str) -> Moment { desk.utc("03-08T{clock}") }
 
 pub fn wait_until(clock: Str) { wait(at(clock) - Clock.now()) }
 
-pub fn try_to_book(owner: TestClient, pet: Str, starts: Str) -> Reply {
-  owner.post("/bookings", json.object().put("pet", pet).put("starts", at(starts)).finish())
-}
-
 // Books for a new pet of Ann's, and returns the booking's path.
-pub fn Salon.book(self, starts: Str, pet: PetForm = PetForm {}) -> Text {
-  "/bookings/{try_to_book(@ann, desk.add_pet(@ann, pet), starts).text_at("id")}"
+pub fn Salon.book(self, starts: Moment, pet: PetForm = PetForm {}) -> Text {
+  desk.book_new_pet(@ann, starts, pet).booking
 }
 
-pub fn Salon.is_full_at(self, starts: Str) -> Bool {
-  desk.outcome(try_to_book(@ann, desk.add_pet(@ann), starts)) == "409 no_groomer_free"
+pub fn Salon.is_full_at(self, starts: Moment) -> Bool {
+  desk.outcome(desk.try_to_book(@ann, desk.add_pet(@ann), starts)) == "409 no_groomer_free"
 }
 
 // Whose time the booking takes, as in "held for gil", "accepted by hal" or "uncovered".

@@ -19,7 +19,7 @@ fn Salon.starts_of(self, booking: Str) -> Moment {
 
 test "a moved booking is the same booking, its old time is free, and the lists follow it" {
   with_hours(salon => {
-    a = salon.book("09:00")
+    a = salon.book(at("09:00"))
     was = salon.ann.get(a).body
     moved = desk.try_to_move(salon.hal.client, a, at("09:30"))
     expect moved.status() == 200 and salon.cover(a) == "held for gil"
@@ -27,7 +27,7 @@ test "a moved booking is the same booking, its old time is free, and the lists f
     expect moved.body == was.replace("T09:00", "T09:30").replace("T10:00", "T10:30")
 
     expect move(salon.hal.client, a, at("12:00")) == "200"
-    b = salon.book("09:00")
+    b = salon.book(at("09:00"))
     expect salon.cover(b) == "held for gil"
     expect listed(salon.manager, "/bookings?day=2027-03-08") == [b, a]
 
@@ -41,7 +41,7 @@ test "a moved booking is the same booking, its old time is free, and the lists f
 
 test "a held booking is moved only if someone is available, whoever it was held for" {
   with_hours(salon => {
-    (a, b) = (salon.book("09:00"), salon.book("09:00"))
+    (a, b) = (salon.book(at("09:00")), salon.book(at("09:00")))
     expect salon.covers([a, b]) == ["held for gil", "held for hal"]
     expect move(salon.manager, b, at("12:00")) == "200" and salon.cover(b) == "held for gil"
     expect move(salon.manager, a, at("12:00")) == "409 no_groomer_free"
@@ -52,7 +52,7 @@ test "a held booking is moved only if someone is available, whoever it was held 
 
 test "an accepted booking keeps its groomer, who has to be free and on shift" {
   with_hours(salon => {
-    (a, b) = (salon.book("09:00"), salon.book("10:00"))
+    (a, b) = (salon.book(at("09:00")), salon.book(at("10:00")))
     expect salon.gil.try_to("accept", a) == "200" and salon.cover(b) == "held for gil"
     expect move(salon.manager, a, at("09:30")) == "409 groomer_busy"
     expect move(salon.manager, a, at("10:30")) == "409 groomer_busy"  // and off shift too
@@ -65,7 +65,7 @@ test "an accepted booking keeps its groomer, who has to be free and on shift" {
 
 test "an uncovered booking is held when it's moved" {
   with_hours(salon => {
-    a = salon.book("12:00")
+    a = salon.book(at("12:00"))
     salon.set_mondays(salon.gil, gils_shifts, day_off)
     expect salon.cover(a) == "uncovered"
     expect move(salon.manager, a, at("12:00")) == "409 no_groomer_free"
@@ -76,7 +76,8 @@ test "an uncovered booking is held when it's moved" {
 
 test "a move to the same start settles the hold afresh, and retries no other booking" {
   with_hours(salon => {
-    (gil, a, b, c) = (salon.gil, salon.book("09:00"), salon.book("10:00"), salon.book("12:00"))
+    (gil, a, b, c) =
+      (salon.gil, salon.book(at("09:00")), salon.book(at("10:00")), salon.book(at("12:00")))
     for booking in [a, b, c] { expect gil.try_to("withdraw", booking) == "200" }
     expect salon.covers([a, b, c]) == ["held for hal", "uncovered", "uncovered"]
 
@@ -87,7 +88,7 @@ test "a move to the same start settles the hold afresh, and retries no other boo
 
 test "a booking's day and its vaccinations due follow a move, and a pet has one booking a day" {
   with_hours(salon => {
-    (manager, a) = (salon.manager, salon.book("09:00"))
+    (manager, a) = (salon.manager, salon.book(at("09:00")))
     dog = manager.get(a).text_at("pet")
     expect desk.require_vaccines(manager, "dog", ["rabies"]) == "200"
     expect desk.vaccinate(manager, dog, "rabies", "2027-03-08") == "200"
@@ -100,7 +101,7 @@ test "a booking's day and its vaccinations due follow a move, and a pet has one 
       expect listed(client, "/bookings?day=2027-03-15") == [a]
     }
 
-    second = monday.try_to_book(salon.ann, dog, "09:00")
+    second = desk.try_to_book(salon.ann, dog, at("09:00"))
     expect second.status() == 201
     expect move(manager, "/bookings/{second.text_at("id")}", at("03:00") + week)
       == "409 already_booked"
@@ -109,7 +110,7 @@ test "a booking's day and its vaccinations due follow a move, and a pet has one 
 
 test "only staff move a booking, and its stage is refused before its time" {
   with_hours(salon => {
-    (manager, a) = (salon.manager, salon.book("09:00"))
+    (manager, a) = (salon.manager, salon.book(at("09:00")))
     for owner in [salon.ann, desk.sign_up("bob")] {
       expect desk.try_to_move(owner, a, at("12:00")).status() == 403
     }
@@ -128,7 +129,7 @@ test "only staff move a booking, and its stage is refused before its time" {
 
 test "a booking whose start has passed can be moved, and keeps its length" {
   with_hours(salon => {
-    a = salon.book("09:00", desk.PetForm { size: "large" })
+    a = salon.book(at("09:00"), desk.PetForm { size: "large" })
     wait_until("09:10")
     expect move(salon.manager, a, at("09:00")) == "400 bad_time"
     expect move(salon.manager, a, at("12:00")) == "409 no_groomer_free"
@@ -139,7 +140,7 @@ test "a booking whose start has passed can be moved, and keeps its length" {
 
 test "until hours are entered, only its groomer's other bookings stand in a move's way" {
   before_hours(salon => {
-    (a, b) = (salon.book("09:00"), salon.book("09:00"))
+    (a, b) = (salon.book(at("09:00")), salon.book(at("09:00")))
     moved = desk.try_to_move(salon.manager, a, at("03:10"))
     expect moved.status() == 200 and moved.json_at("ends") == json.encode(at("04:10"))
     expect salon.cover(a) == "uncovered"
@@ -153,7 +154,7 @@ test "until hours are entered, only its groomer's other bookings stand in a move
 // It's 08:00, and Gil has checked in the pet of a booking at 09:00. Returns that booking.
 fn Salon.check_in_early(self) -> Text {
   wait_until("08:00")
-  booking = @book("09:00")
+  booking = @book(at("09:00"))
   for step in ["accept", "check-in"] { expect @gil.try_to(step, booking) == "200" }
   booking
 }
@@ -191,7 +192,7 @@ test "a drying pet that has no groomer stays uncovered, in its cage and on its d
 
 test "a move goes by the time zone that the salon has now" {
   before_hours(salon => {
-    (here, waiting) = (salon.check_in_early(), salon.book("12:00"))
+    (here, waiting) = (salon.check_in_early(), salon.book(at("12:00")))
     start(["TIME_ZONE=Pacific/Auckland"])  // Its Tuesday begins at 11:00 UTC.
     expect desk.try_to_move(salon.manager, waiting, at("12:00")).text_at("day") == "2027-03-09"
     expect move(salon.manager, here, at("11:00")) == "409 pet_in_salon"
@@ -201,12 +202,12 @@ test "a move goes by the time zone that the salon has now" {
 
 test "a groomer's last place goes to just one of two moves and a booking that come at once" {
   with_hours(salon => {
-    (a, b, pet) = (salon.book("09:00"), salon.book("09:00"), desk.add_pet(salon.ann))
+    (a, b, pet) = (salon.book(at("09:00")), salon.book(at("09:00")), desk.add_pet(salon.ann))
     expect salon.gil.try_to("accept", a) == "200"
     outcomes = simulate(only: [], () => tasks.map_index(3, i => match i {
       0 => move(salon.gil.client, a, at("12:00"))
       1 => move(salon.hal.client, b, at("12:00"))
-      else => outcome(monday.try_to_book(salon.ann, pet, "12:00"))
+      else => outcome(desk.try_to_book(salon.ann, pet, at("12:00")))
     }))
 
     expect outcomes == ["200", "409 no_groomer_free", "409 no_groomer_free"]
@@ -218,7 +219,7 @@ test "a groomer's last place goes to just one of two moves and a booking that co
 test "a pet isn't both checked in and moved to another day" {
   with_hours(salon => {
     wait_until("08:00")
-    a = salon.book("09:00")
+    a = salon.book(at("09:00"))
     expect salon.gil.try_to("accept", a) == "200"
     outcomes = simulate(only: [], () => tasks.map_index(2, i => if i == 0 {
       salon.gil.try_to("check-in", a)
@@ -233,19 +234,20 @@ test "a pet isn't both checked in and moved to another day" {
 // This runs many times, each with a crash, a power loss or a disk fault at a different point.
 test "whatever fails, a confirmed move stands, and a booking takes just one of its two times" {
   with_hours(salon => {
-    a = salon.book("10:00")
+    a = salon.book(at("10:00"))
     reply = simulate(() => desk.try_to_move(salon.manager, a, at("12:00")))
 
     // A move that failed may have been saved without its reply.
     is_moved = salon.starts_of(a) == at("12:00")
     expect is_moved or reply.end is not :status(200)
-    expect salon.is_full_at("12:00") == is_moved and salon.is_full_at("10:00") == not is_moved
+    expect salon.is_full_at(at("12:00")) == is_moved
+      and salon.is_full_at(at("10:00")) == not is_moved
   })
 }
 
 test "a list goes on from its cursor when the last booking on a page has been moved" {
   before_hours(salon => {
-    (a, b, c) = (salon.book("09:00"), salon.book("10:00"), salon.book("11:00"))
+    (a, b, c) = (salon.book(at("09:00")), salon.book(at("10:00")), salon.book(at("11:00")))
     next = salon.ann.get("/bookings?limit=1").text_at("next")
     expect move(salon.manager, a, at("12:00")) == "200"
     expect listed(salon.ann, "/bookings?from={next}") == [b, c, a]

@@ -2,8 +2,8 @@
 import json
 import tasks
 import server/scenarios { kill, start }
-import ./desk { edit_pet, PetForm }
-import ./today { with_salon }
+import ./desk { book_new_pet, edit_pet, PetForm }
+import ./today { at, with_salon }
 
 with scenarios
 
@@ -12,8 +12,8 @@ const stale: Str = "409 stale_version"
 test "an older form doesn't get a dog caged with a cat" {
   with_salon(salon => {
     (gil, hal) = (salon.gil.client, salon.hal.client)
-    rex = salon.book("10:00", PetForm { kind: "other" })
-    cat = salon.book("12:00", PetForm { kind: "cat" })
+    rex = book_new_pet(salon.ann, at("10:00"), PetForm { kind: "other" })
+    cat = book_new_pet(salon.ann, at("12:00"), PetForm { kind: "cat" })
     for visit in [rex, cat] { salon.bathe(visit) }
     expect salon.put_in("left", cat) == "200"
 
@@ -36,7 +36,7 @@ test "an older form doesn't get a dog caged with a cat" {
 
 test "an older form doesn't erase a need, and just one of two edits of a version is saved" {
   with_salon(salon => {
-    rex = salon.book("10:00")
+    rex = book_new_pet(salon.ann, at("10:00"))
     expect edit_pet(salon.ann, rex.pet, PetForm { handling: ["biting"] }) == "200"
     expect edit_pet(salon.manager, rex.pet, PetForm {}) == stale
     expect salon.version_of(rex.pet) == 2

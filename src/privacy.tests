@@ -3,7 +3,7 @@
 import json
 import server/scenarios { Reply, TestClient, anonymous }
 import server/two_worlds
-import ./desk { add_pet, book, Groomer, hire, log_in, sign_up, try_to_book, with_server }
+import ./desk { new_york, add_pet, book, Groomer, hire, log_in, sign_up, try_to_book, with_server }
 import ./monday
 
 with scenarios
@@ -17,8 +17,8 @@ data Scene { ann: TestClient, gil: Groomer, pet: Text = "", booking: Text = "" }
 fn Scene.play(self, event: Secret) -> Reply {
   reply = match event {
     :registered => @ann.post("/pets", json.encode(desk.PetForm { name: "Secret" }))
-    :booked => try_to_book(@ann, @pet, "03-01T10:00")
-    :moved => @gil.client.post("{@booking}/move", `{"starts":"2027-03-01T09:30:00-05:00"}`)
+    :booked => try_to_book(@ann, @pet, new_york("03-01T10:00"))
+    :moved => desk.try_to_move(@gil.client, @booking, new_york("03-01T09:30"))
     :vaccinated =>
       @gil.client.put("/pets/{@pet}/vaccinations/rabies", `{"valid_through":"2028-01-01"}`)
     :groomed => {
@@ -50,15 +50,15 @@ test "no other owner can tell what has happened to Ann's dog" {
     var scene = Scene { ann: sign_up("ann"), gil: hire(manager, "gil") }
 
     // Bo has rows on both sides of Ann's, so that his pages and their cursors could show a gap.
-    _ = book(bo, add_pet(bo), "03-01T09:00")
+    _ = book(bo, add_pet(bo), new_york("03-01T09:00"))
     for event in Secret.all[..Int(secret)] { scene.remember(event, scene.play(event)) }
     reply =
       worlds.secretly(owner: scene.ann, outsiders: [bo, anonymous()], () => scene.play(secret))
     scene.remember(secret, reply)
-    _ = book(bo, add_pet(bo), "03-01T10:00")
+    _ = book(bo, add_pet(bo), new_york("03-01T10:00"))
 
     // These writes need an id and a body that go together.
-    _ = try_to_book(bo, scene.pet, "03-01T10:00")
+    _ = try_to_book(bo, scene.pet, new_york("03-01T10:00"))
     _ = desk.edit_pet(bo, scene.pet, desk.PetForm { kind: "cat" })
     _ = desk.change_password(bo, "ann password", "a better secret")
     if secret is not :registered { _ = bo.post("{scene.booking}/cancel", "") }
@@ -82,17 +82,17 @@ test "another owner can tell that a groomer's time is taken, but not by what or 
       _ = worlds.secretly_either(
         owner: ann,
         outsiders: [bo, anonymous()],
-        () => monday.try_to_book(ann, dog, "09:00"),
+        () => try_to_book(ann, dog, monday.at("09:00")),
         () => {
-          booked = monday.try_to_book(ann, cat, "09:00")
+          booked = try_to_book(ann, cat, monday.at("09:00"))
           expect gil.try_to("accept", "/bookings/{booked.text_at("id")}") == "200"
           booked
         },
       )
 
       bos = add_pet(bo)
-      expect desk.outcome(monday.try_to_book(bo, bos, "09:30")) == "409 no_groomer_free"
-      expect desk.outcome(monday.try_to_book(bo, bos, "10:00")) == "201"
+      expect desk.outcome(try_to_book(bo, bos, monday.at("09:30"))) == "409 no_groomer_free"
+      expect desk.outcome(try_to_book(bo, bos, monday.at("10:00"))) == "201"
       expect desk.edit_pet(bo, bos, desk.PetForm { size: "large" }) == "200"
       _ = desk.change_password(bo, "ann password", "a better secret")
       worlds.also_get(["/pets/{bos}/free-times?day=2027-03-08"])

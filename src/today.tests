@@ -1,8 +1,7 @@
 // The salon that the tests of older forms and of drying alone share. It's in UTC and has no hours,
 // and its bookings are for 2027-03-01, the day on which a scene starts.
-import json
 import server/scenarios { TestClient }
-import ./desk { AbilitiesForm, Groomer, PetForm }
+import ./desk { AbilitiesForm, Groomer, Visit }
 
 pub data Salon { manager: TestClient, ann: TestClient, gil: Groomer, hal: Groomer }
 
@@ -17,15 +16,7 @@ pub fn with_salon(scene: fn(Salon)) {
   })
 }
 
-// A pet's id, and the path of its booking.
-pub data Visit { pet: Text, booking: Text }
-
-// Books for a new pet of Ann's.
-pub fn Salon.book(self, starts: Str, form: PetForm = PetForm {}) -> Visit {
-  pet = desk.add_pet(@ann, form)
-  wish = json.object().put("pet", pet).put("starts", "2027-03-01T{starts}:00Z").finish()
-  Visit { pet, booking: "/bookings/{@ann.post("/bookings", wish).text_at("id")}" }
-}
+pub fn at(clock: Str) -> Moment { desk.utc("03-01T{clock}") }
 
 pub fn Salon.bathe(self, visit: Visit) {
   for step in ["accept", "check-in", "bath"] { expect @gil.try_to(step, visit.booking) == "200" }

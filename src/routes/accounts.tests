@@ -2,8 +2,8 @@ import json
 import tasks
 import server/scenarios { Reply, TestClient, anonymous, as_user }
 import ../desk {
-  add_pet, book, change_password, close_account, enter, hire, id_of, outcome, restart_under,
-  set_cage, sign_up, with_server,
+  new_york, add_pet, book, change_password, close_account, enter, hire, id_of, outcome,
+  restart_under, set_cage, sign_up, with_server,
 }
 
 with scenarios
@@ -58,7 +58,7 @@ test "a closed groomer is let go, and a closed owner's pet in the salon is left 
     gil = hire(manager, "gil")
     expect set_cage(manager, "left", 6) == "200"
     accepted = book(ann, add_pet(ann))
-    drying = book(ann, add_pet(ann, desk.PetForm { kind: "cat" }), "03-01T12:00")
+    drying = book(ann, add_pet(ann, desk.PetForm { kind: "cat" }), new_york("03-01T12:00"))
     expect gil.try_to("accept", accepted) == "200"
     for step in ["accept", "check-in", "bath"] { expect gil.try_to(step, drying) == "200" }
     expect gil.move_to("left", drying).status() == 200

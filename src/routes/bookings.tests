@@ -1,6 +1,6 @@
 import tasks
 import server/scenarios
-import ../desk { add_pet, book, hire, log_in, outcome, sign_up, try_to_book, with_server }
+import ../desk { new_york, add_pet, book, hire, log_in, outcome, sign_up, try_to_book, with_server }
 
 with scenarios
 
@@ -8,11 +8,11 @@ test "an owner books for their own pet, and nobody else can" {
   with_server(() => {
     (ann, bo, gil) = (sign_up("ann"), sign_up("bo"), hire(log_in("manager"), "gil").client)
     rex = add_pet(ann)
-    expect outcome(try_to_book(bo, rex, "03-01T10:00")) == "404 not_found"
-    expect outcome(try_to_book(gil, rex, "03-01T10:00")) == "403 not_your_pet"
-    expect outcome(try_to_book(ann, rex, "02-28T10:00")) == "400 bad_time"
+    expect outcome(try_to_book(bo, rex, new_york("03-01T10:00"))) == "404 not_found"
+    expect outcome(try_to_book(gil, rex, new_york("03-01T10:00"))) == "403 not_your_pet"
+    expect outcome(try_to_book(ann, rex, new_york("02-28T10:00"))) == "400 bad_time"
 
-    booking = try_to_book(ann, rex, "03-01T22:00")
+    booking = try_to_book(ann, rex, new_york("03-01T22:00"))
     expect booking.status() == 201 and booking.text_at("stage") == "booked"
     expect booking.text_at("day") == "2027-03-01"
     expect booking.text_at("ends") == "2027-03-02T04:00:00.000Z"
@@ -36,9 +36,9 @@ test "bookings are listed in the order of their times, for one day or for all" {
   with_server(() => {
     (ann, bo, manager) = (sign_up("ann"), sign_up("bo"), log_in("manager"))
     rex = add_pet(ann)
-    later = book(ann, rex, "03-02T10:00")
-    sooner = book(ann, rex, "03-01T12:00")
-    bos = book(bo, add_pet(bo), "03-01T11:00")
+    later = book(ann, rex, new_york("03-02T10:00"))
+    sooner = book(ann, rex, new_york("03-01T12:00"))
+    bos = book(bo, add_pet(bo), new_york("03-01T11:00"))
     expect desk.listed(ann, "/bookings") == [sooner, later]
     expect desk.listed(ann, "/bookings?day=2027-03-01") == [sooner]
     expect desk.listed(manager, "/bookings") == [bos, sooner, later]
@@ -52,7 +52,7 @@ test "a pet gets one booking a day, even if two are sent at once" {
     rex = add_pet(ann)
     outcomes = simulate(
       only: [],
-      () => tasks.map_index(2, i => outcome(try_to_book(ann, rex, "03-01T1{i}:00"))),
+      () => tasks.map_index(2, i => outcome(try_to_book(ann, rex, new_york("03-01T1{i}:00")))),
     )
     expect outcomes.sorted() == ["201", "409 already_booked"]
   })
@@ -89,7 +89,7 @@ test "a groomer's bookings can touch but not overlap, and a canceled one frees i
   with_server(() => {
     (ann, gil) = (sign_up("ann"), hire(log_in("manager"), "gil"))
     [ten, half_past, eleven, nine] = ["10:00", "10:30", "11:00", "09:00"].map(
-      at => book(ann, add_pet(ann), "03-01T{at}")
+      at => book(ann, add_pet(ann), new_york("03-01T{at}"))
     ) else panic("there are four")
     expect [ten, half_past, nine].map(booking => gil.try_to("accept", booking))
       == ["200", "409 groomer_busy", "200"]
@@ -115,7 +115,7 @@ test "of two groomers who accept a booking at once, one gets it" {
 test "a groomer who accepts two overlapping bookings at once gets one" {
   with_server(() => {
     (ann, gil) = (sign_up("ann"), hire(log_in("manager"), "gil"))
-    bookings = ["10:00", "10:30"].map(at => book(ann, add_pet(ann), "03-01T{at}"))
+    bookings = ["10:00", "10:30"].map(at => book(ann, add_pet(ann), new_york("03-01T{at}")))
     outcomes = simulate(only: [], () => tasks.map_index(2, i => gil.try_to("accept", bookings[i])))
     expect outcomes.sorted() == ["200", "409 groomer_busy"]
   })
@@ -154,7 +154,7 @@ test "a groomer loses just the bookings that they're no longer qualified for" {
     (ann, manager) = (sign_up("ann"), log_in("manager"))
     gil = hire(manager, "gil", desk.AbilitiesForm { handling: ["biting"] })
     biter = book(ann, add_pet(ann, desk.PetForm { handling: ["biting"] }))
-    easy = book(ann, add_pet(ann), "03-01T14:00")
+    easy = book(ann, add_pet(ann), new_york("03-01T14:00"))
     expect gil.try_to("accept", biter) == "200" and gil.try_to("accept", easy) == "200"
 
     expect manager.put("/groomers/{gil.id}", json.encode(desk.AbilitiesForm {})).status() == 200

@@ -1,7 +1,7 @@
 import json
 import tasks
 import server/scenarios { TestClient, anonymous, kill, start }
-import ../desk { add_pet, book, edit_pet, hire, log_in, outcome, sign_up, with_server }
+import ../desk { new_york, add_pet, book, edit_pet, hire, log_in, outcome, sign_up, with_server }
 
 with scenarios
 
@@ -77,7 +77,7 @@ test "a pet that starts to bite is taken from the groomers who can't calm it" {
     (gil, hal) =
       (hire(manager, "gil"), hire(manager, "hal", desk.AbilitiesForm { handling: ["biting"] }))
     rex = add_pet(ann)
-    (gils, hals) = (book(ann, rex), book(ann, rex, "03-02T10:00"))
+    (gils, hals) = (book(ann, rex), book(ann, rex, new_york("03-02T10:00")))
     expect gil.try_to("accept", gils) == "200" and hal.try_to("accept", hals) == "200"
 
     expect edit_pet(ann, rex, desk.PetForm { handling: ["biting"] }) == "200"

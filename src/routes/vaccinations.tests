@@ -1,6 +1,7 @@
 import server/scenarios
 import ../desk {
-  add_pet, book, edit_pet, hire, log_in, require_vaccines, sign_up, vaccinate, with_server,
+  new_york, add_pet, book, edit_pet, hire, log_in, require_vaccines, sign_up, vaccinate,
+  with_server,
 }
 
 with scenarios
@@ -53,8 +54,9 @@ test "a booking warns of what will be missing or expired by its day" {
     rex = add_pet(ann)
     expect require_vaccines(manager, "dog", ["rabies", "parvo"]) == "200"
     expect vaccinate(manager, rex, "rabies", "2027-03-01") == "200"
-    expect ann.get(book(ann, rex, "03-01T10:00")).json_at("vaccinations_due") == `["parvo"]`
-    expect ann.get(book(ann, rex, "03-02T10:00")).json_at("vaccinations_due")
+    expect ann.get(book(ann, rex, new_york("03-01T10:00"))).json_at("vaccinations_due")
+      == `["parvo"]`
+    expect ann.get(book(ann, rex, new_york("03-02T10:00"))).json_at("vaccinations_due")
       == `["rabies","parvo"]`
   })
 }

@@ -2,7 +2,8 @@ import json
 import tasks
 import server/scenarios { TestClient, move_clock, start }
 import ../desk {
-  add_pet, book, edit_pet, Groomer, hire, log_in, require_vaccines, sign_up, vaccinate, with_server,
+  new_york, add_pet, book, edit_pet, Groomer, hire, log_in, require_vaccines, sign_up, vaccinate,
+  with_server,
 }
 
 with scenarios
@@ -10,7 +11,7 @@ with scenarios
 data Scene { manager: TestClient, ann: TestClient, gil: Groomer, rex: Text, booking: Text }
 
 // Dogs need rabies, and Gil has accepted a booking for Ann's dog, whose own runs out on March 2.
-fn booked_for(starts: Str) -> Scene {
+fn booked_for(starts: Moment) -> Scene {
   (manager, ann) = (log_in("manager"), sign_up("ann"))
   (gil, rex) = (hire(manager, "gil"), add_pet(ann))
   expect require_vaccines(manager, "dog", ["rabies"]) == "200"
@@ -22,7 +23,7 @@ fn booked_for(starts: Str) -> Scene {
 
 test "a visit goes from check-in to the bath and home, in that order" {
   with_server(() => {
-    Scene { gil, booking, .. } = booked_for("03-01T10:00")
+    Scene { gil, booking, .. } = booked_for(new_york("03-01T10:00"))
     for (refused, step, stage) in [
       ("bath finish", "check-in", "checked_in"),
       ("check-in cancel", "bath", "bathed"),
@@ -38,7 +39,7 @@ test "a visit goes from check-in to the bath and home, in that order" {
 
 test "a vaccination that was valid at booking blocks check-in once it has expired" {
   with_server(() => {
-    Scene { gil, rex, booking, .. } = booked_for("03-03T10:00")
+    Scene { gil, rex, booking, .. } = booked_for(new_york("03-03T10:00"))
     move_clock(48h)
     refusal = gil.client.post("{booking}/check-in", "")
     expect desk.outcome(refusal) == "409 vaccinations_due"
@@ -52,7 +53,7 @@ test "a vaccination that was valid at booking blocks check-in once it has expire
 
 test "a vaccination that's required after the booking was made blocks check-in too" {
   with_server(() => {
-    Scene { manager, gil, booking, .. } = booked_for("03-01T10:00")
+    Scene { manager, gil, booking, .. } = booked_for(new_york("03-01T10:00"))
     expect require_vaccines(manager, "dog", ["rabies", "parvo"]) == "200"
     expect gil.client.post("{booking}/check-in", "").json_at("vaccinations_due") == `["parvo"]`
   })
@@ -62,7 +63,7 @@ test "check-in is open from midnight to midnight on the salon's clocks" {
   // The hours since 04:00 on March 1. At 43 it's already March 3 in UTC.
   (hours, expected) = each((19, "409 wrong_day"), (20, "200"), (43, "200"), (44, "409 wrong_day"))
   with_server(() => {
-    Scene { gil, booking, .. } = booked_for("03-02T10:00")
+    Scene { gil, booking, .. } = booked_for(new_york("03-02T10:00"))
     move_clock(1h * hours)
     expect gil.try_to("check-in", booking) == expected
   })
@@ -71,7 +72,7 @@ test "check-in is open from midnight to midnight on the salon's clocks" {
 test "a vaccination that ran out yesterday blocks check-in after the time zone is corrected" {
   with_server(() => {
     // The pet comes on time, which is 10:00 on March 3 in Auckland.
-    Scene { gil, rex, booking, .. } = booked_for("03-02T16:00")
+    Scene { gil, rex, booking, .. } = booked_for(new_york("03-02T16:00"))
     start(["TIME_ZONE=Pacific/Auckland"])
     move_clock(36h)
     expect gil.try_to("check-in", booking) == "409 vaccinations_due"
@@ -83,7 +84,7 @@ test "a vaccination that ran out yesterday blocks check-in after the time zone i
 
 test "only the booking's groomer handles the pet, but another can take over or send it home" {
   with_server(() => {
-    Scene { manager, ann, gil, booking, .. } = booked_for("03-01T10:00")
+    Scene { manager, ann, gil, booking, .. } = booked_for(new_york("03-01T10:00"))
     hal = hire(manager, "hal")
     expect ann.post("{booking}/check-in", "").status() == 403
     expect hal.try_to("check-in", booking) == "403 not_your_booking"
@@ -98,8 +99,8 @@ test "only the booking's groomer handles the pet, but another can take over or s
 
 test "a pet can't be checked in while it's still here from the day before" {
   with_server(() => {
-    Scene { ann, gil, rex, booking, .. } = booked_for("03-01T10:00")
-    next = book(ann, rex, "03-02T10:00")
+    Scene { ann, gil, rex, booking, .. } = booked_for(new_york("03-01T10:00"))
+    next = book(ann, rex, new_york("03-02T10:00"))
     expect gil.try_to("accept", next) == "200" and gil.try_to("check-in", booking) == "200"
     move_clock(24h)
     expect gil.try_to("check-in", next) == "409 already_here"
@@ -109,7 +110,7 @@ test "a pet can't be checked in while it's still here from the day before" {
 
 test "during a visit only staff change a pet" {
   with_server(() => {
-    Scene { ann, gil, rex, booking, .. } = booked_for("03-01T10:00")
+    Scene { ann, gil, rex, booking, .. } = booked_for(new_york("03-01T10:00"))
     expect gil.try_to("check-in", booking) == "200"
     expect edit_pet(ann, rex, desk.PetForm { coat: "long" }) == "409 pet_in_salon"
     expect desk.correct_pet(gil.client, rex, desk.PetForm { coat: "long" }) == "200"
@@ -137,7 +138,7 @@ fn bathed_as_other() -> Scene {
 
 // Returns the path of the cat's booking.
 fn Scene.dry_a_cat(self) -> Text {
-  booking = book(@ann, add_pet(@ann, desk.PetForm { kind: "cat" }), "03-01T12:00")
+  booking = book(@ann, add_pet(@ann, desk.PetForm { kind: "cat" }), new_york("03-01T12:00"))
   for step in ["accept", "check-in", "bath"] { expect @gil.try_to(step, booking) == "200" }
   expect @gil.move_to("left", booking).status() == 200
   booking
@@ -217,7 +218,7 @@ test "a pet isn't caged with a cat as staff correct it to a dog" {
 
 test "a pet isn't checked in as staff make it a kind whose vaccinations it lacks" {
   with_server(() => {
-    Scene { manager, ann, gil, rex, booking } = booked_for("03-01T10:00")
+    Scene { manager, ann, gil, rex, booking } = booked_for(new_york("03-01T10:00"))
     expect require_vaccines(manager, "cat", ["leukemia"]) == "200"
     outcomes = simulate(only: [], () => tasks.map_index(2, i => if i == 0 {
       gil.try_to("check-in", booking)
@@ -236,7 +237,7 @@ test "a pet isn't checked in as staff make it a kind whose vaccinations it lacks
 
 test "a booking that's canceled and checked in at once ends up as just one of those" {
   with_server(() => {
-    Scene { ann, gil, booking, .. } = booked_for("03-01T10:00")
+    Scene { ann, gil, booking, .. } = booked_for(new_york("03-01T10:00"))
     outcomes = simulate(only: [], () => tasks.map_index(2, i => if i == 0 {
       gil.try_to("check-in", booking)
     } else {
@@ -252,7 +253,7 @@ test "a booking that's canceled and checked in at once ends up as just one of th
 // This runs many times, each with a crash, a power loss or a disk fault at a different point.
 test "whatever fails, a visit is never behind its last confirmed step" {
   with_server(() => {
-    Scene { manager, gil, booking, .. } = booked_for("03-01T10:00")
+    Scene { manager, gil, booking, .. } = booked_for(new_york("03-01T10:00"))
     steps = ["check-in", "bath", "finish"]
     confirmed = simulate(() => {
       for at, step in steps {
