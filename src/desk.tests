@@ -133,13 +133,22 @@ pub fn Groomer.try_to(self, step: Str, booking: Str) -> Text {
   outcome(@client.post("{booking}/{step}", ""))
 }
 
+// Accepts the booking, checks its pet in and bathes it.
+pub fn Groomer.bathe(self, booking: Str) {
+  for step in ["accept", "check-in", "bath"] { expect @try_to(step, booking) == "200" }
+}
+
 pub fn edit_pet(client: TestClient, id: Str, pet: PetForm) -> Text {
   outcome(client.put("/pets/{id}", json.encode(pet)))
 }
 
+pub fn version_of(client: TestClient, pet: Str) -> Int {
+  client.get("/pets/{pet}").int_at("version")
+}
+
 // Edits the pet from a form that has just been loaded.
-pub fn correct_pet(client: TestClient, id: Str, pet: PetForm) -> Text {
-  edit_pet(client, id, PetForm { ..pet, version: client.get("/pets/{id}").int_at("version") })
+pub fn correct_pet(client: TestClient, id: Str, pet: PetForm) -> Reply {
+  client.put("/pets/{id}", json.encode(PetForm { ..pet, version: version_of(client, id) }))
 }
 
 pub fn require_vaccines(manager: TestClient, kind: Str, vaccines: List<Text>) -> Text {
@@ -165,6 +174,10 @@ pub fn keep_apart(manager: TestClient, pairs_json: Str) -> Text {
   outcome(manager.put("/incompatible-kinds", "\{\"pairs\":{pairs_json}}"))
 }
 
-pub fn Groomer.move_to(self, cage: Str, booking: Str) -> Reply {
+pub fn Groomer.put_in(self, cage: Str, booking: Str) -> Reply {
   @client.put("{booking}/cage", json.object().put("cage", cage).finish())
+}
+
+pub fn Groomer.try_to_put_in(self, cage: Str, booking: Str) -> Text {
+  outcome(@put_in(cage, booking))
 }

@@ -3,6 +3,7 @@ import json
 import server/scenarios { kill, start }
 import ./desk { Groomer, outcome }
 import ./monday
+import ./salons { Salon }
 
 type PetNumber = Int where 0 <= it < 6
 type Which = Int where 0 <= it < 3  // of the three groomers
@@ -63,7 +64,7 @@ fn ModelBooking.is_with(self, which: Int) -> Bool { @groomer == which or @held_f
 fn ModelBooking.is_uncovered(self) -> Bool { @groomer is none and @held_for is none }
 
 data Diary {
-  salon: monday.Salon,
+  salon: Salon,
   groomers: List<ModelGroomer>,
   pets: List<ModelPet>,
   open: List<ModelBooking> = [],  // by start and then by id
@@ -234,7 +235,7 @@ fn Diary.describe(edit self, pet: Int, traits: Traits) {
     handling: if traits.bites { ["biting"] } else { [] },
   }
 
-  expect desk.correct_pet(@salon.manager, @pets[pet].id, form) == "200"
+  expect desk.correct_pet(@salon.manager, @pets[pet].id, form).status() == 200
   grows = traits.is_large and not @pets[pet].traits.is_large
   @pets[pet].traits = traits
   @replan(@places_of(booking => {

@@ -1,7 +1,8 @@
 // Pets that are found to have a vaccination due once they're in the salon.
 import tasks
 import server/scenarios { move_clock }
-import ./desk { book_new_pet, PetForm, require_vaccines, vaccinate }
+import ./desk { book_new_pet, PetForm, require_vaccines, vaccinate, Visit }
+import ./salons { Salon }
 import ./today { at, with_salon }
 
 with scenarios
@@ -16,19 +17,21 @@ test "a dog whose vaccination is found to have lapsed dries alone" {
     (a, b) = (book_new_pet(salon.ann, at("10:00")), book_new_pet(salon.ann, at("12:00")))
     for visit in [a, b] {
       expect vaccinate(gil, visit.pet, "rabies", "2027-03-01") == "200"
-      salon.bathe(visit)
+      salon.gil.bathe(visit.booking)
     }
 
-    expect salon.put_in("left", b) == "200"
+    expect salon.gil.try_to_put_in("left", b.booking) == "200"
     expect vaccinate(gil, a.pet, "rabies", "2027-02-28") == "200"
-    expect salon.put_in("left", a) == alone and salon.put_in("right", a) == "200"
+    expect salon.gil.try_to_put_in("left", a.booking) == alone
+      and salon.gil.try_to_put_in("right", a.booking) == "200"
     for client in [gil, salon.ann] {
       expect client.get(a.booking).json_at("vaccinations_due") == rabies
     }
 
-    expect salon.put_in("right", b) == alone and gil.get(b.booking).text_at("cage") == "left"
+    expect salon.gil.try_to_put_in("right", b.booking) == alone
+      and gil.get(b.booking).text_at("cage") == "left"
     expect vaccinate(gil, a.pet, "rabies", "2027-03-01") == "200"
-    expect salon.put_in("right", b) == "200"
+    expect salon.gil.try_to_put_in("right", b.booking) == "200"
   })
 }
 
@@ -36,8 +39,10 @@ test "a newly required vaccination moves no animal, but one that's taken out can
   with_salon(salon => {
     (a, b) = (book_new_pet(salon.ann, at("10:00")), book_new_pet(salon.ann, at("12:00")))
     cat = book_new_pet(salon.ann, at("14:00"), PetForm { kind: "cat" })
-    for visit in [a, b, cat] { salon.bathe(visit) }
-    for visit in [a, b] { expect salon.put_in("left", visit) == "200" }
+    for visit in [a, b, cat] { salon.gil.bathe(visit.booking) }
+    for visit in [a, b] {
+      expect salon.gil.try_to_put_in("left", visit.booking) == "200"
+    }
 
     expect require_vaccines(salon.manager, "dog", ["rabies"]) == "200"
     for visit in [a, b] {
@@ -45,20 +50,20 @@ test "a newly required vaccination moves no animal, but one that's taken out can
       expect shown.text_at("cage") == "left" and shown.json_at("vaccinations_due") == rabies
     }
 
-    expect salon.put_in("left", cat) == "409 incompatible"
+    expect salon.gil.try_to_put_in("left", cat.booking) == "409 incompatible"
     expect salon.gil.client.delete("{a.booking}/cage").status() == 200
-    expect salon.put_in("left", a) == alone
+    expect salon.gil.try_to_put_in("left", a.booking) == alone
     expect salon.gil.client.post("{a.booking}/finish", "").json_at("vaccinations_due") == "[]"
   })
 }
 
 // Dogs need rabies, and two that have it through today have been bathed.
-fn two_bathed_dogs(salon: today.Salon) -> List<desk.Visit> {
+fn two_bathed_dogs(salon: Salon) -> List<Visit> {
   expect require_vaccines(salon.manager, "dog", ["rabies"]) == "200"
   ["10:00", "12:00"].map(starts => {
     visit = book_new_pet(salon.ann, at(starts))
     expect vaccinate(salon.manager, visit.pet, "rabies", "2027-03-01") == "200"
-    salon.bathe(visit)
+    salon.gil.bathe(visit.booking)
     visit
   })
 }
@@ -66,16 +71,19 @@ fn two_bathed_dogs(salon: today.Salon) -> List<desk.Visit> {
 test "removing a vaccination moves no animal, and a full cage is refused as that" {
   with_salon(salon => {
     dogs = two_bathed_dogs(salon)
-    for dog in dogs { expect salon.put_in("left", dog) == "200" }
+    for dog in dogs { expect salon.gil.try_to_put_in("left", dog.booking) == "200" }
     expect salon.manager.delete("/pets/{dogs[0].pet}/vaccinations/rabies").status() == 204
     for dog in dogs {
-      expect salon.put_in("left", dog) == alone
+      expect salon.gil.try_to_put_in("left", dog.booking) == alone
       expect salon.ann.get(dog.booking).text_at("cage") == "left"
     }
 
     expect desk.set_cage(salon.manager, "right", 1) == "200"
-    for _ in 0..2 { expect salon.put_in("right", dogs[0]) == "200" }
-    expect salon.put_in("right", dogs[1]) == "409 cage_full"
+    for _ in 0..2 {
+      expect salon.gil.try_to_put_in("right", dogs[0].booking) == "200"
+    }
+
+    expect salon.gil.try_to_put_in("right", dogs[1].booking) == "409 cage_full"
   })
 }
 
@@ -84,7 +92,7 @@ test "what's due is judged for the booking's day, even if the pet has stayed ove
     dogs = two_bathed_dogs(salon)
     move_clock(24h)
     for dog in dogs {
-      expect salon.gil.move_to("left", dog.booking).json_at("vaccinations_due") == "[]"
+      expect salon.gil.put_in("left", dog.booking).json_at("vaccinations_due") == "[]"
     }
   })
 }
@@ -102,7 +110,10 @@ test "of two dogs that are put in an empty cage at once, one gets it if either h
   with_salon(salon => {
     dogs = two_bathed_dogs(salon)
     expect vaccinate(salon.manager, dogs[0].pet, "rabies", "2027-02-28") == "200"
-    outcomes = simulate(only: [], () => tasks.map_index(2, i => salon.put_in("left", dogs[i])))
+    outcomes = simulate(
+      only: [],
+      () => tasks.map_index(2, i => salon.gil.try_to_put_in("left", dogs[i].booking)),
+    )
     expect outcomes.sorted() == ["200", alone]
   })
 }

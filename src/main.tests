@@ -5,7 +5,7 @@ import server/request_search
 import server/scenarios { anonymous, as_user }
 import server/two_worlds
 import ./animal { Handling, Kind }
-import ./desk { new_york, add_pet, book, hire, log_in, sign_up, with_server }
+import ./desk { add_pet, book, hire, log_in, new_york, sign_up, with_server }
 
 with scenarios
 
@@ -46,11 +46,9 @@ fn set_up_customer(name: Str, uses_hours: Bool) -> Customer {
   _ = desk.vaccinate(groomer.client, pet, "rabies", "2027-03-01")
   _ = desk.set_cage(manager, "left", 2)
   _ = desk.keep_apart(manager, `[["dog","cat"]]`)
-  for step in ["accept", "withdraw", "accept", "check-in", "bath"] {
-    _ = groomer.try_to(step, booking)
-  }
-
-  _ = groomer.move_to("left", booking)
+  for step in ["accept", "withdraw"] { _ = groomer.try_to(step, booking) }
+  groomer.bathe(booking)
+  _ = groomer.put_in("left", booking)
   _ = groomer.client.delete("{booking}/cage")
   _ = groomer.try_to("finish", booking)
   next_visit = book(owner, pet, new_york("03-02T{clock}"))

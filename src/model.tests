@@ -140,7 +140,7 @@ fn Salon.dry(edit self, number: Int, cage: Int) {
   var moved = copy self
   moved.pets[number] = ModelPet { ..pet, stage: "drying", cage }
   may_move = pet.groomer == which and pet.stage != "booked" and moved.are_cages_safe()
-  answer = outcome(@groomers[which].move_to("{cage}", pet.booking))
+  answer = @groomers[which].try_to_put_in("{cage}", pet.booking)
   inside = moved.pets.filter(other => other.cage == cage)
   if may_move and inside.size > 1 and not inside.all(other => @passes_check(other)) {
     expect answer == "409 must_dry_alone"

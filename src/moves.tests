@@ -3,7 +3,8 @@ import json
 import tasks
 import server/scenarios { TestClient, kill, start }
 import ./desk { add_pet, listed, outcome }
-import ./monday { at, before_hours, day_off, gils_shifts, wait_until, with_hours, Salon }
+import ./monday { at, before_hours, day_off, gils_shifts, wait_until, with_hours }
+import ./salons { Salon }
 
 with scenarios
 
@@ -179,7 +180,7 @@ test "a drying pet that has no groomer stays uncovered, in its cage and on its d
   with_hours(salon => {
     (gil, a) = (salon.gil, salon.check_in_early())
     expect desk.set_cage(salon.manager, "left", 1) == "200"
-    expect gil.try_to("bath", a) == "200" and gil.move_to("left", a).status() == 200
+    expect gil.try_to("bath", a) == "200" and gil.put_in("left", a).status() == 200
     expect gil.try_to("withdraw", a) == "200"
     for clock in ["12:00", "14:00"] {
       expect desk.try_to_move(salon.manager, a, at(clock)).text_at("cage") == "left"

@@ -2,7 +2,7 @@
 import json
 import tasks
 import server/scenarios { kill, start }
-import ./desk { book_new_pet, edit_pet, PetForm }
+import ./desk { book_new_pet, edit_pet, PetForm, version_of }
 import ./today { at, with_salon }
 
 with scenarios
@@ -14,23 +14,23 @@ test "an older form doesn't get a dog caged with a cat" {
     (gil, hal) = (salon.gil.client, salon.hal.client)
     rex = book_new_pet(salon.ann, at("10:00"), PetForm { kind: "other" })
     cat = book_new_pet(salon.ann, at("12:00"), PetForm { kind: "cat" })
-    for visit in [rex, cat] { salon.bathe(visit) }
-    expect salon.put_in("left", cat) == "200"
+    for visit in [rex, cat] { salon.gil.bathe(visit.booking) }
+    expect salon.gil.try_to_put_in("left", cat.booking) == "200"
 
     expect edit_pet(gil, rex.pet, PetForm { kind: "dog" }) == stale
-    expect salon.version_of(rex.pet) == 1
+    expect version_of(salon.ann, rex.pet) == 1
     expect edit_pet(gil, rex.pet, PetForm { kind: "dog", version: 1 }) == "200"
-    expect salon.version_of(rex.pet) == 2
+    expect version_of(salon.ann, rex.pet) == 2
 
     renamed = PetForm { name: "Rexy", kind: "other" }
     expect edit_pet(hal, rex.pet, PetForm { ..renamed, version: 1 }) == stale
     expect edit_pet(hal, rex.pet, renamed) == stale
     saved = hal.get("/pets/{rex.pet}")
     expect saved.text_at("name") == "Rex" and saved.text_at("kind") == "dog"
-    expect salon.put_in("left", rex) == "409 incompatible"
+    expect salon.gil.try_to_put_in("left", rex.booking) == "409 incompatible"
 
     expect edit_pet(hal, rex.pet, PetForm { name: "Rexy", kind: "dog", version: 1 }) == "200"
-    expect salon.version_of(rex.pet) == 2
+    expect version_of(salon.ann, rex.pet) == 2
   })
 }
 
@@ -39,7 +39,7 @@ test "an older form doesn't erase a need, and just one of two edits of a version
     rex = book_new_pet(salon.ann, at("10:00"))
     expect edit_pet(salon.ann, rex.pet, PetForm { handling: ["biting"] }) == "200"
     expect edit_pet(salon.manager, rex.pet, PetForm {}) == stale
-    expect salon.version_of(rex.pet) == 2
+    expect version_of(salon.ann, rex.pet) == 2
     expect edit_pet(salon.manager, rex.pet, PetForm { version: 1 }) == stale
     expect edit_pet(salon.gil.client, rex.pet, PetForm { version: 1 }) == "403 need_left_out"
     expect salon.gil.try_to("accept", rex.booking) == "409 not_qualified"
@@ -47,14 +47,14 @@ test "an older form doesn't erase a need, and just one of two edits of a version
     kill()
     start([])
     expect edit_pet(salon.manager, rex.pet, PetForm { version: 2 }) == "200"
-    expect salon.version_of(rex.pet) == 3
+    expect version_of(salon.ann, rex.pet) == 3
 
     (clients, sizes) = ([salon.gil.client, salon.hal.client], ["medium", "large"])
     outcomes = simulate(only: [], () => tasks.map_index(2, i => {
       edit_pet(clients[i], rex.pet, PetForm { size: sizes[i], version: 3 })
     }))
 
-    expect outcomes.sorted() == ["200", stale] and salon.version_of(rex.pet) == 4
+    expect outcomes.sorted() == ["200", stale] and version_of(salon.ann, rex.pet) == 4
     expect salon.ann.get("/pets/{rex.pet}").text_at("size")
       == sizes[if outcomes[0] == "200" { 0 } else { 1 }]
   })
@@ -86,6 +86,6 @@ test "an owner's edit and an added need ignore the version, but staff's own pets
     grown = PetForm { coat: "wire", size: "large", version }
     expect edit_pet(ann, anns, grown) == "200" and edit_pet(gil, gils, grown) == stale
     expect edit_pet(gil, anns, PetForm { ..grown, handling: ["biting"] }) == "200"
-    expect salon.version_of(anns) == 3
+    expect version_of(salon.ann, anns) == 3
   })
 }

@@ -3,31 +3,34 @@
 import json
 import server/scenarios { Reply, TestClient, anonymous }
 import server/two_worlds
-import ./desk { new_york, add_pet, book, Groomer, hire, log_in, sign_up, try_to_book, with_server }
+import ./desk {
+  add_pet, book, Groomer, hire, log_in, new_york, sign_up, try_to_book, Visit, with_server,
+}
 import ./monday
+import ./salons
 
 with scenarios
 
 // What can happen to Ann's dog, in order.
 type Secret = registered | booked | moved | vaccinated | groomed | finished
 
-data Scene { ann: TestClient, gil: Groomer, pet: Text = "", booking: Text = "" }
+data Scene { ann: TestClient, gil: Groomer, dog: Visit = Visit { pet: "", booking: "" } }
 
 // Returns the last reply, whose id is the pet's or the booking's.
 fn Scene.play(self, event: Secret) -> Reply {
   reply = match event {
     :registered => @ann.post("/pets", json.encode(desk.PetForm { name: "Secret" }))
-    :booked => try_to_book(@ann, @pet, new_york("03-01T10:00"))
-    :moved => desk.try_to_move(@gil.client, @booking, new_york("03-01T09:30"))
+    :booked => try_to_book(@ann, @dog.pet, new_york("03-01T10:00"))
+    :moved => desk.try_to_move(@gil.client, @dog.booking, new_york("03-01T09:30"))
     :vaccinated =>
-      @gil.client.put("/pets/{@pet}/vaccinations/rabies", `{"valid_through":"2028-01-01"}`)
+      @gil.client.put("/pets/{@dog.pet}/vaccinations/rabies", `{"valid_through":"2028-01-01"}`)
     :groomed => {
-      for step in ["accept", "check-in", "bath"] { expect @gil.try_to(step, @booking) == "200" }
-      @gil.move_to("left", @booking)
+      @gil.bathe(@dog.booking)
+      @gil.put_in("left", @dog.booking)
     }
     :finished => {
-      expect @gil.client.delete("{@booking}/cage").status() == 200
-      @gil.client.post("{@booking}/finish", "")
+      expect @gil.client.delete("{@dog.booking}/cage").status() == 200
+      @gil.client.post("{@dog.booking}/finish", "")
     }
   }
 
@@ -36,8 +39,8 @@ fn Scene.play(self, event: Secret) -> Reply {
 }
 
 fn Scene.remember(edit self, event: Secret, reply: Reply) {
-  if event is :registered { @pet = reply.text_at("id") }
-  if event is :booked { @booking = "/bookings/{reply.text_at("id")}" }
+  if event is :registered { @dog.pet = reply.text_at("id") }
+  if event is :booked { @dog.booking = "/bookings/{reply.text_at("id")}" }
 }
 
 test "no other owner can tell what has happened to Ann's dog" {
@@ -58,10 +61,10 @@ test "no other owner can tell what has happened to Ann's dog" {
     _ = book(bo, add_pet(bo), new_york("03-01T10:00"))
 
     // These writes need an id and a body that go together.
-    _ = try_to_book(bo, scene.pet, new_york("03-01T10:00"))
-    _ = desk.edit_pet(bo, scene.pet, desk.PetForm { kind: "cat" })
+    _ = try_to_book(bo, scene.dog.pet, new_york("03-01T10:00"))
+    _ = desk.edit_pet(bo, scene.dog.pet, desk.PetForm { kind: "cat" })
     _ = desk.change_password(bo, "ann password", "a better secret")
-    if secret is not :registered { _ = bo.post("{scene.booking}/cancel", "") }
+    if secret is not :registered { _ = bo.post("{scene.dog.booking}/cancel", "") }
     worlds.also_get([
       "/pets?limit=1", "/pets?limit=2", "/bookings?limit=1", "/bookings?limit=2",
       "/bookings?day=2027-03-01", "/bookings?uncovered=true", "/bookings?uncovered=true&limit=1",
@@ -76,7 +79,7 @@ test "another owner can tell that a groomer's time is taken, but not by what or 
     worlds => {
       (manager, ann, bo) = (log_in("manager"), sign_up("ann"), sign_up("bo"))
       gil = hire(manager, "gil")
-      hours = monday.mondays(monday.gils_shifts)
+      hours = salons.mondays(monday.gils_shifts)
       expect manager.put("/groomers/{gil.id}/hours", hours).status() == 200
       (dog, cat) = (add_pet(ann), add_pet(ann, desk.PetForm { kind: "cat", coat: "long" }))
       _ = worlds.secretly_either(

@@ -3,6 +3,7 @@ import tasks
 import server/scenarios { kill, start }
 import ./desk { AbilitiesForm, PetForm }
 import ./monday { at, before_hours, day_off, gils_shifts, with_hours }
+import ./salons
 
 with scenarios
 
@@ -191,7 +192,7 @@ test "no time stays held on a day off that's entered as an owner books" {
           } else {
             salon.manager.put(
               "/groomers/{salon.gil.id}/hours",
-              monday.mondays(gils_shifts, day_off),
+              salons.mondays(gils_shifts, day_off),
             )
           }
         ),

@@ -2,7 +2,7 @@ import json
 import tasks
 import server/scenarios { Reply, TestClient, anonymous, as_user }
 import ../desk {
-  new_york, add_pet, book, change_password, close_account, enter, hire, id_of, outcome,
+  add_pet, book, change_password, close_account, enter, hire, id_of, new_york, outcome,
   restart_under, set_cage, sign_up, with_server,
 }
 
@@ -60,8 +60,8 @@ test "a closed groomer is let go, and a closed owner's pet in the salon is left 
     accepted = book(ann, add_pet(ann))
     drying = book(ann, add_pet(ann, desk.PetForm { kind: "cat" }), new_york("03-01T12:00"))
     expect gil.try_to("accept", accepted) == "200"
-    for step in ["accept", "check-in", "bath"] { expect gil.try_to(step, drying) == "200" }
-    expect gil.move_to("left", drying).status() == 200
+    gil.bathe(drying)
+    expect gil.put_in("left", drying).status() == 200
 
     expect close_account(manager, gil.id) == "200"
     for booking in [accepted, drying] { expect manager.get(booking).json_at("groomer") == "null" }

@@ -1,6 +1,6 @@
 import tasks
 import server/scenarios
-import ../desk { new_york, add_pet, book, hire, log_in, outcome, sign_up, try_to_book, with_server }
+import ../desk { add_pet, book, hire, log_in, new_york, outcome, sign_up, try_to_book, with_server }
 
 with scenarios
 

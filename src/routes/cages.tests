@@ -1,7 +1,8 @@
 import tasks
 import server/scenarios { TestClient }
 import ../desk {
-  add_pet, book, edit_pet, Groomer, hire, keep_apart, log_in, outcome, set_cage, with_server,
+  add_pet, book, edit_pet, Groomer, hire, keep_apart, log_in, outcome, PetForm, set_cage, Visit,
+  with_server,
 }
 
 with scenarios
@@ -42,18 +43,14 @@ test "the manager says which kinds can't share" {
   })
 }
 
-// A pet that has had its bath, from a groomer of its own.
-data Wet { pet: Text, booking: Text, groomer: Groomer }
-
-fn bathed(manager: TestClient, groomer_name: Str, kind: Str = "dog", size: Str = "small") -> Wet {
-  groomer = hire(manager, groomer_name)
-  pet = add_pet(manager, desk.PetForm { kind, size })
-  booking = book(manager, pet)
-  for step in ["accept", "check-in", "bath"] { expect groomer.try_to(step, booking) == "200" }
-  Wet { pet, booking, groomer }
+// Returns the visit of a new pet of the manager's, which the groomer has bathed.
+fn bathed_by(groomer: Groomer, manager: TestClient, pet: PetForm = PetForm {}) -> Visit {
+  visit = desk.book_new_pet(manager, form: pet)
+  groomer.bathe(visit.booking)
+  visit
 }
 
-fn Wet.move_to(self, name: Str) -> Text { outcome(@groomer.move_to(name, @booking)) }
+const cat = PetForm { kind: "cat" }
 
 // The units in use in each cage, in the order of their names.
 fn used(staff: TestClient) -> List<Int> {
@@ -65,18 +62,19 @@ test "a pet is caged by its own groomer after its bath, and anyone on the staff 
   with_server(() => {
     manager = log_in("manager")
     expect set_cage(manager, "left", 4) == "200"
-    (rex, hal) = (bathed(manager, "gil"), hire(manager, "hal"))
+    (gil, hal) = (hire(manager, "gil"), hire(manager, "hal"))
+    rex = bathed_by(gil, manager)
     dry = book(manager, add_pet(manager))
     expect hal.try_to("accept", dry) == "200" and hal.try_to("check-in", dry) == "200"
-    expect outcome(hal.move_to("left", dry)) == "409 wrong_stage"
-    expect outcome(hal.move_to("left", rex.booking)) == "403 not_your_booking"
-    expect rex.move_to("nowhere") == "404 not_found"
+    expect hal.try_to_put_in("left", dry) == "409 wrong_stage"
+    expect hal.try_to_put_in("left", rex.booking) == "403 not_your_booking"
+    expect gil.try_to_put_in("nowhere", rex.booking) == "404 not_found"
 
-    expect rex.groomer.move_to("left", rex.booking).text_at("cage") == "left"
-    expect rex.groomer.try_to("finish", rex.booking) == "409 wrong_stage"
+    expect gil.put_in("left", rex.booking).text_at("cage") == "left"
+    expect gil.try_to("finish", rex.booking) == "409 wrong_stage"
     expect hal.client.delete("{rex.booking}/cage").text_at("stage") == "bathed"
     expect used(manager) == [0]
-    expect rex.groomer.try_to("finish", rex.booking) == "200"
+    expect gil.try_to("finish", rex.booking) == "200"
   })
 }
 
@@ -87,10 +85,12 @@ test "a move frees the old space, and a refused one leaves the pet where it was"
       expect set_cage(manager, name, capacity) == "200"
     }
 
-    rex = bathed(manager, "gil", size: "large")
-    expect rex.move_to("a") == "200" and rex.move_to("a") == "200"
-    expect rex.move_to("b") == "409 cage_full" and used(manager) == [3, 0, 0]
-    expect rex.move_to("c") == "200" and used(manager) == [0, 0, 3]
+    gil = hire(manager, "gil")
+    rex = bathed_by(gil, manager, PetForm { size: "large" })
+    expect gil.try_to_put_in("a", rex.booking) == "200"
+      and gil.try_to_put_in("a", rex.booking) == "200"
+    expect gil.try_to_put_in("b", rex.booking) == "409 cage_full" and used(manager) == [3, 0, 0]
+    expect gil.try_to_put_in("c", rex.booking) == "200" and used(manager) == [0, 0, 3]
   })
 }
 
@@ -98,17 +98,19 @@ test "no later change makes an occupied cage unsafe" {
   with_server(() => {
     manager = log_in("manager")
     expect set_cage(manager, "left", 3) == "200"
-    (rex, tom) = (bathed(manager, "gil"), bathed(manager, "hal", "cat"))
-    expect rex.move_to("left") == "200" and tom.move_to("left") == "200"
+    (gil, hal) = (hire(manager, "gil"), hire(manager, "hal"))
+    (rex, tom) = (bathed_by(gil, manager), bathed_by(hal, manager, cat))
+    expect gil.try_to_put_in("left", rex.booking) == "200"
+      and hal.try_to_put_in("left", tom.booking) == "200"
 
     expect set_cage(manager, "left", 1) == "409 cage_full" and set_cage(manager, "left", 2) == "200"
     expect outcome(manager.delete("/cages/left")) == "409 cage_in_use"
     expect keep_apart(manager, `[["cat","dog"]]`) == "409 incompatible"
-    expect edit_pet(manager, rex.pet, desk.PetForm { size: "giant" }) == "409 pet_in_cage"
+    expect edit_pet(manager, rex.pet, PetForm { size: "giant" }) == "409 pet_in_cage"
 
     expect manager.delete("{rex.booking}/cage").status() == 200
     expect keep_apart(manager, `[["cat","dog"]]`) == "200"
-    expect rex.move_to("left") == "409 incompatible"
+    expect gil.try_to_put_in("left", rex.booking) == "409 incompatible"
   })
 }
 
@@ -118,8 +120,12 @@ test "of two groomers who claim a cage at once, one gets it if both pets can't b
   with_server(() => {
     manager = log_in("manager")
     expect set_cage(manager, "left", capacity) == "200" and keep_apart(manager, pairs) == "200"
-    wet = [bathed(manager, "gil"), bathed(manager, "hal", "cat")]
-    outcomes = simulate(only: [], () => tasks.map_index(2, i => wet[i].move_to("left")))
+    groomers = ["gil", "hal"].map(name => hire(manager, name))
+    wet = [bathed_by(groomers[0], manager), bathed_by(groomers[1], manager, cat)]
+    outcomes = simulate(
+      only: [],
+      () => tasks.map_index(2, i => groomers[i].try_to_put_in("left", wet[i].booking)),
+    )
     expect outcomes.sorted() == ["200", refusal] and used(manager) == [1]
   })
 }
@@ -128,9 +134,10 @@ test "a groomer can't claim space as the manager takes it away" {
   with_server(() => {
     manager = log_in("manager")
     expect set_cage(manager, "left", 4) == "200"
-    rex = bathed(manager, "gil", size: "giant")
+    gil = hire(manager, "gil")
+    rex = bathed_by(gil, manager, PetForm { size: "giant" })
     outcomes = simulate(only: [], () => tasks.map_index(2, i => if i == 0 {
-      rex.move_to("left")
+      gil.try_to_put_in("left", rex.booking)
     } else {
       set_cage(manager, "left", 1)
     }))
@@ -144,9 +151,9 @@ test "whatever fails, a confirmed move is kept and the cage isn't overfilled" {
   with_server(() => {
     manager = log_in("manager")
     expect set_cage(manager, "left", 2) == "200"
-    wet = ["gil", "hal", "ida"].map(name => bathed(manager, name))
-    replies =
-      simulate(() => tasks.map_index(3, i => wet[i].groomer.move_to("left", wet[i].booking)))
+    groomers = ["gil", "hal", "ida"].map(name => hire(manager, name))
+    wet = groomers.map(groomer => bathed_by(groomer, manager))
+    replies = simulate(() => tasks.map_index(3, i => groomers[i].put_in("left", wet[i].booking)))
 
     is_caged = wet.map(pet => manager.get(pet.booking).text_at("stage") == "drying")
     for i, reply in replies {
@@ -157,6 +164,7 @@ test "whatever fails, a confirmed move is kept and the cage isn't overfilled" {
     expect used(manager) == [is_caged.count(caged => caged)]
 
     // Those who got no reply try again.
-    expect wet.map(pet => pet.move_to("left")).sorted() == ["200", "200", "409 cage_full"]
+    retries = List.filled_by(3, i => groomers[i].try_to_put_in("left", wet[i].booking))
+    expect retries.sorted() == ["200", "200", "409 cage_full"]
   })
 }

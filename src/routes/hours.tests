@@ -1,7 +1,8 @@
 import json
 import server/scenarios { kill, start }
 import ../desk
-import ../monday { before_hours, day_off, gils_abilities, gils_shifts, mondays, with_hours }
+import ../monday { before_hours, day_off, gils_abilities, gils_shifts, with_hours }
+import ../salons { mondays }
 
 with scenarios
 

@@ -1,7 +1,9 @@
 import json
 import tasks
-import server/scenarios { TestClient, anonymous, kill, start }
-import ../desk { new_york, add_pet, book, edit_pet, hire, log_in, outcome, sign_up, with_server }
+import server/scenarios { anonymous, kill, start }
+import ../desk {
+  add_pet, book, correct_pet, edit_pet, hire, log_in, new_york, outcome, sign_up, with_server,
+}
 
 with scenarios
 
@@ -174,33 +176,28 @@ test "an owner's old form doesn't undo a groomer's correction" {
   })
 }
 
-// Edits the pet from a form that has just been loaded, and returns the reply's `corrected`.
-fn corrected_after(client: TestClient, id: Str, pet: desk.PetForm) -> Text {
-  form = desk.PetForm { ..pet, version: client.get("/pets/{id}").int_at("version") }
-  client.put("/pets/{id}", json.encode(form)).json_at("corrected")
-}
-
 test "once staff have changed a pet's coat or size, its owner can change neither" {
   with_server(() => {
     (ann, gil) = (sign_up("ann"), hire(log_in("manager"), "gil").client)
     bo = add_pet(ann, desk.PetForm { name: "Bo" })
-    expect corrected_after(ann, bo, desk.PetForm { name: "Bo", size: "medium" }) == "false"
+    expect correct_pet(ann, bo, desk.PetForm { name: "Bo", size: "medium" }).json_at("corrected")
+      == "false"
     renamed = desk.PetForm { name: "Beau", size: "medium" }
-    expect corrected_after(gil, bo, renamed) == "false"
+    expect correct_pet(gil, bo, renamed).json_at("corrected") == "false"
     double = desk.PetForm { ..renamed, coat: "double" }
-    expect corrected_after(gil, bo, double) == "true"
+    expect correct_pet(gil, bo, double).json_at("corrected") == "true"
 
     expect edit_pet(ann, bo, renamed) == "403 ask_staff"
     expect edit_pet(ann, bo, desk.PetForm { ..double, size: "large" }) == "403 ask_staff"
     anxious = desk.PetForm { ..double, name: "Bobo", handling: ["anxious"] }
-    expect corrected_after(ann, bo, anxious) == "true"
+    expect correct_pet(ann, bo, anxious).json_at("corrected") == "true"
 
     kill()
     start([])
     short = desk.PetForm { ..anxious, coat: "short" }
     expect edit_pet(ann, bo, short) == "403 ask_staff"
     expect edit_pet(ann, bo, renamed) == "403 ask_staff"  // though it leaves out a need too
-    expect corrected_after(gil, bo, short) == "true"
+    expect correct_pet(gil, bo, short).json_at("corrected") == "true"
   })
 }
 
@@ -215,7 +212,7 @@ test "every reply with a pet shows whether it's corrected, and no request sets t
     expect manager.post("/pets", body).status() == 400
     expect manager.put("/pets/{rex}", body).status() == 400
 
-    expect corrected_after(manager, rex, desk.PetForm { size: "large" }) == "true"
+    expect correct_pet(manager, rex, desk.PetForm { size: "large" }).json_at("corrected") == "true"
     vaccinated = manager.put("/pets/{rex}/vaccinations/rabies", `{"valid_through":"2028-01-01"}`)
     expect vaccinated.json_at("corrected") == "true"
     expect ann.get("/pets/{rex}").json_at("corrected") == "true"

@@ -1,6 +1,6 @@
 import server/scenarios
 import ../desk {
-  new_york, add_pet, book, edit_pet, hire, log_in, require_vaccines, sign_up, vaccinate,
+  add_pet, book, edit_pet, hire, log_in, new_york, require_vaccines, sign_up, vaccinate,
   with_server,
 }
 
