@@ -1,8 +1,7 @@
 // The floods that take minutes to book, so the gate leaves them out. README.md says how to run
 // this.
-import json
-import ../test/built { every_day, Hours, is_signed_in, put }
-import ../test/flood { Abilities, Dog, join, Member, nine_to_five, Salon }
+import ../test/built { every_day, Hours, is_signed_in }
+import ../test/flood { Abilities, join, Member, nine_to_five, Pet, Salon }
 
 fn part_with_groomers_who_are_booked_solid() {
   var salon = flood.open("UTC", "solid", groomers: 50)
@@ -36,7 +35,7 @@ fn enter_hours_after_a_stranger_leaves_bookings_uncovered() {
   for stranger in strangers {
     for _ in 0..14 {
       pet = salon.book_daily(stranger, 16, days: 700)
-      put(stranger.client, "/pets/{pet}", json.encode(Dog { size: "giant" }))
+      stranger.edit_pet(pet, Pet { size: "giant" })
     }
   }
 
