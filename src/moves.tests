@@ -1,7 +1,7 @@
 // Moving a booking to another time.
 import json
 import tasks
-import server/scenarios { TestClient, kill, start }
+import server/scenarios { TestClient, kill, move_clock, start }
 import ./desk { add_pet, listed, outcome }
 import ./monday { at, before_hours, day_off, gils_shifts, wait_until, with_hours }
 import ./salons { Salon }
@@ -173,6 +173,17 @@ test "a pet in the salon can be moved to any hour of its day, but not to another
 
     expect salon.gil.try_to("finish", a) == "200"
     expect move(salon.manager, a, at("12:00")) == "409 wrong_stage"
+  })
+}
+
+test "a pet that has stayed overnight can't be moved to today, or back to its own day" {
+  before_hours(salon => {
+    wait_until("08:00")
+    a = salon.book(at("10:00"))
+    for step in ["accept", "check-in"] { expect salon.gil.try_to(step, a) == "200" }
+    move_clock(24h)
+    expect move(salon.manager, a, at("10:00") + 24h) == "409 pet_in_salon"
+    expect move(salon.manager, a, at("23:00")) == "400 bad_time"
   })
 }
 

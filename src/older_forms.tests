@@ -60,6 +60,21 @@ test "an older form doesn't erase a need, and just one of two edits of a version
   })
 }
 
+test "an older form can put back a need, which takes the pet from a groomer who lacks it" {
+  with_salon(salon => {
+    biter = PetForm { handling: ["biting"] }
+    rex = book_new_pet(salon.ann, at("10:00") + 24h, biter)
+    expect edit_pet(salon.manager, rex.pet, PetForm { version: 1 }) == "200"
+    expect salon.gil.try_to("accept", rex.booking) == "200"
+
+    older = PetForm { ..biter, name: "Rexy", version: 1 }
+    saved = salon.gil.client.put("/pets/{rex.pet}", json.encode(older))
+    expect saved.status() == 200 and saved.text_at("name") == "Rexy"
+    expect saved.int_at("version") == 3 and saved.json_at("corrected") == "false"
+    expect salon.ann.get(rex.booking).json_at("groomer") == "null"
+  })
+}
+
 test "a version isn't changed by a name, a vaccination or the order of the needs" {
   with_salon(salon => {
     (ann, gil) = (salon.ann, salon.gil.client)

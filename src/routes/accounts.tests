@@ -133,6 +133,15 @@ test "a groomer keeps nothing that they get as their account is closed" {
   })
 }
 
+test "logging out ends just that token" {
+  with_server(() => {
+    _ = sign_up("ann")
+    (first, second) = (desk.log_in("ann"), desk.log_in("ann"))
+    expect first.post("/logout", "").status() == 204
+    expect first.get("/pets").status() == 401 and second.get("/pets").status() == 200
+  })
+}
+
 fn log_in_with(name: Str, password: Str) -> Reply {
   anonymous().post("/login", json.object().put("name", name).put("password", password).finish())
 }

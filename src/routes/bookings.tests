@@ -1,6 +1,7 @@
 import tasks
-import server/scenarios
+import server/scenarios { kill, start }
 import ../desk { add_pet, book, hire, log_in, new_york, outcome, sign_up, try_to_book, with_server }
+import ../today { at, with_salon }
 
 with scenarios
 
@@ -55,6 +56,24 @@ test "a pet gets one booking a day, even if two are sent at once" {
       () => tasks.map_index(2, i => outcome(try_to_book(ann, rex, new_york("03-01T1{i}:00")))),
     )
     expect outcomes.sorted() == ["201", "409 already_booked"]
+  })
+}
+
+test "a booking that repeats an idempotency key is made once, even after a restart" {
+  with_salon(salon => {
+    (rex, tomorrow) = (add_pet(salon.ann), at("10:00") + 24h)
+    with_key = salon.ann.with_header("idempotency-key", "anns-first-booking")
+    first = try_to_book(with_key, rex, tomorrow)
+    expect first.status() == 201
+    for _ in 0..2 {
+      again = try_to_book(with_key, rex, tomorrow)
+      expect again.status() == 201 and again.body == first.body
+      kill()
+      start([])
+    }
+
+    expect outcome(try_to_book(salon.ann, rex, tomorrow)) == "409 already_booked"
+    expect desk.listed(salon.ann, "/bookings") == ["/bookings/{first.text_at("id")}"]
   })
 }
 

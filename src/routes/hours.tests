@@ -33,6 +33,14 @@ test "the manager replaces a groomer's hours, and staff read them" {
   })
 }
 
+test "a body of hours is at most 262,144 bytes" {
+  before_hours(salon => {
+    (path, hours) = ("/groomers/{salon.gil.id}/hours", mondays(gils_shifts))
+    expect desk.outcome(salon.manager.put(path, hours.pad_end(262_144))) == "200"
+    expect desk.outcome(salon.manager.put(path, hours.pad_end(262_145))) == "413 too_large"
+  })
+}
+
 test "a member without abilities has no hours" {
   with_hours(salon => {
     for id in [desk.id_of("ann"), desk.id_of("manager"), "nobody"] {

@@ -33,6 +33,18 @@ test "a pet's needs can't be misspelled or left out" {
   })
 }
 
+test "a pet's body is at most 65,536 bytes, and its name at most 200" {
+  with_server(() => {
+    (ann, body) = (sign_up("ann"), "{json.encode(desk.PetForm {})}")
+    expect outcome(ann.post("/pets", body.pad_end(65_536))) == "201"
+    expect outcome(ann.post("/pets", body.pad_end(65_537))) == "413 too_large"
+    for (letters, status) in [(100, 201), (101, 400)] {
+      named = desk.PetForm { name: "é".repeat(letters) }
+      expect ann.post("/pets", json.encode(named)).status() == status
+    }
+  })
+}
+
 test "an owner has at most 200 pets" {
   with_server(() => {
     ann = sign_up("ann")

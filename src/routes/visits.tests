@@ -5,6 +5,7 @@ import ../desk {
   add_pet, book, edit_pet, new_york, require_vaccines, vaccinate, Visit, with_server,
 }
 import ../salons { Salon }
+import ../today
 
 with scenarios
 
@@ -102,6 +103,21 @@ test "a pet can't be checked in while it's still here from the day before" {
     move_clock(24h)
     expect gil.try_to("check-in", next) == "409 already_here"
     expect gil.try_to("finish", rex.booking) == "200" and gil.try_to("check-in", next) == "200"
+  })
+}
+
+test "check-in is refused for its groomer, its stage or its day before its vaccinations" {
+  today.with_salon(salon => {
+    Salon { manager, ann, gil, hal } = salon
+    rex = desk.book_new_pet(ann, today.at("10:00"))
+    tomorrows = book(ann, rex.pet, today.at("10:00") + 24h)
+    for booking in [rex.booking, tomorrows] { expect gil.try_to("accept", booking) == "200" }
+    expect gil.try_to("check-in", rex.booking) == "200"
+
+    expect require_vaccines(manager, "dog", ["rabies"]) == "200"
+    expect hal.try_to("check-in", rex.booking) == "403 not_your_booking"
+    expect gil.try_to("check-in", rex.booking) == "409 wrong_stage"
+    expect gil.try_to("check-in", tomorrows) == "409 wrong_day"
   })
 }
 
