@@ -15,7 +15,7 @@
 // - A pet is put in a cage with another while either has a vaccination due.
 //   `cages_together_only_the_vaccinated` is proved for every route.
 // - A pet is handled by someone who isn't its groomer, or a booking skips a step or is given away.
-//   The rules in state/changes.stet are proved for every route.
+//   The rules in state/booking_changes.stet are proved for every route.
 // - An owner moves a booking, or a move changes another booking or the day of a pet in the salon.
 //   `is_allowed_move` is one of those rules.
 // - A pet is let in without a vaccination that it needs that day, or once it's in becomes a kind

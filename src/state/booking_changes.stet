@@ -1,6 +1,25 @@
-// How a booking may change, and for whom. `State.rules` asks these about every change. No route
-// calls them, so a slip in a route can't change its rule too.
+// How a booking may change, and for whom. `was` is none for a new booking. The rules ask these
+// about every change. No route calls them, so a slip in a route can't change its rule too.
 part of state
+
+// Whether no booking was removed, and each that was added or edited passes the test.
+inline fn all_bookings(
+  before: State,
+  after: State,
+  passes: fn(Text, Booking?, Booking) -> Bool,
+) -> Bool {
+  after.bookings.all_changes(before.bookings, (id, was, now) => {
+    now is some(booking) and passes(id, was, booking)
+  })
+}
+
+fn is_allowed_booking_author(was: Booking?, booking: Booking, after: State, tx: Tx) -> Bool {
+  earlier =
+    was else return booking.owner == tx.user_id and after.pets.get(booking.pet)?.owner == tx.user_id
+  earlier.pet == booking.pet
+    and earlier.owner == booking.owner
+    and writer_for(tx).may_see(earlier.owner)
+}
 
 type Taker = owner_or_staff | staff | its_groomer | nobody
 
@@ -75,6 +94,12 @@ fn is_allowed_time(was: Booking?, booking: Booking, after: State, now: Moment) -
 fn fits_pet(booking: Booking, after: State) -> Bool {
   after.pets.get(booking.pet) is some(pet)
     and booking.slot.ends == booking.slot.starts + schedule.length(pet.profile.size)
+}
+
+fn is_allowed_day(was: Booking?, booking: Booking) -> Bool {
+  earlier = was else return true
+  slot = booking.slot
+  slot.day == earlier.slot.day or slot.day.starts <= slot.starts < slot.day.ends
 }
 
 // A move is by staff, and changes only the time and the hold of one open booking. It may leave the
