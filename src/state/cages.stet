@@ -69,16 +69,6 @@ pub fn State.put_in_cage(edit self, tx: Tx, id: Str, name: Label) {
   @bookings.put(id, booking)
 }
 
-// Its pet passed the check at the door, but its records or the requirements may have changed since.
-fn State.must_dry_alone(self, id: Str) -> Bool {
-  claim result == not @is_vaccinated_for(id)
-
-  booking = @indexed_booking(id)
-  pet = @pet_of(booking)
-  due = vaccination.due(@required_for(pet.profile.kind), pet.vaccinations, booking.slot.day.date)
-  not due.is_empty()
-}
-
 // Anyone on the staff can do this, so that a pet in distress needn't wait for its groomer.
 pub fn State.take_out_of_cage(edit self, tx: Tx, id: Str) {
   claim if tx.role >= groomer_role and (old @bookings).row(id)?.stage is some(:drying(_)) {

@@ -66,7 +66,7 @@ pub fn State.edit_pet(
   claim if succeeds and (old @pets).row(id)?.profile.kind != profile.kind {
     every key: Text {
       if @bookings.row(key) is some(visit) and visit.pet == id and visit.is_in_salon() {
-        @is_vaccinated_on(key, salon_zone.to_local(tx.now).date)
+        @is_vaccinated_on_date(key, salon_zone.to_local(tx.now).date)
       }
     }
   }

@@ -150,7 +150,7 @@ spec fn admits_only_the_vaccinated(before: State, after: State, now: Moment) -> 
 }
 
 // The booking's pet has every vaccination that it needs on that date, whatever the booking's day.
-spec fn State.is_vaccinated_on(self, id: Str, date: Date) -> Bool {
+spec fn State.is_vaccinated_on_date(self, id: Str, date: Date) -> Bool {
   @bookings.row(id) is some(booking)
     and @pets.row(booking.pet) is some(pet)
     and vaccination.is_covered(
@@ -160,9 +160,8 @@ spec fn State.is_vaccinated_on(self, id: Str, date: Date) -> Bool {
     )
 }
 
-// The same, on the booking's own day.
-spec fn State.is_vaccinated_for(self, id: Str) -> Bool {
-  @bookings.row(id) is some(booking) and @is_vaccinated_on(id, booking.slot.day.date)
+spec fn State.is_vaccinated_on_booking_day(self, id: Str) -> Bool {
+  @bookings.row(id) is some(booking) and @is_vaccinated_on_date(id, booking.slot.day.date)
 }
 
 // For as long as a pet stays in the salon, it's still the animal and the day that were checked. If
@@ -176,7 +175,7 @@ spec fn keeps_what_was_checked(before: State, after: State) -> Bool {
         and booking.pet == was.pet
         and booking.slot.day == was.slot.day
         and (after.pets.row(was.pet)?.profile.kind == pet.profile.kind
-          or after.is_vaccinated_on(id, was.slot.day.date))
+          or after.is_vaccinated_on_date(id, was.slot.day.date))
     }
   }
 }
@@ -190,7 +189,7 @@ spec fn cages_together_only_the_vaccinated(before: State, after: State) -> Bool 
         and first.stage is :drying(_)
         and first.stage == second.stage
         and before.bookings.row(a)?.stage != first.stage {
-      after.is_vaccinated_for(a) and after.is_vaccinated_for(b)
+      after.is_vaccinated_on_booking_day(a) and after.is_vaccinated_on_booking_day(b)
     }
   }
 }

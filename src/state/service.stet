@@ -97,8 +97,8 @@ spec fn State.is_fit_to_enter(self, id: Str, now: Moment, salon_zone: Zone) -> B
   @bookings.row(id) is some(booking)
     and booking.stage is :booked
     and booking.slot.day.starts <= now < booking.slot.day.ends
-    and @is_vaccinated_on(id, booking.slot.day.date)
-    and @is_vaccinated_on(id, salon_zone.to_local(now).date)
+    and @is_vaccinated_on_date(id, booking.slot.day.date)
+    and @is_vaccinated_on_date(id, salon_zone.to_local(now).date)
     and every key: Text {
       if @bookings.row(key) is some(other) and other.pet == booking.pet { not other.is_in_salon() }
     }
@@ -117,8 +117,8 @@ spec fn State.has_place_for(self, id: Str, name: Str) -> Bool {
     and every key, other in found.occupants {
       not @incompatible.has((pet.profile.kind, other.kind))
         and not @incompatible.has((other.kind, pet.profile.kind))
-        and @is_vaccinated_for(id)
-        and @is_vaccinated_for(key)
+        and @is_vaccinated_on_booking_day(id)
+        and @is_vaccinated_on_booking_day(key)
     }
 }
 

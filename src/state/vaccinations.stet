@@ -41,23 +41,38 @@ pub fn State.remove_vaccination(edit self, tx: Tx, pet_id: Str, vaccine: Label) 
   @pets.put(pet_id, pet)
 }
 
-// What the pet would be turned away for on that day, going by today's records.
+// The required vaccinations that the pet lacks on that day, going by today's records. The three
+// functions below all ask this, and differ in who is asking and about which day.
+fn State.due_on(self, pet: Pet, day: Date) -> List<Label> {
+  vaccination.due(@required_for(pet.profile.kind), pet.vaccinations, day)
+}
+
+// A reply asks about any day, but only of a pet that the viewer may see.
 pub fn State.vaccinations_due(self, viewer: Viewer, pet_id: Str, day: Date) -> List<Label> {
   claim if succeeds {
     @pets.row(pet_id) is some(pet) and (viewer.is_staff or pet.owner == viewer.id)
   }
 
-  pet = @pet(viewer, pet_id)
-  vaccination.due(@required_for(pet.profile.kind), pet.vaccinations, day)
+  @due_on(@pet(viewer, pet_id), day)
 }
 
 // A refusal that lets the desk tell the owner which ones to get.
 pub data VaccinationsDue { vaccines: List<Label> }
 
-// A pet has to pass this as it's checked in, and again if its kind changes during the visit.
+// Check-in asks about both the booking's day and today, and so does a change of kind during a
+// visit.
 fn State.require_vaccinated(self, pet: Pet, booking: Booking, now: Moment, salon_zone: Zone) {
   // The two dates differ if the pet has stayed overnight, or the time zone has been changed.
   day = max(booking.slot.day.date, salon_zone.to_local(now).date)
-  vaccines = vaccination.due(@required_for(pet.profile.kind), pet.vaccinations, day)
+  vaccines = @due_on(pet, day)
   if not vaccines.is_empty() { fail VaccinationsDue { vaccines } }
+}
+
+// A cage asks about the booking's day alone. Its pet passed the check at the door, but its records
+// or the requirements may have changed since.
+fn State.must_dry_alone(self, id: Str) -> Bool {
+  claim result == not @is_vaccinated_on_booking_day(id)
+
+  booking = @indexed_booking(id)
+  not @due_on(@pet_of(booking), booking.slot.day.date).is_empty()
 }

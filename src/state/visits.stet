@@ -2,7 +2,7 @@
 part of state
 
 pub fn State.check_in(edit self, tx: Tx, id: Str, salon_zone: Zone) {
-  claim if succeeds { @is_vaccinated_on(id, salon_zone.to_local(tx.now).date) }
+  claim if succeeds { @is_vaccinated_on_date(id, salon_zone.to_local(tx.now).date) }
   claim if (old self).is_asked_by_its_groomer(id, tx)
       and (old self).is_fit_to_enter(id, tx.now, salon_zone) {
     succeeds and @bookings.row(id)?.stage == :checked_in
