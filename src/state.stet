@@ -5,12 +5,14 @@ part state/accounts
 part state/booking_changes
 part state/bookings
 part state/cages
+part state/free_times
 part state/groomers
 part state/holds
 part state/hours
 part state/moves
 part state/pet_changes
 part state/pets
+part state/replanning
 part state/safety
 part state/service
 part state/setup_changes

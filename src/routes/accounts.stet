@@ -10,11 +10,12 @@ import server/members
 import server/verbs { Verbs }
 import ../state { database, Manager, owner_role, Staff }
 import ./groomers
+import ./limits { replanning }
 import ./paging { PageWanted }
 
 pub fn add_routes(edit router: http.Router<Text>) {
   router.read("GET /members", list)
-  router.with(groomers.replanning, group => group.write("POST /members/:id/close", close))
+  router.with(replanning, group => group.write("POST /members/:id/close", close))
   router.write("POST /logout", log_out)
 
   // These hash a password, so they get a longer time limit.

@@ -10,11 +10,7 @@ import server/verbs { Verbs }
 import ../abilities { Abilities }
 import ../animal { BodySize, Choices, Coat, Handling }
 import ../state { database, groomer_role, Manager, manager_role, owner_role, Staff }
-
-// For the manager's changes that take bookings away. Owners decide how many there are, and all have
-// to go at once. Without a time limit of its route's own, a change is stopped after a second's
-// work.
-pub const replanning = http.Options { time_limit: 60s }
+import ./limits { replanning }
 
 pub fn add_routes(edit router: http.Router<Text>) {
   router.read("GET /groomers", list)

@@ -8,7 +8,7 @@ import server/http { Request, Response, SignedIn }
 import server/verbs { Verbs }
 import ../hours { Hours }
 import ../state { database, Manager, Staff, State, viewer_for }
-import ./groomers { replanning }
+import ./limits { replanning }
 
 pub fn add_routes(edit router: http.Router<Text>) {
   router.read("GET /groomers/:id/hours", show)

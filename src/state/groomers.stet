@@ -106,47 +106,3 @@ fn State.bookings_with(self, groomer_id: Str) -> List<Text> {
 
   @bookings.all_by(it => it.groomer_time).under(groomer_id).keys()
 }
-
-// The manager must be able to take an ability away at once, so the bookings that needed it go back
-// to waiting for a groomer.
-fn State.release_unqualified(edit self, groomer_id: Str, now: Moment, salon_zone: Zone) {
-  claim every key: Text {
-    is_at_most_replanned((old @bookings).row(key), @bookings.row(key), now)
-  }
-
-  claim if (old self).is_otherwise_safe() and (old self).others_are_qualified(groomer_id) {
-    @is_safe()
-  }
-
-  claim every key: Text {
-    if @bookings.row(key) is some(booking) and booking.is_with(groomer_id) { @is_well_matched(key) }
-  }
-
-  claim every key: Text {
-    if (old @bookings).row(key) is some(was) and not was.is_with(groomer_id) {
-      @bookings.row(key) == was
-    }
-  }
-
-  ids = @bookings_with(groomer_id)
-  var lost = List<Text>()
-  for done, id in ids {
-    invariant every key: Text {
-      lost.has(key) == (ids[..done].has(key) and not @is_well_matched(key))
-    }
-
-    if not @is_qualified_for(groomer_id, @indexed_booking(id)) { lost.push(id) }
-  }
-
-  @release(lost)
-  upcoming = lost.filter(id => not @indexed_booking(id).has_started(now))
-  earliest = upcoming.first_items(@max_tries())
-  prove every id in earliest { lost.has(id) }
-  @hold_afresh(earliest, now, salon_zone)
-}
-
-spec fn State.others_are_qualified(self, groomer_id: Str) -> Bool {
-  every id: Text {
-    @is_well_matched(id) or (@bookings.row(id) is some(booking) and booking.is_with(groomer_id))
-  }
-}

@@ -1,10 +1,5 @@
-// Which groomers are available, and whose time is held for a booking.
+// The search for a groomer who is available, to hold a booking for.
 part of state
-
-// Trying to hold a booking may take a look at every groomer who has hours. This is the most such
-// looks that one of the manager's changes takes, which is enough for 50 groomers and 1,000
-// bookings.
-const max_looks = 50_000
 
 // The open bookings that the groomer has accepted or that are held for them, and overlap the slot.
 fn State.clashes(self, groomer_id: Str, slot: Slot) -> List<Text> {
@@ -150,83 +145,4 @@ fn State.choose_groomer(
   }
 
   chosen
-}
-
-// The pet's own bookings are ignored, so that its owner can look before canceling one.
-pub fn State.free_times(
-  self,
-  viewer: Viewer,
-  pet_id: Str,
-  date: Date,
-  now: Moment,
-  salon_zone: Zone,
-) -> List<Moment> {
-  animal = @pet(viewer, pet_id).profile
-  groomer_ids = @hours.all().keys()
-  free = schedule.slots_on(salon_zone, date, animal.size, now).filter(slot => {
-    groomer_ids.any(groomer_id => {
-      @suits(groomer_id, animal, slot, salon_zone)
-        and @clashes(groomer_id, slot).all(id => @indexed_booking(id).pet == pet_id)
-    })
-  })
-
-  free.map(slot => slot.starts)
-}
-
-fn Booking.released(self) -> Booking { Booking { ..self, groomer: none, held_for: none } }
-
-// Takes these bookings from their groomers, whether they were accepted or held.
-fn State.release(edit self, ids: [Text]) {
-  claim if (old self).is_otherwise_safe() { @is_otherwise_safe() }
-  claim every key: Text {
-    was = (old @bookings).row(key)
-    @bookings.row(key) == if ids.has(key) { was.map(row => row.released()) } else { was }
-  }
-
-  for done, id in ids {
-    invariant every key: Text {
-      was = (old @bookings).row(key)
-      @bookings.row(key) == if ids[..done].has(key) { was.map(row => row.released()) } else { was }
-    }
-
-    @bookings.put(id, @indexed_booking(id).released())
-  }
-}
-
-// How many bookings one of the manager's changes may try to hold afresh.
-fn State.max_tries(self) -> Int { max_looks.ceil_div(max(@hours.size(), 1)) }
-
-// Tries to hold each of these uncovered bookings, by earliest start and then smallest id.
-fn State.hold_afresh(edit self, ids: [Text], now: Moment, salon_zone: Zone) {
-  claim if (old self).is_safe() { @is_safe() }
-  claim every key: Text {
-    at_most_gains_hold((old @bookings).row(key), @bookings.row(key), now)
-  }
-
-  claim every key: Text {
-    ids.has(key) or @bookings.row(key) == (old @bookings).row(key)
-  }
-
-  claim every key: Text {
-    if (old self).is_well_matched(key) { @is_well_matched(key) }
-  }
-
-  roster = @roster()
-  queue = ids.sorted_by(id => (@indexed_booking(id).slot.starts, copy id))
-  for id in queue { @try_to_hold(id, roster, now, salon_zone) }
-}
-
-// The booking stays uncovered if nobody is available, or it's too late to hold time for it.
-fn State.try_to_hold(edit self, id: Str, roster: [Text], now: Moment, salon_zone: Zone) {
-  claim if (old self).is_safe() { @is_safe() }
-  claim at_most_gains_hold((old @bookings).row(id), @bookings.row(id), now)
-  claim @is_well_matched(id)
-  claim @bookings.differs_only_at(old @bookings, id)
-
-  booking = @indexed_booking(id)
-  if not booking.is_uncovered() { panic("a booking is released before it's held afresh") }
-  if booking.has_started(now) { return }
-  animal = @pet_of(booking).profile
-  held_for = @first_available(roster, animal, booking.slot, salon_zone) else return
-  @bookings.put(id, Booking { ..booking, held_for })
 }

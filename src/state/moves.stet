@@ -51,3 +51,15 @@ pub fn State.move_booking(edit self, tx: Tx, id: Str, starts: Moment, salon_zone
 
   @bookings.put(id, moved)
 }
+
+// What a move does to a booking: it starts then, and only its day and its hold may change besides.
+spec fn is_moved_to(starts: Moment, before: Booking?, after: Booking?) -> Bool {
+  before is some(was)
+    and after is some(now)
+    and now.pet == was.pet
+    and now.owner == was.owner
+    and now.stage == was.stage
+    and now.groomer == was.groomer
+    and now.slot.starts == starts
+    and any size: BodySize { was.is_timed_for(size) and now.is_timed_for(size) }
+}

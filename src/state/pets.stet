@@ -132,61 +132,3 @@ pub fn State.edit_pet(
   @hold_afresh(lost, tx.now, salon_zone)
   pet
 }
-
-// Returns the bookings that have lost their groomer or their hold.
-fn State.refit_bookings(edit self, writer: Viewer, pet_id: Str, size: BodySize) -> List<Text> {
-  claim if writer.is_staff { succeeds }
-  claim every key: Text { asks_no_more((old @bookings).row(key), @bookings.row(key)) }
-  claim if succeeds {
-    every key: Text {
-      if (old @bookings).row(key) is some(was) and was.pet == pet_id and was.is_open() {
-        writer.may_see(was.owner) and @has_refitted(old self, key, size, result.has(key))
-      } else {
-        @bookings.row(key) == (old @bookings).row(key) and not result.has(key)
-      }
-    }
-  }
-
-  var lost = List<Text>()
-  ids = @bookings.all_with_key(it => it.open_for_pet, pet_id).keys()
-  for done, id in ids {
-    invariant every key: Text { asks_no_more((old @bookings).row(key), @bookings.row(key)) }
-    invariant every i in 0..done { @has_refitted(old self, ids[i], size, lost.has(ids[i])) }
-    invariant every i in 0..done {
-      (old @bookings).row(ids[i]) is some(was) and writer.may_see(was.owner)
-    }
-
-    invariant every key: Text {
-      ids[..done].has(key) or (@bookings.row(key) == (old @bookings).row(key) and not lost.has(key))
-    }
-
-    var booking = @booking(writer, id)
-    slot = booking.slot.resized_for(size)
-
-    // A groomer only agreed to the time that it took then, and may have another booking after it.
-    if booking.cover() is some(groomer)
-        and (slot.ends > booking.slot.ends or not @is_qualified_for(groomer, booking)) {
-      booking.groomer = none
-      booking.held_for = none
-      lost.push(id)
-    }
-
-    booking.slot = slot
-    @bookings.put(id, booking)
-  }
-
-  lost
-}
-
-// The booking fits its pet. If it's lost there's a reason, and if not its groomer is the same.
-spec fn State.has_refitted(self, before: State, id: Str, size: BodySize, is_lost: Bool) -> Bool {
-  before.bookings.row(id) is some(was)
-    and @bookings.row(id) is some(now)
-    and now.is_timed_for(size)
-    and @is_well_matched(id)
-    and if is_lost {
-      was.cover() is not none and (now.slot.ends > was.slot.ends or not before.is_well_matched(id))
-    } else {
-      now.groomer == was.groomer and now.held_for == was.held_for
-    }
-}

@@ -193,49 +193,3 @@ spec fn cages_together_only_the_vaccinated(before: State, after: State) -> Bool 
     }
   }
 }
-
-// What refitting does to a booking: it may become uncovered, and can only get longer if so.
-spec fn asks_no_more(before: Booking?, after: Booking?) -> Bool {
-  was = before else return after is none
-  after is some(now)
-    and now.pet == was.pet
-    and now.owner == was.owner
-    and now.stage == was.stage
-    and now.slot.day == was.slot.day
-    and now.slot.starts == was.slot.starts
-    and (now.cover() is none
-      or (now.groomer == was.groomer
-        and now.held_for == was.held_for
-        and now.slot.ends <= was.slot.ends))
-}
-
-// What trying to hold a booking does to it: it may gain a hold, if its start hasn't passed.
-spec fn at_most_gains_hold(before: Booking?, after: Booking?, time: Moment) -> Bool {
-  was = before else return after is none
-  after is some(now)
-    and (now == was or (Booking { ..now, held_for: none } == was and time <= was.slot.starts))
-}
-
-// What a change to a groomer does to a booking: if it's open, it may be released and held afresh.
-spec fn is_at_most_replanned(before: Booking?, after: Booking?, time: Moment) -> Bool {
-  was = before else return after is none
-  after is some(now)
-    and now.pet == was.pet
-    and now.owner == was.owner
-    and now.stage == was.stage
-    and now.slot == was.slot
-    and (now.groomer == was.groomer or (now.groomer is none and was.is_open()))
-    and (now.held_for == was.held_for or now.held_for is none or time <= was.slot.starts)
-}
-
-// What a move does to a booking: it starts then, and only its day and its hold may change besides.
-spec fn is_moved_to(starts: Moment, before: Booking?, after: Booking?) -> Bool {
-  before is some(was)
-    and after is some(now)
-    and now.pet == was.pet
-    and now.owner == was.owner
-    and now.stage == was.stage
-    and now.groomer == was.groomer
-    and now.slot.starts == starts
-    and any size: BodySize { was.is_timed_for(size) and now.is_timed_for(size) }
-}
