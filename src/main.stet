@@ -33,10 +33,10 @@
 //   all that are still `booked`.
 // - An owner sees another's pet or booking. The tables are private, and state/access.stet gives out
 //   their rows. privacy.stet has a proof that refusals reveal nothing, and a test of every route.
-// - Owners' bookings stop the manager from closing an account or changing a groomer. Those changes
-//   try to hold at most `State.max_tries` bookings, and their routes have the time that it takes to
-//   release any number. Bookings stop before they fill the memory. The scripts in test/ and slow/
-//   flood the diary to test that.
+// - Owners' bookings stop the manager from closing an account or changing a groomer. `State.replan`
+//   limits how many bookings those changes try to hold, and routes/limits.stet gives them the time
+//   that it takes to release any number. Bookings stop before they fill the memory. The scripts in
+//   test/ and slow/ flood the diary to test that.
 // - A request that's safe is refused. state/service.stet says when the main ones have to succeed.
 
 import cores

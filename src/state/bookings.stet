@@ -63,7 +63,7 @@ pub data BookingIndexes {
   open_for_pet: store.Index<Text>,
   groomer_time: store.Index<(Text, Int)>,  // A proof can't follow a range of Moments here.
   uncovered: store.Index<(Date, Moment)>,
-  waiting: store.Index<Int>,  // the starts of those that are uncovered and still `booked`
+  uncovered_booked: store.Index<Int>,  // the starts of those that are uncovered and still `booked`
 }
 
 pub BookingIndexes is store.Indexes<Text, Booking> {
@@ -73,7 +73,7 @@ pub BookingIndexes is store.Indexes<Text, Booking> {
     if booking.is_open() { @open_for_pet.add(booking.pet) }
     if booking.is_uncovered() { @uncovered.add((booking.slot.day.date, booking.slot.starts)) }
     if booking.is_uncovered() and booking.stage is :booked {
-      @waiting.add(booking.slot.starts.micros())
+      @uncovered_booked.add(booking.slot.starts.micros())
     }
 
     if booking.is_open() and booking.cover() is some(groomer) {

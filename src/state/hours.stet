@@ -23,9 +23,7 @@ pub fn State.set_hours(edit self, tx: Tx, groomer_id: Str, hours: Hours, salon_z
     @bookings.row(key) is some(booking) and booking.is_with(groomer_id)
   }
 
-  @release(lost)
-  upcoming = @bookings.all_by(it => it.waiting).from(tx.now.micros())
-  @hold_afresh(upcoming.limit(@max_tries()).keys(), tx.now, salon_zone)
+  @replan(lost, :all_uncovered, tx.now, salon_zone)
 }
 
 // A groomer with no hours is never off shift, and a pet that's here has to be seen to at any hour.

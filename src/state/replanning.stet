@@ -6,8 +6,33 @@ part of state
 // bookings.
 const max_looks = 50_000
 
-// The manager must be able to take an ability away at once, so the bookings that needed it go back
-// to waiting for a groomer.
+// Which bookings one of the manager's changes tries to hold afresh.
+type Retry = those_lost | all_uncovered
+
+// Each of the manager's changes ends with this. `lost` is in the order of `bookings_with`.
+fn State.replan(edit self, lost: [Text], retry: Retry, now: Moment, salon_zone: Zone) {
+  @release(lost)
+  @hold_afresh(@earliest_to_retry(lost, retry, now), now, salon_zone)
+}
+
+// As many as may be tried of those that haven't started, by earliest start and then smallest id.
+fn State.earliest_to_retry(self, lost: [Text], retry: Retry, now: Moment) -> List<Text> {
+  claim if retry is :those_lost {
+    every id in result { lost.has(id) }
+  }
+
+  max_tries = max_looks.ceil_div(max(@hours.size(), 1))
+  match retry {
+    // The index has these too, but perhaps among a flood of others.
+    :those_lost =>
+      lost.filter(id => not @indexed_booking(id).has_started(now)).first_items(max_tries)
+    :all_uncovered =>
+      @bookings.all_by(it => it.uncovered_booked).from(now.micros()).limit(max_tries).keys()
+  }
+}
+
+// The manager must be able to take an ability away at once, so the groomer loses the bookings that
+// needed it.
 fn State.release_unqualified(edit self, groomer_id: Str, now: Moment, salon_zone: Zone) {
   claim every key: Text {
     is_at_most_replanned((old @bookings).row(key), @bookings.row(key), now)
@@ -37,11 +62,7 @@ fn State.release_unqualified(edit self, groomer_id: Str, now: Moment, salon_zone
     if not @is_qualified_for(groomer_id, @indexed_booking(id)) { lost.push(id) }
   }
 
-  @release(lost)
-  upcoming = lost.filter(id => not @indexed_booking(id).has_started(now))
-  earliest = upcoming.first_items(@max_tries())
-  prove every id in earliest { lost.has(id) }
-  @hold_afresh(earliest, now, salon_zone)
+  @replan(lost, :those_lost, now, salon_zone)
 }
 
 spec fn State.others_are_qualified(self, groomer_id: Str) -> Bool {
@@ -62,7 +83,8 @@ spec fn is_at_most_replanned(before: Booking?, after: Booking?, time: Moment) ->
     and (now.held_for == was.held_for or now.held_for is none or time <= was.slot.starts)
 }
 
-// Returns the bookings that have lost their groomer or their hold.
+// Fits the pet's open bookings to its new description. Returns those that have lost their groomer
+// or their hold, by earliest start and then smallest id.
 fn State.refit_bookings(edit self, writer: Viewer, pet_id: Str, size: BodySize) -> List<Text> {
   claim if writer.is_staff { succeeds }
   claim every key: Text { asks_no_more((old @bookings).row(key), @bookings.row(key)) }
@@ -104,7 +126,7 @@ fn State.refit_bookings(edit self, writer: Viewer, pet_id: Str, size: BodySize) 
     @bookings.put(id, booking)
   }
 
-  lost
+  lost.sorted_by(id => (@indexed_booking(id).slot.starts, copy id))
 }
 
 // The booking fits its pet. If it's lost there's a reason, and if not its groomer is the same.
@@ -155,10 +177,7 @@ fn State.release(edit self, ids: [Text]) {
   }
 }
 
-// How many bookings one of the manager's changes may try to hold afresh.
-fn State.max_tries(self) -> Int { max_looks.ceil_div(max(@hours.size(), 1)) }
-
-// Tries to hold each of these uncovered bookings, by earliest start and then smallest id.
+// Tries to hold each of these uncovered bookings in turn, so the first has the first choice.
 fn State.hold_afresh(edit self, ids: [Text], now: Moment, salon_zone: Zone) {
   claim if (old self).is_safe() { @is_safe() }
   claim every key: Text {
@@ -174,8 +193,7 @@ fn State.hold_afresh(edit self, ids: [Text], now: Moment, salon_zone: Zone) {
   }
 
   roster = @roster()
-  queue = ids.sorted_by(id => (@indexed_booking(id).slot.starts, copy id))
-  for id in queue { @try_to_hold(id, roster, now, salon_zone) }
+  for id in ids { @try_to_hold(id, roster, now, salon_zone) }
 }
 
 // The booking stays uncovered if nobody is available, or it's too late to hold time for it.
