@@ -17,22 +17,33 @@ pub Handling is Json
 // `handling` has no default, since a biter mustn't pass as easy because a field was left out.
 pub data Profile { kind: Kind, coat: Coat, size: BodySize, handling: Choices<Handling> }
 
-// Whether this says all that the other does, though it may add needs.
-pub fn Profile.includes(self, other: Profile) -> Bool {
-  @kind == other.kind
-    and @coat == other.coat
-    and @size == other.size
-    and other.handling.all(need => @handling.has(need))
+// What an edit does to a profile. The order of the needs doesn't count.
+pub data ProfileEdit {
+  changes_kind: Bool,
+  changes_coat: Bool,
+  changes_size: Bool,
+  adds_need: Bool,
+  drops_need: Bool,
 }
 
-// The code and the rule on versions both call this, so only its claim would notice a slip.
-pub fn Profile.is_same_as(self, other: Profile) -> Bool {
-  claim result
-    == ((@kind, @coat, @size) == (other.kind, other.coat, other.size)
-      and every need: Handling { @handling.has(need) == other.handling.has(need) })
-
-  @includes(other) and other.includes(self)
+pub fn ProfileEdit.between(was: Profile, now: Profile) -> ProfileEdit {
+  ProfileEdit {
+    changes_kind: now.kind != was.kind,
+    changes_coat: now.coat != was.coat,
+    changes_size: now.size != was.size,
+    adds_need: now.handling.any(need => not was.handling.has(need)),
+    drops_need: was.handling.any(need => not now.handling.has(need)),
+  }
 }
+
+pub fn ProfileEdit.changes_coat_or_size(self) -> Bool { @changes_coat or @changes_size }
+
+// Whether it takes back anything that the profile said, which adding a need doesn't.
+pub fn ProfileEdit.overwrites(self) -> Bool {
+  @changes_kind or @changes_coat_or_size() or @drops_need
+}
+
+pub fn ProfileEdit.changes_anything(self) -> Bool { @overwrites() or @adds_need }
 
 // Some of a variant's cases. The limit only keeps rows small.
 pub type Choices<T> = List<T> where it.size <= 20

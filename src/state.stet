@@ -28,7 +28,7 @@ import server/saved_state { Tx }
 import server/store
 import server/verbs
 import ./abilities { Abilities }
-import ./animal { BodySize, Kind, Profile }
+import ./animal { BodySize, Handling, Kind, Profile, ProfileEdit }
 import ./cage { Cage, Capacity, Incompatible, Occupant }
 import ./hours { Hours }
 import ./label { Label }

@@ -1,6 +1,6 @@
 // These tests break each guarded rule in `State.rules` on purpose. The routes never do, so nothing
 // else would notice if a rule were weakened.
-import ./animal { Choices, Handling }
+import ./animal { Choices }
 
 const dog = Profile { kind: :dog, coat: :short, size: :small, handling: [] }
 

@@ -29,7 +29,8 @@ fn PetForm.profile(self) -> Profile {
   Profile { kind: @kind, coat: @coat, size: @size, handling: @handling }
 }
 
-// A new pet has no version to send.
+// A PetForm and a version, which a new pet mustn't send. The fields are spelled out because with
+// `format.Flat<PetForm>`, a body that has two faults wouldn't be refused for the first.
 data EditForm is Json {
   name: PetName,
   kind: Kind,
@@ -39,8 +40,8 @@ data EditForm is Json {
   version: Int?,
 }
 
-fn EditForm.profile(self) -> Profile {
-  Profile { kind: @kind, coat: @coat, size: @size, handling: @handling }
+fn EditForm.without_version(self) -> PetForm {
+  PetForm { name: @name, kind: @kind, coat: @coat, size: @size, handling: @handling }
 }
 
 pub data PetView is Json {
@@ -103,13 +104,13 @@ pub fn view_for(state: State, caller: SignedIn<Text>, id: Str) -> PetView {
 }
 
 fn replace_details(caller: SignedIn<Text>, request: Request, id: Str, form: EditForm) -> Response {
-  salon_zone = settings.Given<Zone>.get()
+  (details, salon_zone) = (form.without_version(), settings.Given<Zone>.get())
   database.write(request, caller, (state, tx) => {
     pet = state.edit_pet(
       tx,
       id,
-      form.name,
-      form.profile(),
+      details.name,
+      details.profile(),
       form.version,
       salon_zone,
     ) catch VaccinationsDue(due) {

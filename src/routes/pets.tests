@@ -33,6 +33,15 @@ test "a pet's needs can't be misspelled or left out" {
   })
 }
 
+test "an edit that has two faults is refused for the first" {
+  with_server(() => {
+    ann = sign_up("ann")
+    body = `{"name":"Rex","kind":"Dog","coat":"short","size":"small","handling":[],"color":"tan"}`
+    refusal = ann.put("/pets/{add_pet(ann)}", body)
+    expect outcome(refusal) == "400 bad_request" and refusal.text_at("field") == "kind"
+  })
+}
+
 test "a pet's body is at most 65,536 bytes, and its name at most 200" {
   with_server(() => {
     (ann, body) = (sign_up("ann"), "{json.encode(desk.PetForm {})}")

@@ -43,8 +43,19 @@ fn is_allowed_correction(was: Pet?, pet: Pet, tx: Tx) -> Bool {
 // If a change left the version alone, a form from before it would pass as up to date.
 fn is_allowed_version(was: Pet?, pet: Pet) -> Bool {
   earlier = was else return pet.version == 1
-  is_same = pet.profile.is_same_as(earlier.profile)
+  is_same = is_same_profile(pet.profile, earlier.profile)
   pet.version == if is_same { earlier.version } else { earlier.version + 1 }
+}
+
+// This is kept apart from `ProfileEdit`, which it checks.
+fn is_same_profile(one: Profile, other: Profile) -> Bool {
+  claim result
+    == ((one.kind, one.coat, one.size) == (other.kind, other.coat, other.size)
+      and every need: Handling { one.handling.has(need) == other.handling.has(need) })
+
+  (one.kind, one.coat, one.size) == (other.kind, other.coat, other.size)
+    and one.handling.all(need => other.handling.has(need))
+    and other.handling.all(need => one.handling.has(need))
 }
 
 fn is_allowed_in_visit(id: Str, was: Pet?, pet: Pet, before: State, after: State, tx: Tx) -> Bool {

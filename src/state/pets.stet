@@ -37,7 +37,7 @@ pub fn State.add_pet(edit self, edit tx: Tx, name: PetName, profile: Profile) ->
 }
 
 // Returns the pet as it now is. News that a dog bites isn't refused because its groomer can't calm
-// it. The booking goes back to waiting instead. `seen_version` is the one that the editor sent.
+// it. The groomer loses the booking instead. `seen_version` is the one that the editor sent.
 pub fn State.edit_pet(
   edit self,
   tx: Tx,
@@ -75,52 +75,19 @@ pub fn State.edit_pet(
 
   writer = writer_for(tx)
   was = @pet(writer, id)
-  changes_kind = profile.kind != was.profile.kind
+  change = ProfileEdit.between(was.profile, profile)
   if @visit_of(id) is some(visit) {
-    if not writer.is_staff {
-      fail error.conflict("only staff can change a pet during its visit", code: "pet_in_salon")
-    }
-
-    if visit.stage is :drying(_) and (changes_kind or profile.size != was.profile.size) {
-      fail error.conflict(
-        "take the pet out of its cage to change its kind or its size",
-        code: "pet_in_cage",
-      )
-    }
-
-    if changes_kind {
+    require_allowed_in_visit(change, visit, writer)
+    if change.changes_kind {
       @require_vaccinated(Pet { ..was, profile }, visit, tx.now, salon_zone)
     }
   }
 
-  if not writer.is_staff and changes_kind {
-    fail error.forbidden("only staff can change a pet's kind", code: "ask_staff")
-  }
+  require_role_for(change, was, tx)
+  if writer.is_staff and change.overwrites() { require_present_version(was, seen_version) }
 
-  changes_coat_or_size = profile.coat != was.profile.coat or profile.size != was.profile.size
-  if not writer.is_staff and was.is_corrected and changes_coat_or_size {
-    fail error.forbidden(
-      "staff have corrected this pet, so only they can change its coat or size",
-      code: "ask_staff",
-    )
-  }
-
-  if tx.role < manager_role and was.profile.handling.any(need => not profile.handling.has(need)) {
-    fail error.forbidden(
-      "only the manager can take a handling need off a pet",
-      code: "need_left_out",
-    )
-  }
-
-  if writer.is_staff and not profile.includes(was.profile) and seen_version != was.version {
-    fail error.conflict(
-      "that change has to send the pet's present version, so load the pet again",
-      code: "stale_version",
-    )
-  }
-
-  is_corrected = was.is_corrected or (writer.is_staff and changes_coat_or_size)
-  version = if profile.is_same_as(was.profile) { was.version } else { was.version + 1 }
+  is_corrected = was.is_corrected or (writer.is_staff and change.changes_coat_or_size())
+  version = if change.changes_anything() { was.version + 1 } else { was.version }
   pet = Pet { ..was, name, profile, is_corrected, version }
   @pets.put(id, pet)
   lost = @refit_bookings(writer, id, profile.size)
@@ -131,4 +98,47 @@ pub fn State.edit_pet(
   prove if (old self).is_safe() { @pets_have_one_visit_at_a_time() }
   @hold_afresh(lost, tx.now, salon_zone)
   pet
+}
+
+fn require_allowed_in_visit(change: ProfileEdit, visit: Booking, writer: Viewer) {
+  if not writer.is_staff {
+    fail error.conflict("only staff can change a pet during its visit", code: "pet_in_salon")
+  }
+
+  if visit.stage is :drying(_) and (change.changes_kind or change.changes_size) {
+    fail error.conflict(
+      "take the pet out of its cage to change its kind or its size",
+      code: "pet_in_cage",
+    )
+  }
+}
+
+// Some changes are only for staff, and one is only for the manager.
+fn require_role_for(change: ProfileEdit, was: Pet, tx: Tx) {
+  if tx.role < groomer_role and change.changes_kind {
+    fail error.forbidden("only staff can change a pet's kind", code: "ask_staff")
+  }
+
+  if tx.role < groomer_role and was.is_corrected and change.changes_coat_or_size() {
+    fail error.forbidden(
+      "staff have corrected this pet, so only they can change its coat or size",
+      code: "ask_staff",
+    )
+  }
+
+  if tx.role < manager_role and change.drops_need {
+    fail error.forbidden(
+      "only the manager can take a handling need off a pet",
+      code: "need_left_out",
+    )
+  }
+}
+
+fn require_present_version(pet: Pet, seen_version: Int?) {
+  if seen_version != pet.version {
+    fail error.conflict(
+      "that change has to send the pet's present version, so load the pet again",
+      code: "stale_version",
+    )
+  }
 }

@@ -117,8 +117,7 @@ fn State.refit_bookings(edit self, writer: Viewer, pet_id: Str, size: BodySize) 
     // A groomer only agreed to the time that it took then, and may have another booking after it.
     if booking.cover() is some(groomer)
         and (slot.ends > booking.slot.ends or not @is_qualified_for(groomer, booking)) {
-      booking.groomer = none
-      booking.held_for = none
+      booking = booking.released()
       lost.push(id)
     }
 
