@@ -49,11 +49,11 @@ test "a closed groomer's own bookings are canceled before any is held afresh" {
 
 test "the time that a closing frees isn't given to a booking that was already uncovered" {
   with_hours(salon => {
-    (waiting, bob) = (salon.book(at("12:00")), desk.sign_up("bob"))
-    expect salon.gil.try_to("withdraw", waiting) == "200"
+    (uncovered, bob) = (salon.book(at("12:00")), desk.sign_up("bob"))
+    expect salon.gil.try_to("withdraw", uncovered) == "200"
     expect desk.try_to_book(bob, add_pet(bob), at("12:00")).status() == 201
     expect close_account(salon.manager, id_of("bob")) == "200"
-    expect desk.listed(salon.manager, "/bookings?uncovered=true") == [waiting]
+    expect desk.listed(salon.manager, "/bookings?uncovered=true") == [uncovered]
   })
 }
 

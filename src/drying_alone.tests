@@ -35,7 +35,7 @@ test "a dog whose vaccination is found to have lapsed dries alone" {
   })
 }
 
-test "a newly required vaccination moves no animal, but one that's taken out can't go back" {
+test "a newly required vaccination uncages no animal, but one that's taken out can't go back" {
   with_salon(salon => {
     (a, b) = (book_new_pet(salon.ann, at("10:00")), book_new_pet(salon.ann, at("12:00")))
     cat = book_new_pet(salon.ann, at("14:00"), PetForm { kind: "cat" })
@@ -68,7 +68,7 @@ fn two_bathed_dogs(salon: Salon) -> List<Visit> {
   })
 }
 
-test "removing a vaccination moves no animal, and a full cage is refused as that" {
+test "removing a vaccination uncages no animal, and a full cage is refused as that" {
   with_salon(salon => {
     dogs = two_bathed_dogs(salon)
     for dog in dogs { expect salon.gil.try_to_put_in("left", dog.booking) == "200" }

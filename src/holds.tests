@@ -13,7 +13,7 @@ test "until hours are entered, a booking is taken at any time and held for nobod
   })
 }
 
-test "a booking is taken only if a groomer is available, and older refusals come first" {
+test "a booking is taken only if a groomer is available, but a second in one day is refused as that" {
   with_hours(salon => {
     (ann, a) = (salon.ann, add_pet(salon.ann))
     wiry = add_pet(ann, desk.PetForm { coat: "wire" })
@@ -99,12 +99,12 @@ test "of two owners who book the last place at once, one gets it" {
 
 test "a groomer's time doesn't go to both a booking and an acceptance that come at once" {
   before_hours(salon => {
-    waiting = salon.book(at("09:00"), desk.PetForm { handling: ["anxious"] })
+    uncovered = salon.book(at("09:00"), desk.PetForm { handling: ["anxious"] })
     salon.set_mondays(salon.gil, gils_shifts)
     salon.set_abilities(salon.gil, AbilitiesForm { handling: ["anxious"] })
     pet = add_pet(salon.ann)
     outcomes = simulate(only: [], () => tasks.map_index(2, i => if i == 0 {
-      salon.gil.try_to("accept", waiting)
+      salon.gil.try_to("accept", uncovered)
     } else {
       outcome(try_to_book(salon.ann, pet, at("09:30")))
     }))

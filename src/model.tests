@@ -137,18 +137,18 @@ fn Salon.dry(edit self, number: Int, cage: Int) {
   which = @pets[number].groomer else 0
   @groom(number, which)
   pet = copy @pets[number]
-  var moved = copy self
-  moved.pets[number] = ModelPet { ..pet, stage: "drying", cage }
-  may_move = pet.groomer == which and pet.stage != "booked" and moved.are_cages_safe()
+  var caged = copy self
+  caged.pets[number] = ModelPet { ..pet, stage: "drying", cage }
+  may_cage = pet.groomer == which and pet.stage != "booked" and caged.are_cages_safe()
   answer = @groomers[which].try_to_put_in("{cage}", pet.booking)
-  inside = moved.pets.filter(other => other.cage == cage)
-  if may_move and inside.size > 1 and not inside.all(other => @passes_check(other)) {
+  inside = caged.pets.filter(other => other.cage == cage)
+  if may_cage and inside.size > 1 and not inside.all(other => @passes_check(other)) {
     expect answer == "409 must_dry_alone"
     return
   }
 
-  expect_allowed(answer, may_move)
-  if may_move { self = moved }
+  expect_allowed(answer, may_cage)
+  if may_cage { self = caged }
 }
 
 fn Salon.take_out(edit self, number: Int) {

@@ -204,9 +204,9 @@ test "a drying pet that has no groomer stays uncovered, in its cage and on its d
 
 test "a move goes by the time zone that the salon has now" {
   before_hours(salon => {
-    (here, waiting) = (salon.check_in_early(), salon.book(at("12:00")))
+    (here, expected) = (salon.check_in_early(), salon.book(at("12:00")))
     start(["TIME_ZONE=Pacific/Auckland"])  // Its Tuesday begins at 11:00 UTC.
-    expect desk.try_to_move(salon.manager, waiting, at("12:00")).text_at("day") == "2027-03-09"
+    expect desk.try_to_move(salon.manager, expected, at("12:00")).text_at("day") == "2027-03-09"
     expect move(salon.manager, here, at("11:00")) == "409 pet_in_salon"
     expect desk.try_to_move(salon.manager, here, at("10:59")).text_at("day") == "2027-03-08"
   })

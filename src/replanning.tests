@@ -127,7 +127,7 @@ test "new hours take bookings away, and hold those that are uncovered" {
   })
 }
 
-test "the first hours hold the bookings that were waiting" {
+test "the first hours hold the bookings that were uncovered" {
   before_hours(salon => {
     (a, b) = (salon.book(at("09:00")), salon.book(at("03:00")))
     expect desk.listed(salon.manager, uncovered) == [b, a]

@@ -1,5 +1,5 @@
 // These tests break each guarded rule in `State.rules` on purpose. The routes never do, so nothing
-// else would notice if a rule were weakened.
+// else would notice if a rule were weakened. The tests in state/ share the helpers here.
 import ./animal { Choices }
 
 const dog = Profile { kind: :dog, coat: :short, size: :small, handling: [] }
@@ -273,8 +273,8 @@ test "a booking isn't removed, or passed to another pet or owner" {
 }
 
 test "another owner can't change a booking even in a way that the later rules allow" {
-  waiting = booking_of("ann")
-  expect who_may_change(Booking { ..waiting, groomer: "unqualified" }, waiting)
+  uncovered = booking_of("ann")
+  expect who_may_change(Booking { ..uncovered, groomer: "unqualified" }, uncovered)
     == "ann gil hal manager"
 }
 
@@ -294,10 +294,10 @@ test "a visit's steps are taken in order, by those who may take them" {
 }
 
 test "a groomer can't take a step as they accept a booking or hand it back" {
-  waiting = booking_of("ann")
-  accepted = Booking { ..waiting, groomer: "gil" }
-  expect who_may_change(waiting, Booking { ..accepted, stage: :checked_in }) == ""
-  expect who_may_change(accepted, Booking { ..waiting, stage: :checked_in }) == ""
+  uncovered = booking_of("ann")
+  accepted = Booking { ..uncovered, groomer: "gil" }
+  expect who_may_change(uncovered, Booking { ..accepted, stage: :checked_in }) == ""
+  expect who_may_change(accepted, Booking { ..uncovered, stage: :checked_in }) == ""
 }
 
 test "a new booking can't skip a step" {
@@ -307,22 +307,22 @@ test "a new booking can't skip a step" {
     == (stage is :booked)
 }
 
-test "a groomer gets a booking only by accepting it while it waits" {
-  waiting = booking_of("ann")
-  gils = Booking { ..waiting, groomer: "gil" }
-  expect who_may_change(waiting, gils) == "gil"
-  expect who_may_change(Booking { ..waiting, groomer: "hal" }, gils) == ""
-  expect salon_with(waiting).who_may(state => state.bookings.put("new", gils)) == ""
+test "a groomer gets a booking only by accepting it while it has none" {
+  uncovered = booking_of("ann")
+  gils = Booking { ..uncovered, groomer: "gil" }
+  expect who_may_change(uncovered, gils) == "gil"
+  expect who_may_change(Booking { ..uncovered, groomer: "hal" }, gils) == ""
+  expect salon_with(uncovered).who_may(state => state.bookings.put("new", gils)) == ""
 }
 
 test "a groomer who suits a booking loses it only by their own choice or the manager's" {
-  waiting = booking_of("ann")
-  expect who_may_change(Booking { ..waiting, groomer: "gil" }, waiting) == "gil manager"
+  uncovered = booking_of("ann")
+  expect who_may_change(Booking { ..uncovered, groomer: "gil" }, uncovered) == "gil manager"
 }
 
 test "whoever may change a pet may take it from a groomer who no longer suits it" {
-  waiting = booking_of("ann")
-  salon = salon_with(Booking { ..waiting, groomer: "gil" })
+  uncovered = booking_of("ann")
+  salon = salon_with(Booking { ..uncovered, groomer: "gil" })
   for (profile, is_corrected, expected) in [
     (Profile { ..dog, handling: [:biting] }, false, "ann gil hal manager"),
     (Profile { ..dog, size: :giant }, false, "ann"),
@@ -332,8 +332,8 @@ test "whoever may change a pet may take it from a groomer who no longer suits it
     allowed = salon.who_may(state => {
       state.pets.put("rex", Pet { owner: "ann", name: "Rex", profile, is_corrected, version: 2 })
       state.bookings.put("visit", Booking {
-        ..waiting,
-        slot: waiting.slot.resized_for(profile.size),
+        ..uncovered,
+        slot: uncovered.slot.resized_for(profile.size),
       })
     })
 
@@ -348,34 +348,35 @@ test "a booking that's over keeps its groomer, or its lack of one" {
 }
 
 test "an owner can't act as the groomer of their own booking, even if it names them" {
-  waiting = booking_of("ann")
-  anns = Booking { ..waiting, groomer: "ann" }
+  uncovered = booking_of("ann")
+  anns = Booking { ..uncovered, groomer: "ann" }
   var salon = salon_with(anns)
   salon.groomers.put("ann", Abilities { coats: [:short], sizes: [:small], handling: [] })
-  expect salon.who_may(state => state.bookings.put("visit", waiting)) == "manager"
-  expect who_may_change(waiting, anns) == ""
+  expect salon.who_may(state => state.bookings.put("visit", uncovered)) == "manager"
+  expect who_may_change(uncovered, anns) == ""
   expect who_may_change(anns, Booking { ..anns, stage: :checked_in }) == ""
 }
 
 test "with hours in use, a new booking has to be held" {
-  waiting = booking_of("ann")
-  salon = State { ..salon_with(waiting), uses_hours: true }
-  held = Booking { ..waiting, held_for: "gil" }
-  expect salon.who_may(state => state.bookings.put("new", waiting)) == ""
+  uncovered = booking_of("ann")
+  salon = State { ..salon_with(uncovered), uses_hours: true }
+  held = Booking { ..uncovered, held_for: "gil" }
+  expect salon.who_may(state => state.bookings.put("new", uncovered)) == ""
   expect salon.who_may(state => state.bookings.put("new", held)) == "ann"
 }
 
 test "a hold is gained or lost only for a reason" {
-  waiting = booking_of("ann")
-  (gils, hals) = (Booking { ..waiting, held_for: "gil" }, Booking { ..waiting, held_for: "hal" })
-  accepted = Booking { ..waiting, groomer: "hal" }
+  uncovered = booking_of("ann")
+  (gils, hals) =
+    (Booking { ..uncovered, held_for: "gil" }, Booking { ..uncovered, held_for: "hal" })
+  accepted = Booking { ..uncovered, groomer: "hal" }
   for (was, now, expected) in [
-    (waiting, gils, "gil hal manager"),  // by a move to the start that it has
-    (gils, waiting, "gil manager"),
+    (uncovered, gils, "gil hal manager"),  // by a move to the start that it has
+    (gils, uncovered, "gil manager"),
     (gils, hals, "gil hal manager"),  // the same
     (gils, accepted, "hal"),
     (accepted, gils, "hal manager"),
-    (gils, Booking { ..waiting, stage: :canceled }, "ann gil hal manager"),
+    (gils, Booking { ..uncovered, stage: :canceled }, "ann gil hal manager"),
   ] {
     salon = State { ..salon_with(was), uses_hours: true }
     expect salon.who_may(state => state.bookings.put("visit", now)) == expected
@@ -383,18 +384,19 @@ test "a hold is gained or lost only for a reason" {
 }
 
 test "a change to two bookings isn't a move" {
-  waiting = booking_of("ann")
-  (gils, hals) = (Booking { ..waiting, held_for: "gil" }, Booking { ..waiting, held_for: "hal" })
+  uncovered = booking_of("ann")
+  (gils, hals) =
+    (Booking { ..uncovered, held_for: "gil" }, Booking { ..uncovered, held_for: "hal" })
   for (was, now, expected) in [
-    (waiting, gils, "manager"),
+    (uncovered, gils, "manager"),
     (gils, hals, "gil manager"),
-    (waiting, waiting.moved_by(1h), ""),
+    (uncovered, uncovered.moved_by(1h), ""),
   ] {
     var salon = salon_with(was)
-    salon.bookings.put("other", waiting)
+    salon.bookings.put("other", uncovered)
     allowed = salon.who_may(state => {
       state.bookings.put("visit", now)
-      state.bookings.put("other", Booking { ..waiting, stage: :canceled })
+      state.bookings.put("other", Booking { ..uncovered, stage: :canceled })
     })
 
     expect allowed == expected
@@ -425,14 +427,15 @@ test "only staff move a booking, while it's open, and a pet in the salon keeps i
 }
 
 test "a move keeps a booking's stage and its groomer, and with hours in use leaves it covered" {
-  waiting = booking_of("ann")
-  (held, accepted) = (Booking { ..waiting, held_for: "gil" }, Booking { ..waiting, groomer: "gil" })
+  uncovered = booking_of("ann")
+  (held, accepted) =
+    (Booking { ..uncovered, held_for: "gil" }, Booking { ..uncovered, groomer: "gil" })
   for (was, now) in [
     (accepted, Booking { ..accepted, stage: :checked_in }),
     (accepted, held),
     (held, accepted),
-    (held, waiting),
-    (waiting, waiting),
+    (held, uncovered),
+    (uncovered, uncovered),
   ] {
     salon = State { ..salon_with(was), uses_hours: true }
     expect salon.who_may(state => state.bookings.put("visit", now.moved_by(1h))) == ""
@@ -476,86 +479,4 @@ test "a new booking isn't in the past, and is as long as its pet needs" {
   slot = each(Slot { day, starts: starts - 1m, ends: ends - 1m }, usual.slot.resized_for(:giant))
   booking = Booking { ..usual, slot }
   expect not is_allowed("ann", owner_role, state => state.bookings.put("new", booking))
-}
-
-test "an owner isn't told which vaccinations another's pet lacks" {
-  var salon = salon_with(booking_of("ann"))
-  salon.required_vaccines.put("dog", ["rabies"])
-  (ann, bo) = (Viewer { id: "ann", is_staff: false }, Viewer { id: "bo", is_staff: false })
-  day = time.date(Moment.epoch())
-  expect salon.vaccinations_due(ann, "rex", day) == ["rabies"]
-  expect salon.vaccinations_due(bo, "rex", day) fails error.Error { status: 404, .. }
-}
-
-test "an owner can make at most 10,000 bookings, and moves don't count" {
-  var state = State {}, tx = saved_state.fake_tx("ann", Moment.epoch())
-  (rex, _) = state.add_pet(edit tx, "Rex", dog)
-  for i in 1..10_000 {
-    state.bookings.put("{i}", Booking { ..booking_of("ann"), stage: :canceled })
-  }
-
-  last = state.book(edit tx, rex, Moment.epoch(), Zone.new_utc())
-  by_gil = saved_state.fake_tx("gil", Moment.epoch(), groomer_role)
-  state.move_booking(by_gil, last, Moment.epoch() + 1h, Zone.new_utc())
-  expect state.bookings.size() == 10_000
-  expect state.book(edit tx, rex, Moment.epoch() + 24h, Zone.new_utc()) fails e
-    and e.client_code() == "too_many_bookings"
-}
-
-fn hourly_booking(hours: Int) -> Booking { booking_of("ann").moved_by(1h * hours) }
-
-// Gil and that many other groomers work at all times, and can take Ann's dog.
-fn salon_that_never_shuts(others: Int) -> State {
-  shifts: hours.Shifts = [(hours.ClockTime { minutes: 0 }, hours.ClockTime { minutes: 24 * 60 })]
-  var week = Map<hours.Weekday, hours.Shifts>()
-  for weekday in ["mon", "tue", "wed", "thu", "fri", "sat", "sun"] { week[weekday] = shifts }
-  var salon = State { uses_hours: true }
-  salon.pets.put("rex", Pet { owner: "ann", name: "Rex", profile: dog })
-  for id in List.filled_by(others + 1, number => if number == 0 { "gil" } else { "{number}" }) {
-    salon.groomers.put(id, Abilities { coats: [:short], sizes: [:small], handling: [] })
-    salon.hours.put(id, Hours { week, dates: Map() })
-  }
-
-  salon
-}
-
-type Change = cut_abilities | let_go | empty_hours
-
-test "every loss takes effect, and the earliest that haven't started are held afresh" {
-  change = each(Change.all)
-  (with_hours, tried) = each((49, 1_021), (50, 1_000), (51, 981), (200, 250))
-  var salon =
-    salon_that_never_shuts(others: if change is :let_go { with_hours } else { with_hours - 1 })
-
-  // Their ids are in the opposite order to their starts. The first after `now` is here early.
-  ids = List.filled_by(2_200, hour => "{9_999 - hour}")
-  for hour, id in ids {
-    salon.bookings.put(id, Booking { ..hourly_booking(hour), held_for: "gil" })
-  }
-
-  groomer: Text? = if change is :empty_hours { none } else { "gil" }  // New hours wouldn't take it.
-  salon.bookings.put(ids[1_101], Booking { ..hourly_booking(1_101), stage: :checked_in, groomer })
-  (tx, utc) =
-    (saved_state.fake_tx("manager", Moment.epoch() + 1_100h, manager_role), Zone.new_utc())
-  match change {
-    :cut_abilities =>
-      salon.set_abilities(tx, "gil", Abilities { coats: [], sizes: [], handling: [] }, utc)
-    :let_go => salon.remove_groomer(tx, "gil", utc)
-    :empty_hours => salon.set_hours(tx, "gil", no_shifts, utc)
-  }
-
-  expect salon.bookings_with("gil").is_empty()
-  expect ids.filter(id => not salon.indexed_booking(id).is_uncovered())
-    == ids[1_100..1_101] + ids[1_102..1_101 + tried]
-}
-
-test "of bookings that start at the same time, new hours try those with the smallest ids" {
-  var salon = salon_that_never_shuts(others: 49)
-  ids = List.filled_by(1_020, number => number.zero_pad(4))
-  for number, id in reverse ids { salon.bookings.put(id, hourly_booking(number / 30)) }
-  tx = saved_state.fake_tx("manager", Moment.epoch(), manager_role)
-  for expected in [ids[..1_000], ids[..]] {
-    salon.set_hours(tx, "gil", no_shifts, Zone.new_utc())
-    expect ids.filter(id => not salon.indexed_booking(id).is_uncovered()) == expected
-  }
 }

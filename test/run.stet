@@ -77,7 +77,7 @@ fn try_to_cage(groomer: Member, booking: Str) -> Bool {
   match groomer.client.send("/bookings/{booking}/cage", request) {
     :response(reply) if reply.status == 200 => true
     :response(reply) if reply.json().at("error").text() == "cage_full" => false
-    else => panic("a move got some other answer")
+    else => panic("caging a dog got some other answer")
   }
 }
 
@@ -146,7 +146,10 @@ fn main() {
 
   // It's all really on the disk.
   salon.restart()
-  if manager.get_json<Cages>("/cages").cages[0].used != largest_cage { panic("a move is lost") }
+  if manager.get_json<Cages>("/cages").cages[0].used != largest_cage {
+    panic("a dog is missing from its cage")
+  }
+
   if owner.page().bookings.size != largest_cage - 1 + wet.size { panic("a booking is lost") }
 
   if bob.client.get_json<Page>("/bookings?day={moved.day}").bookings != [moved] {

@@ -72,6 +72,10 @@ const memory_kept_for_manager = 32 << 20
 
 fn add(caller: SignedIn<Text>, request: Request, form: BookingForm) -> Response {
   salon_zone = settings.Given<Zone>.get()
+
+  // The memory is measured out here, since a change can't ask about it. The refusal comes last, so
+  // that a repeated Idempotency-Key gets its first answer, and a booking that's wrong in another
+  // way is told so. Failing discards the booking.
   has_room = config.has_memory_for_growth(memory_kept_for_manager)
   database.write(request, caller, (state, tx) => {
     id = state.book(edit tx, form.pet, form.starts, salon_zone)

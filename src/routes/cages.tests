@@ -78,7 +78,7 @@ test "a pet is caged by its own groomer after its bath, and anyone on the staff 
   })
 }
 
-test "a move frees the old space, and a refused one leaves the pet where it was" {
+test "a change of cage frees the old space, and a refused one leaves the pet where it was" {
   with_server(() => {
     manager = log_in("manager")
     for (name, capacity) in [("a", 3), ("b", 2), ("c", 3)] {
@@ -147,7 +147,7 @@ test "a groomer can't claim space as the manager takes it away" {
 }
 
 // This runs many times, each with a crash, a power loss or a disk fault at a different point.
-test "whatever fails, a confirmed move is kept and the cage isn't overfilled" {
+test "whatever fails, a pet that was confirmed as caged stays so, and the cage isn't overfilled" {
   with_server(() => {
     manager = log_in("manager")
     expect set_cage(manager, "left", 2) == "200"

@@ -42,11 +42,11 @@ fn record_bath(caller: Staff, request: Request, id: Str) -> Response {
   })
 }
 
-data Move is Json { cage: Label }
+data CageChoice is Json { cage: Label }
 
-fn put_in_cage(caller: Staff, request: Request, id: Str, move: Move) -> Response {
+fn put_in_cage(caller: Staff, request: Request, id: Str, choice: CageChoice) -> Response {
   database.write(request, caller, (state, tx) => {
-    state.put_in_cage(tx, id, move.cage)
+    state.put_in_cage(tx, id, choice.cage)
     changed(state, tx, id)
   })
 }

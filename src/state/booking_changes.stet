@@ -50,8 +50,8 @@ fn is_allowed_step(was: Booking?, booking: Booking, tx: Tx) -> Bool {
   }
 }
 
-// A booking passes from one groomer to another only by waiting in between. `after` is the salon as
-// the change leaves it.
+// A booking passes from one groomer to another only by having none in between. `after` is the salon
+// as the change leaves it.
 fn is_allowed_groomer(was: Booking?, booking: Booking, after: State, tx: Tx) -> Bool {
   earlier = was else return booking.groomer is none
   if earlier.groomer == booking.groomer { return true }

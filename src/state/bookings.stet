@@ -17,7 +17,7 @@ pub fn Stage.word(self) -> Literal {
   }
 }
 
-// `owner` is the pet's, which never changes. `groomer` is none while the booking waits for one.
+// `owner` is the pet's, which never changes. `groomer` is none until one accepts the booking.
 // Meanwhile `held_for` may name a groomer whose time is kept for it.
 pub data Booking {
   pet: Text,
@@ -191,12 +191,13 @@ fn State.cancel_bookings_of(edit self, owner: Str) {
         }
     }
 
-    booking = @indexed_booking(id)
+    booking = @known_booking(id)
     if booking.stage is :booked { @bookings.put(id, booking.abandoned()) }
   }
 }
 
-fn State.indexed_booking(self, id: Str) -> Booking {
+// For an id that's known to be a booking's. One that a caller sent goes through `State.booking`.
+fn State.known_booking(self, id: Str) -> Booking {
   @bookings.get(id) else panic("bookings are never removed")
 }
 

@@ -37,8 +37,8 @@ pub fn State.set_incompatible(edit self, tx: Tx, pairs: Incompatible) {
   @incompatible = pairs
 }
 
-// Moves a bathed pet into a cage, or from one to another. Changes take effect one at a time, so the
-// space that this finds can't be claimed by another groomer before it's saved.
+// Puts a bathed pet in a cage, or a drying one in another. Changes take effect one at a time, so
+// the space that this finds can't be claimed by another groomer before it's saved.
 pub fn State.put_in_cage(edit self, tx: Tx, id: Str, name: Label) {
   claim if (old self).is_asked_by_its_groomer(id, tx) and (old self).has_place_for(id, name) {
     succeeds and @bookings.row(id)?.stage == :drying(name)

@@ -15,7 +15,7 @@ pub fn State.free_times(
   free = schedule.slots_on(salon_zone, date, animal.size, now).filter(slot => {
     groomer_ids.any(groomer_id => {
       @suits(groomer_id, animal, slot, salon_zone)
-        and @clashes(groomer_id, slot).all(id => @indexed_booking(id).pet == pet_id)
+        and @clashes(groomer_id, slot).all(id => @known_booking(id).pet == pet_id)
     })
   })
 

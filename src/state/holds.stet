@@ -27,7 +27,7 @@ fn State.clashes(self, groomer_id: Str, slot: Slot) -> List<Text> {
       found.has(key) == (nearby[..done].has(key) and @is_clash(key, groomer_id, slot))
     }
 
-    if slot.clashes_with(@indexed_booking(id).slot) { found.push(id) }
+    if slot.clashes_with(@known_booking(id).slot) { found.push(id) }
   }
 
   found

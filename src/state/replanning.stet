@@ -24,8 +24,7 @@ fn State.earliest_to_retry(self, lost: [Text], retry: Retry, now: Moment) -> Lis
   max_tries = max_looks.ceil_div(max(@hours.size(), 1))
   match retry {
     // The index has these too, but perhaps among a flood of others.
-    :those_lost =>
-      lost.filter(id => not @indexed_booking(id).has_started(now)).first_items(max_tries)
+    :those_lost => lost.filter(id => not @known_booking(id).has_started(now)).first_items(max_tries)
     :all_uncovered =>
       @bookings.all_by(it => it.uncovered_booked).from(now.micros()).limit(max_tries).keys()
   }
@@ -59,7 +58,7 @@ fn State.release_unqualified(edit self, groomer_id: Str, now: Moment, salon_zone
       lost.has(key) == (ids[..done].has(key) and not @is_well_matched(key))
     }
 
-    if not @is_qualified_for(groomer_id, @indexed_booking(id)) { lost.push(id) }
+    if not @is_qualified_for(groomer_id, @known_booking(id)) { lost.push(id) }
   }
 
   @replan(lost, :those_lost, now, salon_zone)
@@ -125,7 +124,7 @@ fn State.refit_bookings(edit self, writer: Viewer, pet_id: Str, size: BodySize) 
     @bookings.put(id, booking)
   }
 
-  lost.sorted_by(id => (@indexed_booking(id).slot.starts, copy id))
+  lost.sorted_by(id => (@known_booking(id).slot.starts, copy id))
 }
 
 // The booking fits its pet. If it's lost there's a reason, and if not its groomer is the same.
@@ -172,7 +171,7 @@ fn State.release(edit self, ids: [Text]) {
       @bookings.row(key) == if ids[..done].has(key) { was.map(row => row.released()) } else { was }
     }
 
-    @bookings.put(id, @indexed_booking(id).released())
+    @bookings.put(id, @known_booking(id).released())
   }
 }
 
@@ -202,7 +201,7 @@ fn State.try_to_hold(edit self, id: Str, roster: [Text], now: Moment, salon_zone
   claim @is_well_matched(id)
   claim @bookings.differs_only_at(old @bookings, id)
 
-  booking = @indexed_booking(id)
+  booking = @known_booking(id)
   if not booking.is_uncovered() { panic("a booking is released before it's held afresh") }
   if booking.has_started(now) { return }
   animal = @pet_of(booking).profile

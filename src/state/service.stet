@@ -3,7 +3,8 @@
 // `edit_pet` claim to succeed in these cases.
 part of state
 
-// The booking is waiting, and the groomer is qualified for it and free at that time.
+// The booking is open and nobody has accepted it, and the groomer is qualified for it and free
+// then.
 spec fn State.is_on_offer_to(self, groomer: Str, id: Str, salon_zone: Zone) -> Bool {
   @bookings.row(id) is some(booking)
     and booking.is_open()

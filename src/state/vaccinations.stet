@@ -73,6 +73,6 @@ fn State.require_vaccinated(self, pet: Pet, booking: Booking, now: Moment, salon
 fn State.must_dry_alone(self, id: Str) -> Bool {
   claim result == not @is_vaccinated_on_booking_day(id)
 
-  booking = @indexed_booking(id)
+  booking = @known_booking(id)
   not @due_on(@pet_of(booking), booking.slot.day.date).is_empty()
 }

@@ -55,7 +55,7 @@ fn State.visit_of(self, pet_id: Str) -> Booking? {
 
   ids = @bookings.all_with_key(it => it.open_for_pet, pet_id).keys()
   for id in ids {
-    booking = @indexed_booking(id)
+    booking = @known_booking(id)
     if booking.is_in_salon() { return booking }
   }
 
