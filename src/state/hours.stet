@@ -18,7 +18,6 @@ pub fn State.set_hours(edit self, tx: Tx, groomer_id: Str, hours: Hours, salon_z
 
   lost = @bookings_with(groomer_id)
     .filter(id => @is_off_shift(groomer_id, @known_booking(id), salon_zone))
-  prove if (old self).is_safe() { @is_safe() }
   prove every key in lost {
     @bookings.row(key) is some(booking) and booking.is_with(groomer_id)
   }

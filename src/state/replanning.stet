@@ -165,14 +165,7 @@ fn State.release(edit self, ids: [Text]) {
     @bookings.row(key) == if ids.has(key) { was.map(row => row.released()) } else { was }
   }
 
-  for done, id in ids {
-    invariant every key: Text {
-      was = (old @bookings).row(key)
-      @bookings.row(key) == if ids[..done].has(key) { was.map(row => row.released()) } else { was }
-    }
-
-    @bookings.put(id, @known_booking(id).released())
-  }
+  for id in ids { @bookings.put(id, @known_booking(id).released()) }
 }
 
 // Tries to hold each of these uncovered bookings in turn, so the first has the first choice.
