@@ -1,8 +1,9 @@
 import json
 import tasks
-import server/scenarios { move_clock, start }
+import server/scenarios { TestClient, move_clock, start }
 import ../desk {
-  add_pet, book, edit_pet, new_york, require_vaccines, vaccinate, Visit, with_server,
+  add_pet, book, edit_pet, Groomer, hire, log_in, new_york, require_vaccines, sign_up, vaccinate,
+  Visit, with_server,
 }
 import ../salons { Salon }
 import ../today
@@ -10,19 +11,20 @@ import ../today
 with scenarios
 
 // Dogs need rabies, and Gil has accepted a booking for Ann's dog, whose own runs out on March 2.
-fn booked_for(starts: Moment) -> (Salon, Visit) {
-  salon = salons.open()
-  expect require_vaccines(salon.manager, "dog", ["rabies"]) == "200"
-  pet = add_pet(salon.ann)
-  expect vaccinate(salon.manager, pet, "rabies", "2027-03-02") == "200"
-  booking = book(salon.ann, pet, starts)
-  expect salon.gil.try_to("accept", booking) == "200"
-  (salon, Visit { pet, booking })
+// Returns the manager, Ann, Gil and the visit. A whole Salon would leave the races fewer runs.
+fn booked_for(starts: Moment) -> (TestClient, TestClient, Groomer, Visit) {
+  (manager, ann) = (log_in("manager"), sign_up("ann"))
+  (gil, pet) = (hire(manager, "gil"), add_pet(ann))
+  expect require_vaccines(manager, "dog", ["rabies"]) == "200"
+  expect vaccinate(manager, pet, "rabies", "2027-03-02") == "200"
+  booking = book(ann, pet, starts)
+  expect gil.try_to("accept", booking) == "200"
+  (manager, ann, gil, Visit { pet, booking })
 }
 
 test "a visit goes from check-in to the bath and home, in that order" {
   with_server(() => {
-    (Salon { gil, .. }, rex) = booked_for(new_york("03-01T10:00"))
+    (_, _, gil, rex) = booked_for(new_york("03-01T10:00"))
     for (refused, step, stage) in [
       ("bath finish", "check-in", "checked_in"),
       ("check-in cancel", "bath", "bathed"),
@@ -38,7 +40,7 @@ test "a visit goes from check-in to the bath and home, in that order" {
 
 test "a vaccination that was valid at booking blocks check-in once it has expired" {
   with_server(() => {
-    (Salon { gil, .. }, rex) = booked_for(new_york("03-03T10:00"))
+    (_, _, gil, rex) = booked_for(new_york("03-03T10:00"))
     move_clock(48h)
     refusal = gil.client.post("{rex.booking}/check-in", "")
     expect desk.outcome(refusal) == "409 vaccinations_due"
@@ -52,7 +54,7 @@ test "a vaccination that was valid at booking blocks check-in once it has expire
 
 test "a vaccination that's required after the booking was made blocks check-in too" {
   with_server(() => {
-    (Salon { manager, gil, .. }, rex) = booked_for(new_york("03-01T10:00"))
+    (manager, _, gil, rex) = booked_for(new_york("03-01T10:00"))
     expect require_vaccines(manager, "dog", ["rabies", "parvo"]) == "200"
     expect gil.client.post("{rex.booking}/check-in", "").json_at("vaccinations_due") == `["parvo"]`
   })
@@ -62,7 +64,7 @@ test "check-in is open from midnight to midnight on the salon's clocks" {
   // The hours since 04:00 on March 1. At 43 it's already March 3 in UTC.
   (hours, expected) = each((19, "409 wrong_day"), (20, "200"), (43, "200"), (44, "409 wrong_day"))
   with_server(() => {
-    (Salon { gil, .. }, rex) = booked_for(new_york("03-02T10:00"))
+    (_, _, gil, rex) = booked_for(new_york("03-02T10:00"))
     move_clock(1h * hours)
     expect gil.try_to("check-in", rex.booking) == expected
   })
@@ -71,7 +73,7 @@ test "check-in is open from midnight to midnight on the salon's clocks" {
 test "a vaccination that ran out yesterday blocks check-in after the time zone is corrected" {
   with_server(() => {
     // The pet comes on time, which is 10:00 on March 3 in Auckland.
-    (Salon { gil, .. }, rex) = booked_for(new_york("03-02T16:00"))
+    (_, _, gil, rex) = booked_for(new_york("03-02T16:00"))
     start(["TIME_ZONE=Pacific/Auckland"])
     move_clock(36h)
     expect gil.try_to("check-in", rex.booking) == "409 vaccinations_due"
@@ -83,7 +85,8 @@ test "a vaccination that ran out yesterday blocks check-in after the time zone i
 
 test "only the booking's groomer handles the pet, but another can take over or send it home" {
   with_server(() => {
-    (Salon { manager, ann, gil, hal }, rex) = booked_for(new_york("03-01T10:00"))
+    (manager, ann, gil, rex) = booked_for(new_york("03-01T10:00"))
+    hal = hire(manager, "hal")
     expect ann.post("{rex.booking}/check-in", "").status() == 403
     expect hal.try_to("check-in", rex.booking) == "403 not_your_booking"
     expect gil.try_to("check-in", rex.booking) == "200"
@@ -97,7 +100,7 @@ test "only the booking's groomer handles the pet, but another can take over or s
 
 test "a pet can't be checked in while it's still here from the day before" {
   with_server(() => {
-    (Salon { ann, gil, .. }, rex) = booked_for(new_york("03-01T10:00"))
+    (_, ann, gil, rex) = booked_for(new_york("03-01T10:00"))
     next = book(ann, rex.pet, new_york("03-02T10:00"))
     expect gil.try_to("accept", next) == "200" and gil.try_to("check-in", rex.booking) == "200"
     move_clock(24h)
@@ -123,7 +126,7 @@ test "check-in is refused for its groomer, its stage or its day before its vacci
 
 test "during a visit only staff change a pet" {
   with_server(() => {
-    (Salon { ann, gil, .. }, rex) = booked_for(new_york("03-01T10:00"))
+    (_, ann, gil, rex) = booked_for(new_york("03-01T10:00"))
     expect gil.try_to("check-in", rex.booking) == "200"
     expect edit_pet(ann, rex.pet, desk.PetForm { coat: "long" }) == "409 pet_in_salon"
     expect desk.correct_pet(gil.client, rex.pet, desk.PetForm { coat: "long" }).status() == 200
@@ -139,28 +142,28 @@ test "during a visit only staff change a pet" {
 
 // Dogs need rabies and can't share with cats. Rex is a dog with no vaccinations, but he's
 // registered as `other`, so Gil has checked him in and bathed him.
-fn bathed_as_other() -> (Salon, Visit) {
-  salon = salons.open()
-  expect require_vaccines(salon.manager, "dog", ["rabies"]) == "200"
-  expect desk.keep_apart(salon.manager, `[["dog","cat"]]`) == "200"
-  expect desk.set_cage(salon.manager, "left", 6) == "200"
-  rex = desk.book_new_pet(salon.ann, new_york("03-01T10:00"), desk.PetForm { kind: "other" })
-  salon.gil.bathe(rex.booking)
-  (salon, rex)
+fn bathed_as_other() -> (TestClient, TestClient, Groomer, Visit) {
+  (manager, ann) = (log_in("manager"), sign_up("ann"))
+  expect require_vaccines(manager, "dog", ["rabies"]) == "200"
+  expect desk.keep_apart(manager, `[["dog","cat"]]`) == "200"
+  expect desk.set_cage(manager, "left", 6) == "200"
+  gil = hire(manager, "gil")
+  rex = desk.book_new_pet(ann, new_york("03-01T10:00"), desk.PetForm { kind: "other" })
+  gil.bathe(rex.booking)
+  (manager, ann, gil, rex)
 }
 
-fn Salon.dry_a_cat(self) {
-  booking = @book(new_york("03-01T12:00"), desk.PetForm { kind: "cat" })
-  @gil.bathe(booking)
-  expect @gil.try_to_put_in("left", booking) == "200"
+fn dry_a_cat(owner: TestClient, groomer: Groomer) {
+  cat = desk.book_new_pet(owner, new_york("03-01T12:00"), desk.PetForm { kind: "cat" })
+  groomer.bathe(cat.booking)
+  expect groomer.try_to_put_in("left", cat.booking) == "200"
 }
 
 const as_dog = desk.PetForm { kind: "dog", version: 1 }
 
 test "staff correct a pet's kind during its visit, once it has that kind's vaccinations" {
   with_server(() => {
-    (salon, rex) = bathed_as_other()
-    Salon { gil, .. } = salon
+    (_, ann, gil, rex) = bathed_as_other()
     refusal = gil.client.put("/pets/{rex.pet}", json.encode(as_dog))
     expect desk.outcome(refusal) == "409 vaccinations_due"
     expect refusal.json_at("vaccinations_due") == `["rabies"]`
@@ -173,14 +176,14 @@ test "staff correct a pet's kind during its visit, once it has that kind's vacci
     visit = gil.client.get(rex.booking)
     expect visit.text_at("groomer") == gil.id and visit.text_at("stage") == "bathed"
 
-    salon.dry_a_cat()
+    dry_a_cat(ann, gil)
     expect gil.try_to_put_in("left", rex.booking) == "409 incompatible"
   })
 }
 
 test "a pet's kind doesn't change while it's in a cage" {
   with_server(() => {
-    (Salon { manager, ann, gil, .. }, rex) = bathed_as_other()
+    (manager, ann, gil, rex) = bathed_as_other()
     expect gil.put_in("left", rex.booking).status() == 200
     expect edit_pet(manager, rex.pet, as_dog) == "409 pet_in_cage"
     expect edit_pet(ann, rex.pet, as_dog) == "409 pet_in_salon"
@@ -193,7 +196,7 @@ test "a pet's kind doesn't change while it's in a cage" {
 
 test "a new kind's vaccinations have to be valid today, if the pet has stayed overnight" {
   with_server(() => {
-    (Salon { gil, .. }, rex) = bathed_as_other()
+    (_, _, gil, rex) = bathed_as_other()
     move_clock(24h)
     expect vaccinate(gil.client, rex.pet, "rabies", "2027-03-01") == "200"
     expect edit_pet(gil.client, rex.pet, as_dog) == "409 vaccinations_due"
@@ -204,7 +207,7 @@ test "a new kind's vaccinations have to be valid today, if the pet has stayed ov
 
 test "a new kind's vaccinations have to be valid on the booking's day, even if that's tomorrow" {
   with_server(() => {
-    (Salon { gil, .. }, rex) = bathed_as_other()
+    (_, _, gil, rex) = bathed_as_other()
     start(["TIME_ZONE=Pacific/Honolulu"])  // It's still February 28 there.
     expect vaccinate(gil.client, rex.pet, "rabies", "2027-02-28") == "200"
     expect edit_pet(gil.client, rex.pet, as_dog) == "409 vaccinations_due"
@@ -213,9 +216,8 @@ test "a new kind's vaccinations have to be valid on the booking's day, even if t
 
 test "a pet isn't caged with a cat as staff correct it to a dog" {
   with_server(() => {
-    (salon, rex) = bathed_as_other()
-    Salon { manager, gil, .. } = salon
-    salon.dry_a_cat()
+    (manager, ann, gil, rex) = bathed_as_other()
+    dry_a_cat(ann, gil)
     expect vaccinate(manager, rex.pet, "rabies", "2027-03-01") == "200"
     outcomes = simulate(only: [], () => tasks.map_index(2, i => if i == 0 {
       gil.try_to_put_in("left", rex.booking)
@@ -229,7 +231,7 @@ test "a pet isn't caged with a cat as staff correct it to a dog" {
 
 test "a pet isn't checked in as staff make it a kind whose vaccinations it lacks" {
   with_server(() => {
-    (Salon { manager, ann, gil, .. }, rex) = booked_for(new_york("03-01T10:00"))
+    (manager, ann, gil, rex) = booked_for(new_york("03-01T10:00"))
     expect require_vaccines(manager, "cat", ["leukemia"]) == "200"
     outcomes = simulate(only: [], () => tasks.map_index(2, i => if i == 0 {
       gil.try_to("check-in", rex.booking)
@@ -248,7 +250,7 @@ test "a pet isn't checked in as staff make it a kind whose vaccinations it lacks
 
 test "a booking that's canceled and checked in at once ends up as just one of those" {
   with_server(() => {
-    (Salon { ann, gil, .. }, rex) = booked_for(new_york("03-01T10:00"))
+    (_, ann, gil, rex) = booked_for(new_york("03-01T10:00"))
     outcomes = simulate(only: [], () => tasks.map_index(2, i => if i == 0 {
       gil.try_to("check-in", rex.booking)
     } else {
@@ -264,7 +266,7 @@ test "a booking that's canceled and checked in at once ends up as just one of th
 // This runs many times, each with a crash, a power loss or a disk fault at a different point.
 test "whatever fails, a visit is never behind its last confirmed step" {
   with_server(() => {
-    (Salon { manager, gil, .. }, rex) = booked_for(new_york("03-01T10:00"))
+    (manager, _, gil, rex) = booked_for(new_york("03-01T10:00"))
     steps = ["check-in", "bath", "finish"]
     confirmed = simulate(() => {
       for at, step in steps {
